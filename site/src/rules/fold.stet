@@ -3,7 +3,7 @@
 // A slot counts the yarn as it leaves the hook, a stitch's worth at a time. Each row takes `width`
 // slots for its stitches, and then `turn` more for turning. Rows and stitches count from 0 here.
 import json { Json }
-import ./yarn { Shade, Yarn }
+import ./yarn { Cell, Shade, Yarn }
 
 pub const min_width = 12
 pub const max_width = 200
@@ -64,7 +64,7 @@ pub fn Row.left_to_right(self) -> List<Shade> {
 }
 
 // A blanket that's worked at a perfectly even tension. Its first stitch uses the cell at `start`.
-pub data Blanket { yarn: Yarn, fold: Fold, start: Int }
+pub data Blanket { yarn: Yarn, fold: Fold, start: Cell }
 
 pub fn Blanket.rows(self) -> List<Row> {
   spec stride = @fold.width + @fold.turn

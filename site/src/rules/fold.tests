@@ -9,8 +9,8 @@ test "rows go back and forth, and each turn uses up yarn" {
     == ["baadcbaadcba", "aabcdaabcdaa", "adcbaadcbaad"]
 }
 
-test "unraveling a blanket gives back the yarn" (yarn: Yarn, fold: Fold, start: u8) {
-  var cell = Int(start) % yarn.cells.size
+test "unraveling a blanket gives back the yarn" (yarn: Yarn, fold: Fold, start: Cell) {
+  var cell = start % yarn.cells.size
   for row in (Blanket { yarn, fold, start }).rows() {
     for shade in row.stitches + row.turn {
       expect shade == yarn.cells[cell]

@@ -7,6 +7,9 @@ pub const max_cells = 96
 // One of the paint pots, by its place in the palette.
 pub type Shade = Int where 0 <= it < shade_count
 
+// A place in the painted repeat.
+pub type Cell = Int where 0 <= it < max_cells
+
 // Each cell is the yarn that makes one stitch.
 pub data Yarn { cells: List<Shade> } where 1 <= cells.size <= max_cells
 pub Yarn is Json
