@@ -1,0 +1,79 @@
+// What a yarn does at each width, and where to start so that the design is centered.
+//
+// Every second row is worked in the same direction, so the colors move by a fixed step from each
+// row to the one two above it. With no step they stack into stripes. A small step leans the
+// leftward rows one way and the rightward rows the other, and they cross in diamonds.
+import ./fold { Blanket, Fold, Width, max_width, min_width }
+import ./yarn { Cell, Run, Shade, Yarn, nearest_shift }
+
+// Any more than this, and the eye no longer joins the steps into a line.
+const widest_step = 4
+
+pub table Look | label: Str {
+  diamonds     | "Diamonds"
+  stripes      | "Stripes"
+  scatter      | "Scatter"
+}
+
+// How far along the yarn each stitch is from the one two rows below it, ignoring whole repeats.
+pub fn step_of(yarn: Yarn, fold: Fold) -> Int { nearest_shift(2 * fold.stride(), yarn.period()) }
+
+// Whether the colors are so long that, on average, each one fills a row.
+pub fn makes_bands(yarn: Yarn, fold: Fold) -> Bool {
+  yarn.runs().size * fold.stride() <= yarn.size()
+}
+
+pub fn look_of(yarn: Yarn, fold: Fold) -> Look {
+  step = step_of(yarn, fold)
+  if step == 0 or makes_bands(yarn, fold) { return :stripes }
+
+  // A line only holds together if at least half its stitches sit above their own color.
+  if step.abs() <= widest_step and 2 * yarn.matches_after(step) >= yarn.size() { return :diamonds }
+  :scatter
+}
+
+// Whether the design is its own mirror image, give or take a row. That takes rows of about a whole
+// number of repeats. With half a repeat over, one edge cuts the design at a different place from
+// the other, wherever the yarn is started.
+pub fn is_mirrored(yarn: Yarn, fold: Fold) -> Bool {
+  2 * nearest_shift(fold.stride(), yarn.period()) == step_of(yarn, fold)
+}
+
+// Sorts out the widths that give one look, from the narrowest to the widest.
+pub fn widths_that_make(look: Look, yarn: Yarn, fold: Fold) -> List<Width> {
+  claim every width: Width {
+    result.has(width) == (look_of(yarn, Fold { ..fold, width }) == look)
+  }
+
+  var widths = List<Width>()
+  for width in min_width..=max_width {
+    if look_of(yarn, Fold { ..fold, width }) == look { widths.push(width) }
+  }
+
+  widths
+}
+
+// The longest run of a color, or of any color if the yarn has none of that one.
+pub fn feature_run(yarn: Yarn, shade: Shade) -> Run {
+  yarn.runs().max_by(run => (run.shade == shade, run.length)) else panic("a yarn has a run")
+}
+
+// Returns the start that puts a cell on the middle stitch of the middle row.
+pub fn centered_start(yarn: Yarn, fold: Fold, cell: Cell) -> Cell {
+  claim never panics
+  claim result < yarn.size()
+  claim (result + fold.rows / 2 * fold.stride() + fold.width / 2 - cell).floor_mod(yarn.size()) == 0
+
+  (cell - (fold.rows / 2 * fold.stride() + fold.width / 2)).floor_mod(yarn.size())
+}
+
+pub proof fn centering_lands_in_the_middle(yarn: Yarn, fold: Fold, cell: Cell) {
+  spec blanket = Blanket { yarn, fold, start: centered_start(yarn, fold, cell) }
+  claim blanket.rows()[fold.rows / 2].stitches[fold.width / 2] == yarn.dyed(cell)
+}
+
+// Returns the start that puts the middle of a color in the middle of the blanket.
+pub fn start_to_center(yarn: Yarn, fold: Fold, shade: Shade) -> Cell {
+  run = feature_run(yarn, shade)
+  centered_start(yarn, fold, (run.from + run.length / 2) % yarn.size())
+}

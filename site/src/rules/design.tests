@@ -1,0 +1,78 @@
+import ./fold { Turn }
+import ./helpers { spell, yarn_of }
+
+// Twenty cells, in runs of five.
+const even_runs = "aaaaabbbbbcccccddddd"
+
+fn fold_at(width: Int, turn: Int = 0, rows: Int = 21) -> Fold { Fold { width, turn, rows } }
+
+fn widths_up_to_45(look: Look, letters: Str, turn: Int) -> List<Int> {
+  widths_that_make(look, yarn_of(letters), fold_at(12, turn: turn)).filter(width => width <= 45)
+}
+
+test "whole and half repeats make stripes, and a stitch either side makes diamonds" {
+  expect widths_up_to_45(:stripes, even_runs, 0) == [20, 30, 40]
+  expect widths_up_to_45(:diamonds, even_runs, 0) == [19, 21, 29, 31, 39, 41]
+}
+
+test "yarn that's used in turning moves every look to a narrower width" {
+  expect widths_up_to_45(:stripes, even_runs, 2) == [18, 28, 38]
+  expect widths_up_to_45(:diamonds, even_runs, 2) == [17, 19, 27, 29, 37, 39]
+}
+
+test "painting the repeat twice changes nothing" (turn: Turn, look: Look) {
+  expect widths_up_to_45(look, even_runs + even_runs, turn)
+    == widths_up_to_45(look, even_runs, turn)
+}
+
+test "colors that are too short to join up scatter" {
+  expect look_of(yarn_of("abcdeabcdf"), fold_at(21)) == :scatter
+}
+
+test "colors that fill whole rows make bands" {
+  yarn = yarn_of("a".repeat(30) + "b".repeat(30))
+  expect look_of(yarn, fold_at(17)) == :stripes
+  expect look_of(yarn, fold_at(43)) == :scatter
+}
+
+test "each look is true of the rows themselves" (yarn: Yarn, width: Width, turn: Turn) {
+  fold = fold_at(width, turn: turn, rows: 4)
+  rows = Blanket { yarn, fold, start: 0 }.rows()
+  repeats_every_second_row = rows[2] == rows[0] and rows[3] == rows[1]
+  if look_of(yarn, fold) == :stripes and not makes_bands(yarn, fold) {
+    expect repeats_every_second_row
+  }
+
+  if look_of(yarn, fold) == :diamonds {
+    step = step_of(yarn, fold)
+    for stitch in 4..width - 4 {
+      expect rows[2].stitches[stitch] == rows[0].stitches[stitch + step]
+    }
+  }
+}
+
+test "only rows of about a whole number of repeats are mirrored" {
+  yarn = yarn_of(even_runs)
+  expect [19, 20, 21, 29, 30, 31].map(width => is_mirrored(yarn, fold_at(width)))
+    == [true, true, true, false, false, false]
+}
+
+test "centering puts the middle of the color's longest run in the middle" {
+  yarn = yarn_of("aabbcaccccbbbbbcaaa")
+  fold = fold_at(17, turn: 1, rows: 9)
+  for (shade, middle) in [(0, "caaaaab"), (1, "cbbbbbc")] {
+    rows = Blanket { yarn, fold, start: start_to_center(yarn, fold, Shade(shade)) }.rows()
+    expect spell(rows[4].stitches[5..12]) == middle
+  }
+}
+
+test "a centered color looks the same with the blanket turned round" {
+  (yarn, fold) = (yarn_of(even_runs), fold_at(each(19, 21, 29, 41)))
+  rows = Blanket { yarn, fold, start: start_to_center(yarn, fold, 2) }.rows()
+  picture = rows.flat_map(row => row.left_to_right().map(shade => shade == 2))
+  expect picture == picture.reversed()
+}
+
+test "a color that isn't in the yarn gives way to the longest one" {
+  expect feature_run(yarn_of("abbbcc"), 7).shade == 1
+}
