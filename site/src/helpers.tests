@@ -1,0 +1,47 @@
+// Reads drawings back from the page. A picture is a list of rows from the bottom up, each spelled
+// from left to right, where "a" is the first paint pot.
+import test_tabs { BrowserTab, css }
+
+pub fn text_of(tab: BrowserTab, selector: Str) -> Text { tab.texts(css(selector)).join("|") }
+
+// Reads the stitches of the drawing that `selector` finds, with its turns on either side of them.
+pub fn picture(tab: BrowserTab, selector: Str) -> List<Text> {
+  var marks = List<(Int, Int, u8)>()
+  for layer in ["stitches", "turns"] {
+    for pot in 0..8 {
+      target = css("{selector} .{layer} path:nth-of-type({pot + 1})")
+      if tab.count(target) == 0 { continue }
+      for piece in (tab.attribute(target, "d") else "").split('M') {
+        [x, y, length] =
+          piece.replace("h", " ").words().list().filter_map(n => n.to_int()) else continue
+        for along in 0..max(length, 1) { marks.push((-y, x + along, 'a' + u8(pot))) }
+      }
+    }
+  }
+
+  var rows = Map<Int, Text>()
+  for (y, _, letter) in marks.sorted() { rows.get_or_insert(y, "").push(letter) }
+  rows.values()
+}
+
+// Crochets a strand a stitch at a time, sharing no code with the page.
+pub fn crochet(strand: Str, width: Int, turn: Int, rows: Int) -> List<Text> {
+  var made = List<Text>(), next = 0
+  for row in 0..rows {
+    var line = ""
+    for _ in 0..width + turn {
+      letter = "{Char(strand[next % strand.size])}"
+      line = if row % 2 == 0 { letter + line } else { line + letter }
+      next += 1
+    }
+
+    made.push(line)
+  }
+
+  made
+}
+
+// The yarn that the page opens with.
+pub const rose_garden = "aaaaabbbbcccccbbbbaaaaaddddddd"
+
+pub fn starting_at(cell: Int, yarn: Str) -> Text { yarn[cell..] + yarn[..cell] }

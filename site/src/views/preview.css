@@ -1,0 +1,43 @@
+.preview {
+  display: grid;
+  grid-template: auto minmax(0, 1fr) auto / minmax(0, 1fr);
+  gap: 0.75rem;
+  height: calc(100dvh - 7rem);
+  min-height: 30rem;
+}
+
+h2 {
+  font-size: 1.6rem;
+}
+
+.bed {
+  position: relative;
+  overflow: hidden;
+  border-radius: 1rem;
+  background: var(--bed);
+}
+
+#blanket {
+  display: block;
+  width: 100%;
+  height: 100%;
+}
+
+.figures {
+  display: flex;
+  flex-wrap: wrap;
+  justify-content: space-between;
+  gap: 0.5rem 1.5rem;
+  margin: 0;
+}
+
+dt,
+small {
+  color: var(--muted-foreground);
+  font: 0.8125rem var(--font-sans);
+}
+
+dd {
+  margin: 0;
+  font: 1.25rem var(--font-heading);
+}

@@ -1,0 +1,71 @@
+// The whole blanket, and the figures that describe it.
+import extra/zoomable { Zoomable }
+import ../project
+import ../rules/design { is_mirrored, look_of, makes_bands, step_of }
+import ../rules/fold { Fold }
+import ../rules/repeat { repeat_height }
+import ../rules/yarn { Yarn }
+import ./fabric { Fabric }
+
+pub view Preview() {
+  live plan = project.plan
+  live look = look_of(@plan.yarn, @plan.fold)
+
+  <section class="preview" aria-label="Your blanket">
+    <hgroup>
+      <h2 id="verdict">"{@look.label} at {@plan.fold.width} stitches"</h2>
+      <p id="reason">{reason(@plan.yarn, @plan.fold)}</p>
+    </hgroup>
+    <div class="bed">
+      <Zoomable label="Blanket preview" fills={true}><Picture/></Zoomable>
+    </div>
+    <dl class="figures">
+      <div>
+        <dt>"Repeats every"</dt>
+        <dd id="repeat-height">"{repeat_height(@plan.yarn, @plan.fold)} rows"</dd>
+      </div>
+      <div>
+        <dt>"Measures about"</dt>
+        <dd id="size">{@plan.size_in_inches()} " " <small>{@plan.size_in_centimeters()}</small></dd>
+      </div>
+      <div>
+        <dt>"Uses"</dt>
+        <dd id="yarn-used">
+          {@plan.fold.slots().ceil_div(@plan.yarn.size()).with_noun("repeat", "repeats")} " "
+          <small>"of yarn"</small>
+        </dd>
+      </div>
+    </dl>
+  </section>
+}
+
+view Picture() {
+  live fold = project.plan.fold
+  live row_height = project.plan.gauge.row_height()
+  live margin = @fold.turn + 2
+
+  <svg
+    id="blanket"
+    role="img"
+    aria-label="A blanket of {@fold.width} stitches by {@fold.rows} rows"
+    viewBox="{-@margin} -2 {@fold.width + 2 * @margin} {F64(@fold.rows) * @row_height + 4.0}"
+  >
+    <g transform="scale(1 {@row_height})">
+      <Fabric rows={project.blanket.rows()} palette={project.plan.palette}/>
+    </g>
+  </svg>
+}
+
+fn reason(yarn: Yarn, fold: Fold) -> Text {
+  if yarn.is_solid() {
+    return "This yarn is all one color. Paint a second to see it pool."
+  }
+
+  step = step_of(yarn, fold).abs().with_noun("stitch", "stitches")
+  match look_of(yarn, fold) {
+    :stripes if makes_bands(yarn, fold) => "The colors are long enough to fill whole rows."
+    :stripes => "Every second row is the same, so the colors stack in columns."
+    :diamonds => "The colors step {step} every two rows, and cross as the rows turn."
+    :scatter => "The colors jump {step} every two rows, too far to join up."
+  }
+}
