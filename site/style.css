@@ -17,6 +17,7 @@ body {
 h1,
 h2,
 h3 {
+  font-family: var(--font-heading);
   font-weight: 600;
   letter-spacing: 0;
 }
@@ -34,4 +35,71 @@ h3 {
   justify-content: space-between;
   gap: 0.75rem 2rem;
   margin-bottom: 1.25rem;
+}
+
+.planner {
+  display: grid;
+  grid-template-columns: minmax(0, 1fr) minmax(0, 1fr);
+  align-items: start;
+  gap: 1rem 2rem;
+  counter-reset: step;
+}
+
+.step {
+  --gap: 0.75rem;
+}
+
+.step > header {
+  display: flex;
+  flex-wrap: wrap;
+  align-items: center;
+  justify-content: space-between;
+  gap: 0.5rem 1rem;
+}
+
+.step h2 {
+  display: flex;
+  align-items: center;
+  gap: 0.6rem;
+  font-size: 1.3rem;
+}
+
+.step h2::before {
+  display: grid;
+  place-items: center;
+  width: 1.6rem;
+  height: 1.6rem;
+  border-radius: 50%;
+  background: var(--primary);
+  color: var(--primary-foreground);
+  font: 600 0.85rem var(--font-sans);
+  content: counter(step) / "";
+  counter-increment: step;
+}
+
+.hint {
+  color: var(--muted-foreground);
+}
+
+label.inline {
+  display: flex;
+  align-items: center;
+  gap: 0.5rem;
+  font-weight: normal;
+}
+
+label.inline input[inputmode="numeric"] {
+  width: 3.75rem;
+  text-align: center;
+}
+
+.swatch {
+  display: inline-block;
+  flex: none;
+  width: 0.9em;
+  height: 0.9em;
+  border-radius: 50%;
+  box-shadow: inset 0 0 0 1px #0003;
+  vertical-align: -0.1em;
+  print-color-adjust: exact;
 }

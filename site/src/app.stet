@@ -1,15 +1,60 @@
+import widgets/shortcuts
+import widgets/toasts
+import widgets/tooltips
+import ./project
+import ./rules/yarn { Shade, shade_count }
 import ./views/fabric { CrochetTexture }
+import ./views/painter { Painter }
+import ./views/pots
 import ./views/preview { Preview }
+import ./views/toolbar { Toolbar }
+
+type Command = undo | redo | dip(shade: Shade)
 
 view Page() {
-  <div class="page">
+  var listener = shortcuts.Listener()
+
+  <div
+    class="page"
+    on.keydown={if @listener.press(event, commands()) is some(command) { run(command) }}
+  >
     <header class="masthead">
       <hgroup>
         <h1>"Yarn Pooling"</h1>
         <p>"Find the blanket that's hiding in your variegated yarn."</p>
       </hgroup>
+      <Toolbar/>
     </header>
-    <main><Preview/></main>
+    <main class="planner">
+      <Painter/>
+      <Preview/>
+    </main>
     <CrochetTexture/>
+    <tooltips.Tooltips/>
+    <toasts.ToastList/>
   </div>
+}
+
+fn commands() -> List<shortcuts.Command<Command>> {
+  var all: List<shortcuts.Command<Command>> = [
+    shortcuts.Command { id: Command.undo, label: "Undo", keys: "mod+z" },
+    shortcuts.Command { id: Command.redo, label: "Redo", keys: "mod+shift+z" },
+  ]
+  for shade in 0..shade_count {
+    all.push(shortcuts.Command {
+      id: Command.dip(shade),
+      label: "Pot {shade + 1}",
+      keys: "{shade + 1}",
+    })
+  }
+
+  all
+}
+
+fn run(command: Command) {
+  match command {
+    :undo => project.go_back()
+    :redo => project.go_forward()
+    :dip(shade) => pots.dip(shade)
+  }
 }

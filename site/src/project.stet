@@ -1,5 +1,73 @@
-// The state of the page.
+// What's saved in the browser, and the history of changes to it.
+import json { Json }
+import storage
+import extra/undo
+import ./rules/plan { Plan }
 import ./rules/samples { Sample }
 
-pub live plan = Sample.rose_garden.plan()
+data Project { plan: Plan }
+Project is Json
+
+live saved = storage.slot(
+  "project",
+  Project { plan: Sample.rose_garden.plan() },
+  on.outside_change: forget_history(),
+)
+
+var history = undo.History<Project>.new(max_steps: 200)
+
+// A gesture is a stroke, a slide or a burst of typing, which is undone as one step.
+var before_gesture: Project? = none
+
+pub live plan = @saved.value.plan
 pub live blanket = @plan.blanket()
+
+live has_open_step = @before_gesture is some(before) and before != @saved.value
+pub live can_undo = @history.can_undo() or @has_open_step
+pub live can_redo = @history.can_redo() and not @has_open_step
+
+// Changes the plan as a step of its own.
+pub fn set_plan(next: Plan) { change(Project { ..@saved.value, plan: next }) }
+
+// Changes the plan as part of a gesture.
+pub fn adjust_plan(next: Plan) { adjust(Project { ..@saved.value, plan: next }) }
+
+pub fn end_gesture() {
+  if @before_gesture is some(before) and @has_open_step { @history.record(before) }
+  @before_gesture = none
+}
+
+pub fn cancel_gesture() {
+  if @before_gesture is some(before) { @saved.set(before) }
+  @before_gesture = none
+}
+
+pub fn go_back() {
+  end_gesture()
+  var project = copy @saved.value
+  if @history.undo(edit project) { @saved.set(project) }
+}
+
+pub fn go_forward() {
+  end_gesture()
+  var project = copy @saved.value
+  if @history.redo(edit project) { @saved.set(project) }
+}
+
+fn change(next: Project) {
+  end_gesture()
+  adjust(next)
+  end_gesture()
+}
+
+fn adjust(next: Project) {
+  if next == @saved.value { return }
+  if @before_gesture is none { @before_gesture = @saved.value }
+  @saved.set(next)
+}
+
+// Undoing past another tab's change would erase it.
+fn forget_history() {
+  @history.clear()
+  @before_gesture = none
+}

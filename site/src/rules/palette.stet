@@ -1,4 +1,5 @@
 // The paint pots: what each color is called, and what it looks like.
+import codec
 import json { Json }
 import ./yarn { Shade, shade_count }
 
@@ -10,6 +11,14 @@ pub Palette is Json
 
 pub fn dye(name: Str, rgb: u32) -> Dye {
   Dye { name, red: u8.wrap(rgb >> 16), green: u8.wrap(rgb >> 8), blue: u8.wrap(rgb) }
+}
+
+// The color as a color picker spells it, such as "#b23a5b".
+pub fn Dye.hex(self) -> Text { "#{codec.hex([@red, @green, @blue])}" }
+
+pub fn Dye.with_hex(self, hex: Str) -> Dye? {
+  [red, green, blue] = try codec.from_hex(try hex.strip_prefix("#")) else return none
+  Dye { name: @name, red, green, blue }
 }
 
 // Instructions need a word for every color, even while its name is blank.
