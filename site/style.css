@@ -39,10 +39,16 @@ h3 {
 
 .planner {
   display: grid;
-  grid-template-columns: minmax(0, 1fr) minmax(0, 1fr);
+  grid-template-columns: minmax(0, 1fr);
   align-items: start;
   gap: 1rem 2rem;
   counter-reset: step;
+}
+
+@media (width >= 56rem) {
+  .planner {
+    grid-template: auto auto auto 1fr / minmax(0, 1fr) minmax(0, 1fr);
+  }
 }
 
 .step {
@@ -88,9 +94,8 @@ label.inline {
   font-weight: normal;
 }
 
-label.inline input[inputmode="numeric"] {
-  width: 3.75rem;
-  text-align: center;
+label.inline input[type="number"] {
+  width: 4.5rem;
 }
 
 .swatch {

@@ -8,6 +8,7 @@ import ./views/painter { Painter }
 import ./views/pots
 import ./views/preview { Preview }
 import ./views/toolbar { Toolbar }
+import ./views/widths { Widths }
 
 type Command = undo | redo | dip(shade: Shade)
 
@@ -28,6 +29,7 @@ view Page() {
     <main class="planner">
       <Painter/>
       <Preview/>
+      <Widths/>
     </main>
     <CrochetTexture/>
     <tooltips.Tooltips/>

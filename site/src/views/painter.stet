@@ -19,7 +19,13 @@ pub view Painter() {
       <h2>"Paint one repeat"</h2>
       <label class="inline">
         "Stitches in the repeat"
-        <input inputmode="numeric" value={@size} on.change={set_yarn(resized(@yarn, value))}/>
+        <input
+          type="number"
+          min="1"
+          max={max_cells}
+          value={@size}
+          on.change={set_yarn(resized(@yarn, value))}
+        />
       </label>
     </header>
     <p class="hint">

@@ -41,3 +41,11 @@ dd {
   margin: 0;
   font: 1.25rem var(--font-heading);
 }
+
+@media (width >= 56rem) {
+  .preview {
+    position: sticky;
+    top: 1rem;
+    grid-area: 1 / 2 / span 4;
+  }
+}

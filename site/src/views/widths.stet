@@ -1,0 +1,172 @@
+// Every width, sorted by what it does with the yarn.
+import icons { Icon }
+import extra/data_table/pagination { Pagination }
+import widgets/tabs
+import ../project
+import ../rules/design { Look, is_mirrored, widths_that_make }
+import ../rules/fold { Fold, Turn, Width, max_turn, max_width, min_width }
+import ../rules/plan { Plan }
+import ./fabric { Stitches }
+
+const shelf_size = 10
+
+live yarn = project.plan.yarn
+live fold = project.plan.fold
+
+// Only the turn matters to the sorting, so choosing a width doesn't sort them again.
+live any_fold = Fold { width: min_width, turn: @fold.turn, rows: 1 }
+live sorted_widths = Look.all.map(look => widths_that_make(look, @yarn, @any_fold))
+
+pub view Widths() {
+  var look = Look.diamonds
+
+  <section class="card stack step">
+    <header>
+      <h2>"Pick a width"</h2>
+      <label class="inline">
+        "Turning uses"
+        <select value={@fold.turn} on.change={set_fold(Fold { ..@fold, turn: value })}>
+          <option value="0">"no yarn"</option>
+          for turn in 1..=max_turn {
+            <option value={turn}>{turn.with_noun("stitch", "stitches")}</option>
+          }
+        </select>
+      </label>
+    </header>
+    <Ruler/>
+    <tabs.Tabs
+      id="looks"
+      aria-label="Widths by look"
+      items={Look.all}
+      selected={@look}
+      on.select={@look = value}
+    >
+      view label(item) {
+        <span class="key {item.name}"></span>
+        "{item.label} " <small>{@sorted_widths[Int(item)].size}</small>
+      }
+    </tabs.Tabs>
+    <tabs.Panel id="looks"><Shelf key={@look} look={@look}/></tabs.Panel>
+  </section>
+}
+
+// A slider over a tick for each width, which is colored by its look.
+view Ruler() {
+  <div class="ruler">
+    <div class="slider">
+      <svg
+        viewBox="{min_width} 0 {max_width - min_width} 10"
+        preserveAspectRatio="none"
+        aria-hidden="true"
+      >
+        for look in Look.all {
+          <path class={look.name} d={ticks(@sorted_widths[Int(look)], look)}/>
+        }
+      </svg>
+      <input
+        type="range"
+        aria-label="Slide through the widths"
+        min={min_width}
+        max={max_width}
+        value={@fold.width}
+        on.input={project.adjust_plan(Plan {
+          ..project.plan,
+          fold: Fold { ..@fold, width: value },
+        })}
+        on.change={project.end_gesture()}
+      />
+    </div>
+    <label class="inline">
+      <input
+        type="number"
+        min={min_width}
+        max={max_width}
+        value={@fold.width}
+        on.change={set_width(value)}
+      />
+      "stitches wide"
+    </label>
+  </div>
+}
+
+fn ticks(widths: [Width], look: Look) -> Text {
+  height = if look == :scatter { 4 } else { 10 }
+  widths.map(width => "M{width} 10v-{height}").join("")
+}
+
+// A page of small blankets. It stays on the widths near the chosen one, until it's paged by hand.
+view Shelf(look: Look) {
+  var paged_to: Int? = none
+
+  live widths = @sorted_widths[Int(look)]
+  live chosen = @fold.width
+  live page_count = @widths.size.ceil_div(shelf_size)
+  live nearest_page = @widths.count(width => width < @chosen) / shelf_size + 1
+  live page = min(@paged_to else @nearest_page, @page_count)
+
+  task follow_the_width {
+    restart on @chosen
+
+    @paged_to = none
+  }
+
+  if @widths.is_empty() {
+    <p class="empty">{why_none(look)}</p>
+    return
+  }
+  <ul class="shelf">
+    for width in @widths[(@page - 1) * shelf_size..min(@page * shelf_size, @widths.size)] {
+      <li><Thumbnail width={width} shows_mirror={look == :diamonds}/></li>
+    }
+  </ul>
+  <div class="below">
+    <small class="muted">
+      if look == :diamonds {
+        <Icon name={icons.arrow_left_right}/> " Left and right edges match"
+      }
+    </small>
+    if @page_count > 1 {
+      <Pagination
+        label="More widths"
+        page={@page}
+        page_count={@page_count}
+        on.change={@paged_to = value}
+      />
+    }
+  </div>
+}
+
+view Thumbnail(width: Width, shows_mirror: Bool) {
+  live blanket = project.plan.blanket_for(Fold { ..@fold, width })
+  live row_height = project.plan.gauge.row_height()
+  live mirrors = shows_mirror and is_mirrored(@yarn, @blanket.fold)
+
+  <button
+    class="plain thumbnail"
+    aria-label={if @mirrors { "{width} stitches, edges match" } else { "{width} stitches" }}
+    aria-pressed={width == @fold.width}
+    on.click={set_width(width)}
+  >
+    <svg viewBox="0 0 {width} {F64(@fold.rows) * @row_height}" aria-hidden="true">
+      <g transform="scale(1 {@row_height})">
+        <Stitches rows={@blanket.rows()} palette={project.plan.palette}/>
+      </g>
+    </svg>
+    <span>
+      "{width}" if @mirrors { <Icon name={icons.arrow_left_right}/> }
+    </span>
+  </button>
+}
+
+fn why_none(look: Look) -> Text {
+  if @yarn.is_solid() { return "A yarn of one color looks the same at every width." }
+  match look {
+    :diamonds => "No width makes diamonds. They need colors that last a few stitches each."
+    :stripes => "No width makes stripes with this yarn."
+    :scatter => "No width scatters. This yarn pools whichever you pick."
+  }
+}
+
+fn set_width(width: Width) { set_fold(Fold { ..@fold, width }) }
+
+fn set_fold(next: Fold) { project.set_plan(Plan { ..project.plan, fold: next }) }

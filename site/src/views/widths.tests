@@ -1,0 +1,73 @@
+import test_tabs { BrowserTab, css, open_tab, role }
+import ../helpers { crochet, picture, rose_garden, starting_at, text_of }
+
+with test_tabs
+
+fn shelf(tab: BrowserTab) -> Text { text_of(tab, ".thumbnail") }
+
+// With 30 cells and a turn of 2, a width of 13, 28, 43 and so on makes stripes. A stitch either
+// side makes diamonds.
+test "the widths are sorted into three looks" {
+  tab = open_tab("/")
+  expect text_of(tab, "#looks [role=tab]") == "Diamonds 26|Stripes 13|Scatter 150"
+  expect shelf(tab) == "87|89|102|104|117|119|132|134|147|149"
+  expect tab.is_visible("119 stitches, edges match") and tab.is_visible("104 stitches")
+  tab.click(role(:tab, "Stripes 13"))
+  expect shelf(tab) == "13|28|43|58|73|88|103|118|133|148"
+  expect tab.attribute(css(".slider path.stripes"), "d")?.starts_with("M13 10v-10M28 10v-10M43 ")
+    == true
+  tab.click(role(:tab, "Scatter 150"))
+  expect shelf(tab) == "90|91|92|93|94|95|96|97|98|99"
+}
+
+test "a small blanket is the one that picking it gives" {
+  tab = open_tab("/")
+  small = picture(tab, ".shelf li:nth-of-type(3)")
+  tab.click("102 stitches")
+  expect text_of(tab, "#verdict") == "Diamonds at 102 stitches"
+  expect tab.value("stitches wide") == "102"
+
+  // The middle stitch is 45 * 104 + 51 = 4731 along, which is 21 cells into a repeat.
+  whole = crochet(starting_at(20, rose_garden), 102, 2, 91)
+  expect picture(tab, "#blanket") == whole
+  for row, line in whole {
+    expect small[row] == if row % 2 == 0 { line[2..] } else { line[..102] }
+  }
+}
+
+test "the yarn that's used in turning changes which widths work" {
+  tab = open_tab("/")
+  tab.type("Turning uses", "1 stitch")
+  expect text_of(tab, "#verdict") == "Stripes at 89 stitches"
+  expect text_of(tab, "#repeat-height") == "2 rows"
+  tab.type("Turning uses", "4 stitches")
+  expect text_of(tab, "#verdict") == "Scatter at 89 stitches"
+  expect text_of(tab, "#reason").starts_with("The colors jump 6 stitches")
+  expect text_of(tab, "#repeat-height") == "10 rows"
+}
+
+test "the shelf can be paged, and goes back to the width when that changes" {
+  tab = open_tab("/")
+  tab.click("Next page")
+  expect shelf(tab) == "162|164|177|179|192|194"
+  tab.type("Slide through the widths", "20")
+  expect shelf(tab).starts_with("12|14|27|29|")
+  tab.type("Slide through the widths", "200")
+  expect shelf(tab).ends_with("|194")
+  tab.click("Undo")
+  expect tab.value("stitches wide") == "20"
+}
+
+test "a width that's out of range is refused" {
+  tab = open_tab("/")
+  tab.type("stitches wide", each("11", "201", "-5", "8.5"))
+  tab.press("enter")
+  expect text_of(tab, "#verdict") == "Diamonds at 89 stitches"
+}
+
+test "an empty shelf says why" {
+  tab = open_tab("/")
+  tab.type("Stitches in the repeat", "4")
+  tab.press("enter")
+  expect tab.is_visible("A yarn of one color looks the same at every width.")
+}
