@@ -6,9 +6,6 @@
 import ./fold { Blanket, Fold, Width, max_width, min_width }
 import ./yarn { Cell, Run, Shade, Yarn, nearest_shift }
 
-// Any more than this, and the eye no longer joins the steps into a line.
-const widest_step = 4
-
 pub table Look | label: Str {
   diamonds     | "Diamonds"
   stripes      | "Stripes"
@@ -26,10 +23,16 @@ pub fn makes_bands(yarn: Yarn, fold: Fold) -> Bool {
 pub fn look_of(yarn: Yarn, fold: Fold) -> Look {
   step = step_of(yarn, fold)
   if step == 0 or makes_bands(yarn, fold) { return :stripes }
+  if joins_up(yarn, step.abs()) { :diamonds } else { :scatter }
+}
 
-  // A line only holds together if at least half its stitches sit above their own color.
-  if step.abs() <= widest_step and 2 * yarn.matches_after(step) >= yarn.size() { return :diamonds }
-  :scatter
+// Whether the eye joins steps of this size into diamonds. The limits were chosen by looking.
+fn joins_up(yarn: Yarn, step: Int) -> Bool {
+  colors_touch = step * yarn.runs().size <= yarn.size()
+
+  // Steps of up to two stitches climb steeply, and wider ones need more of them to read as a line.
+  fewest_steps = if step <= 2 { 4 } else { 7 }
+  colors_touch and step * fewest_steps <= yarn.period()
 }
 
 // Whether the design is its own mirror image, give or take a row. That takes rows of about a whole

@@ -29,6 +29,12 @@ test "colors that are too short to join up scatter" {
   expect look_of(yarn_of("abcdeabcdf"), fold_at(21)) == :scatter
 }
 
+test "a longer repeat can take wider steps" {
+  yarn = yarn_of("a".repeat(10) + "b".repeat(10) + "c".repeat(10))
+  expect [61, 62, 63].map(width => look_of(yarn, fold_at(width)))
+    == [:diamonds, :diamonds, :scatter]
+}
+
 test "colors that fill whole rows make bands" {
   yarn = yarn_of("a".repeat(30) + "b".repeat(30))
   expect look_of(yarn, fold_at(17)) == :stripes
@@ -45,7 +51,7 @@ test "each look is true of the rows themselves" (yarn: Yarn, width: Width, turn:
 
   if look_of(yarn, fold) == :diamonds {
     step = step_of(yarn, fold)
-    for stitch in 4..width - 4 {
+    for stitch in max(0, -step)..min(width, width - step) {
       expect rows[2].stitches[stitch] == rows[0].stitches[stitch + step]
     }
   }

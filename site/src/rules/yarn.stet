@@ -30,16 +30,6 @@ pub fn Yarn.shade_at(self, position: Int) -> Shade {
 
 pub fn Yarn.is_solid(self) -> Bool { @cells.all(shade => shade == @cells[0]) }
 
-// Counts the cells of one repeat that have the same color as the cell `shift` further on.
-pub fn Yarn.matches_after(self, shift: Int) -> Int {
-  var matches = 0
-  for cell in 0..@size() {
-    if @shade_at(cell + shift) == @shade_at(cell) { matches += 1 }
-  }
-
-  matches
-}
-
 pub fn Yarn.repeats_after(self, shift: Int) -> Bool {
   claim result == (every cell in 0..@size() { @dyed(cell + shift) == @dyed(cell) })
 

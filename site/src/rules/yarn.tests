@@ -31,5 +31,4 @@ test "runs spell out the stitches that they came from" (stitches: List<Shade>) {
 }
 
 expect runs_of(shades("")).is_empty()
-expect yarn_of("aaabbb").matches_after(1) == 4
 expect nearest_shift(23, 24) == -1 and nearest_shift(-47, 24) == 1 and nearest_shift(12, 24) == 12

@@ -5,24 +5,24 @@ with test_tabs
 
 fn shelf(tab: BrowserTab) -> Text { text_of(tab, ".thumbnail") }
 
-// With 30 cells and a turn of 2, a width of 13, 28, 43 and so on makes stripes. A stitch either
-// side makes diamonds.
+// With 30 cells and a turn of 2, a width of 13, 28, 43 and so on makes stripes. Up to two stitches
+// either side makes diamonds.
 test "the widths are sorted into three looks" {
   tab = open_tab("/")
-  expect text_of(tab, "#looks [role=tab]") == "Diamonds 26|Stripes 13|Scatter 150"
-  expect shelf(tab) == "87|89|102|104|117|119|132|134|147|149"
+  expect text_of(tab, "#looks [role=tab]") == "Diamonds 51|Stripes 13|Scatter 125"
+  expect shelf(tab) == "87|89|90|101|102|104|105|116|117|119"
   expect tab.is_visible("119 stitches, edges match") and tab.is_visible("104 stitches")
   tab.click(role(:tab, "Stripes 13"))
   expect shelf(tab) == "13|28|43|58|73|88|103|118|133|148"
   expect tab.attribute(css(".slider path.stripes"), "d")?.starts_with("M13 10v-10M28 10v-10M43 ")
     == true
-  tab.click(role(:tab, "Scatter 150"))
-  expect shelf(tab) == "90|91|92|93|94|95|96|97|98|99"
+  tab.click(role(:tab, "Scatter 125"))
+  expect shelf(tab) == "91|92|93|94|95|96|97|98|99|100"
 }
 
 test "a small blanket is the one that picking it gives" {
   tab = open_tab("/")
-  small = picture(tab, ".shelf li:nth-of-type(3)")
+  small = picture(tab, ".shelf li:nth-of-type(5)")
   tab.click("102 stitches")
   expect text_of(tab, "#verdict") == "Diamonds at 102 stitches"
   expect tab.value("stitches wide") == "102"
@@ -49,11 +49,11 @@ test "the yarn that's used in turning changes which widths work" {
 test "the shelf can be paged, and goes back to the width when that changes" {
   tab = open_tab("/")
   tab.click("Next page")
-  expect shelf(tab) == "162|164|177|179|192|194"
+  expect shelf(tab) == "120|131|132|134|135|146|147|149|150|161"
   tab.type("Slide through the widths", "20")
-  expect shelf(tab).starts_with("12|14|27|29|")
+  expect shelf(tab).starts_with("12|14|15|26|")
   tab.type("Slide through the widths", "200")
-  expect shelf(tab).ends_with("|194")
+  expect shelf(tab) == "195"
   tab.click("Undo")
   expect tab.value("stitches wide") == "20"
 }
