@@ -87,6 +87,12 @@ h3 {
   color: var(--muted-foreground);
 }
 
+.note {
+  padding: 0.6rem 0.8rem;
+  border-radius: var(--radius);
+  background: light-dark(#fdf1d7, #3b3120);
+}
+
 label.inline {
   display: flex;
   align-items: center;

@@ -3,6 +3,7 @@ import widgets/toasts
 import widgets/tooltips
 import ./project
 import ./rules/yarn { Shade, shade_count }
+import ./views/centering { Centering }
 import ./views/fabric { CrochetTexture }
 import ./views/painter { Painter }
 import ./views/pots
@@ -30,6 +31,7 @@ view Page() {
       <Painter/>
       <Preview/>
       <Widths/>
+      <Centering/>
     </main>
     <CrochetTexture/>
     <tooltips.Tooltips/>

@@ -2,6 +2,7 @@
 import json { Json }
 import storage
 import extra/undo
+import ./rules/fold { Fold }
 import ./rules/plan { Plan }
 import ./rules/samples { Sample }
 
@@ -28,6 +29,8 @@ pub live can_redo = @history.can_redo() and not @has_open_step
 
 // Changes the plan as a step of its own.
 pub fn set_plan(next: Plan) { change(Project { ..@saved.value, plan: next }) }
+
+pub fn set_fold(fold: Fold) { set_plan(Plan { ..@plan, fold }) }
 
 // Changes the plan as part of a gesture.
 pub fn adjust_plan(next: Plan) { adjust(Project { ..@saved.value, plan: next }) }

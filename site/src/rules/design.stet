@@ -56,6 +56,13 @@ pub fn widths_that_make(look: Look, yarn: Yarn, fold: Fold) -> List<Width> {
   widths
 }
 
+// Of the mirrored widths that make the tallest diamonds, this is the nearest to the fold's own.
+pub fn nearest_mirrored_diamonds(yarn: Yarn, fold: Fold) -> Width? {
+  widths_that_make(:diamonds, yarn, fold)
+    .filter(width => is_mirrored(yarn, Fold { ..fold, width }))
+    .min_by(width => (step_of(yarn, Fold { ..fold, width }).abs(), (width - fold.width).abs()))
+}
+
 // The longest run of a color, or of any color if the yarn has none of that one.
 pub fn feature_run(yarn: Yarn, shade: Shade) -> Run {
   yarn.runs().max_by(run => (run.shade == shade, run.length)) else panic("a yarn has a run")

@@ -29,6 +29,17 @@ pub fn Plan.blanket_for(self, fold: Fold) -> Blanket {
   Blanket { yarn: @yarn, fold, start }
 }
 
+// Tells someone who has the yarn in her hand where the first stitch comes.
+pub fn Plan.how_to_start(self) -> Text {
+  if @yarn.is_solid() { return "Start row 1 anywhere." }
+  start = @blanket().start
+  run = @yarn.run_at(start)
+  end = run.from + run.length
+  left = (end - start).with_noun("stitch", "stitches")
+  (first, second) = (@palette.name(run.shade), @palette.name(@yarn.shade_at(end)))
+  "Start row 1 at cell {start + 1}, with {left} of {first} left before {second}."
+}
+
 // The height of a row, where a stitch is 1 wide.
 pub fn Gauge.row_height(self) -> F64 { F64(@stitches) / F64(@rows) }
 

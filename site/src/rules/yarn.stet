@@ -17,6 +17,8 @@ pub Yarn is Json
 // A stretch of one color.
 pub data Run { shade: Shade, from: Int, length: Int }
 
+pub fn all_shades() -> List<Shade> { List.filled_by(shade_count, shade => Shade(shade)) }
+
 pub fn Yarn.size(self) -> Int { @cells.size }
 
 // What the claims mean by the yarn's color at a position, however far along that is.
@@ -29,6 +31,9 @@ pub fn Yarn.shade_at(self, position: Int) -> Shade {
 }
 
 pub fn Yarn.is_solid(self) -> Bool { @cells.all(shade => shade == @cells[0]) }
+
+// The colors that the yarn has, in the order of their pots.
+pub fn Yarn.shades(self) -> List<Shade> { all_shades().filter(shade => @cells.has(shade)) }
 
 pub fn Yarn.repeats_after(self, shift: Int) -> Bool {
   claim result == (every cell in 0..@size() { @dyed(cell + shift) == @dyed(cell) })

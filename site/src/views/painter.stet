@@ -4,7 +4,7 @@ import ../project
 import ../rules/painting { RepeatSize, lengthened, resized, shortened }
 import ../rules/palette { Dye }
 import ../rules/plan { Plan }
-import ../rules/yarn { Shade, Yarn, max_cells, runs_of, shade_count }
+import ../rules/yarn { Yarn, all_shades, max_cells, runs_of }
 import ./pots { Pots, Swatch }
 import ./strand { Strand }
 
@@ -32,7 +32,7 @@ pub view Painter() {
       "Crochet a test row, and paint a cell for each stitch until the colors come round again."
     </p>
     <div class="brushes">
-      <Pots palette={@palette} shades={List.filled_by(shade_count, shade => Shade(shade))}/>
+      <Pots palette={@palette} shades={all_shades()}/>
       <PotEditor key={pots.brush}/>
     </div>
     <Strand/>

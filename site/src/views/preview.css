@@ -23,6 +23,10 @@ h2 {
   height: 100%;
 }
 
+.middle {
+  fill: #fff9;
+}
+
 .figures {
   display: flex;
   flex-wrap: wrap;

@@ -1,8 +1,8 @@
 // The whole blanket, and the figures that describe it.
 import extra/zoomable { Zoomable }
 import ../project
-import ../rules/design { is_mirrored, look_of, makes_bands, step_of }
-import ../rules/fold { Fold }
+import ../rules/design { look_of, makes_bands, step_of }
+import ../rules/fold { Fold, is_leftward }
 import ../rules/repeat { repeat_height }
 import ../rules/yarn { Yarn }
 import ./fabric { Fabric }
@@ -42,18 +42,31 @@ pub view Preview() {
 view Picture() {
   live fold = project.plan.fold
   live row_height = project.plan.gauge.row_height()
-  live margin = @fold.turn + 2
+  live margin = @fold.turn + 3
 
   <svg
     id="blanket"
     role="img"
     aria-label="A blanket of {@fold.width} stitches by {@fold.rows} rows"
-    viewBox="{-@margin} -2 {@fold.width + 2 * @margin} {F64(@fold.rows) * @row_height + 4.0}"
+    viewBox="{-@margin} {-3.0 * @row_height} {@fold.width + 2 * @margin} {F64(@fold.rows + 6) * @row_height}"
   >
     <g transform="scale(1 {@row_height})">
       <Fabric rows={project.blanket.rows()} palette={project.plan.palette}/>
+      <path class="middle" d={middle_marks(@fold)}/>
     </g>
   </svg>
+}
+
+// Four arrowheads outside the edges point at the middle stitch of the middle row.
+fn middle_marks(fold: Fold) -> Text {
+  row = fold.rows / 2
+  stitch = fold.width / 2
+  x = F64(if is_leftward(row) { fold.width - 1 - stitch } else { stitch }) + 0.5
+  y = F64(fold.rows - row) - 0.5
+  "M{x} -0.4l-1 -1.4h2z"
+    + "M{x} {fold.rows}.4l-1 1.4h2z"
+    + "M-{fold.turn}.4 {y}l-1.4 -1v2z"
+    + "M{fold.width + fold.turn}.4 {y}l1.4 -1v2z"
 }
 
 fn reason(yarn: Yarn, fold: Fold) -> Text {

@@ -20,3 +20,17 @@
   box-shadow: inset 0 0 0 1px #0002;
   cursor: crosshair;
 }
+
+.cell.first::after {
+  position: absolute;
+  inset: auto 50% -0.45rem auto;
+  padding: 0 0.2rem;
+  border-radius: 0.25rem;
+  background: var(--foreground);
+  color: var(--background);
+  font-size: 0.625rem;
+  line-height: 1.3;
+  translate: 50%;
+  z-index: 1;
+  content: "start";
+}

@@ -65,6 +65,7 @@ pub view Strand() {
       <button
         id="cell-{cell}"
         class="plain cell"
+        class.first={cell == project.blanket.start}
         aria-label="Cell {cell + 1}, {project.plan.palette.name(shade)}"
         tabindex={if cell == @tab_stop { 0 } else { -1 }}
         style.background-color="rgb({dye.red} {dye.green} {dye.blue})"

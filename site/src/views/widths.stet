@@ -25,7 +25,7 @@ pub view Widths() {
       <h2>"Pick a width"</h2>
       <label class="inline">
         "Turning uses"
-        <select value={@fold.turn} on.change={set_fold(Fold { ..@fold, turn: value })}>
+        <select value={@fold.turn} on.change={project.set_fold(Fold { ..@fold, turn: value })}>
           <option value="0">"no yarn"</option>
           for turn in 1..=max_turn {
             <option value={turn}>{turn.with_noun("stitch", "stitches")}</option>
@@ -167,6 +167,4 @@ fn why_none(look: Look) -> Text {
   }
 }
 
-fn set_width(width: Width) { set_fold(Fold { ..@fold, width }) }
-
-fn set_fold(next: Fold) { project.set_plan(Plan { ..project.plan, fold: next }) }
+fn set_width(width: Width) { project.set_fold(Fold { ..@fold, width }) }
