@@ -37,6 +37,10 @@ h3 {
   margin-bottom: 1.25rem;
 }
 
+.masthead [role="tab"] {
+  font-size: 1rem;
+}
+
 .planner {
   display: grid;
   grid-template-columns: minmax(0, 1fr);
@@ -53,9 +57,12 @@ h3 {
 
 .step {
   --gap: 0.75rem;
+  padding: 1.25rem;
+  border: 1px solid var(--border);
 }
 
 .step > header {
+  margin: 0;
   display: flex;
   flex-wrap: wrap;
   align-items: center;
@@ -70,7 +77,7 @@ h3 {
   font-size: 1.3rem;
 }
 
-.step h2::before {
+.planner .step h2::before {
   display: grid;
   place-items: center;
   width: 1.6rem;
@@ -113,4 +120,20 @@ label.inline input[type="number"] {
   box-shadow: inset 0 0 0 1px #0003;
   vertical-align: -0.1em;
   print-color-adjust: exact;
+}
+
+ol.rows {
+  margin: 0;
+  padding: 0;
+  list-style: none;
+}
+
+@media print {
+  body {
+    background: none;
+  }
+
+  .page .screen-only {
+    display: none;
+  }
 }

@@ -1,4 +1,5 @@
 import widgets/shortcuts
+import widgets/tabs
 import widgets/toasts
 import widgets/tooltips
 import ./project
@@ -6,14 +7,21 @@ import ./rules/yarn { Shade, shade_count }
 import ./views/centering { Centering }
 import ./views/fabric { CrochetTexture }
 import ./views/painter { Painter }
+import ./views/pattern { Pattern }
 import ./views/pots
 import ./views/preview { Preview }
 import ./views/toolbar { Toolbar }
 import ./views/widths { Widths }
 
+table Stage | label: Str {
+  planning  | "Plan"
+  pattern   | "Row by row"
+}
+
 type Command = undo | redo | dip(shade: Shade)
 
 view Page() {
+  var stage = Stage.planning
   var listener = shortcuts.Listener()
 
   <div
@@ -25,17 +33,38 @@ view Page() {
         <h1>"Yarn Pooling"</h1>
         <p>"Find the blanket that's hiding in your variegated yarn."</p>
       </hgroup>
+      <tabs.Tabs
+        id="stages"
+        class="screen-only"
+        aria-label="Stages"
+        items={Stage.all}
+        selected={@stage}
+        on.select={@stage = value}
+      >
+        view label(item) { {item.label} }
+      </tabs.Tabs>
       <Toolbar/>
     </header>
-    <main class="planner">
-      <Painter/>
-      <Preview/>
-      <Widths/>
-      <Centering/>
+    <main>
+      <tabs.Panel id="stages">
+        match @stage {
+          :planning => <Planner/>
+          :pattern => <Pattern/>
+        }
+      </tabs.Panel>
     </main>
     <CrochetTexture/>
     <tooltips.Tooltips/>
     <toasts.ToastList/>
+  </div>
+}
+
+view Planner() {
+  <div class="planner">
+    <Painter/>
+    <Preview/>
+    <Widths/>
+    <Centering/>
   </div>
 }
 

@@ -9,7 +9,7 @@ import ../rules/yarn { Shade, Yarn }
 import ./pots { Swatch }
 
 pub view Toolbar() {
-  <div class="row toolbar">
+  <div class="row toolbar screen-only">
     <menus.Menu>
       view label() { "Yarns" <Icon name={icons.chevron_down}/> }
       for sample in Sample.all {

@@ -1,0 +1,33 @@
+import test_tabs { css, open_tab }
+import ../helpers { crochet, picture, rose_garden, starting_at, text_of }
+
+with test_tabs
+
+test "the pattern spells out one repeat of rows, with their turns" {
+  tab = open_tab("/")
+  tab.type("stitches wide", "14")
+  tab.press("enter")
+  tab.click("Row by row")
+
+  // The middle stitch is 45 * 16 + 7 = 727 along, which is 7 cells into a repeat.
+  rows = tab.texts(css(".written"))
+  expect rows.size == 30
+  expect rows[0] == "Row 1 ← 1 Cream 4 Blush 5 Berry 4 Blush turn with 2 Cream 14 sts"
+  expect rows[1] == "Row 2 → 3 Cream 7 Sage 4 Cream turn with 1 Cream 1 Blush 14 sts"
+  expect picture(tab, "#one-repeat") == crochet(starting_at(4, rose_garden), 14, 2, 30)
+}
+
+test "the directions add up to the blanket's length" {
+  (rows, written, ending) = each(
+    (91, 30, "Work these 30 rows 3 times, and then row 1 once more."),
+    (60, 30, "Work these 30 rows 2 times."),
+    (47, 30, "Work these 30 rows once, and then rows 1 to 17."),
+    (8, 8, "Finish after row 8."),
+  )
+  tab = open_tab("/")
+  tab.type("rows long", "{rows}")
+  tab.press("enter")
+  tab.click("Row by row")
+  expect text_of(tab, "#directions").ends_with(ending)
+  expect tab.count(css(".written")) == written
+}
