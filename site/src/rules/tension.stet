@@ -10,7 +10,10 @@ import ./yarn { Shade, Yarn }
 // The colors that were brushed in, by slot.
 pub type Marks = Map<Int, Shade>
 
-const out_of_reach = 1_000_000_000
+// A slip costs 1 for each stitch. Ignoring a mark costs more than a whole blanket of slips, so it's
+// only done where the mark is at odds with the yarn, or with other marks.
+const cost_of_ignoring = 10_000_000
+const out_of_reach = 1_000_000_000_000
 
 // The cheapest ways to be at each cell of the repeat, and how far the yarn last moved to get there.
 data Ways { costs: List<Int>, moves: List<u8> }
@@ -81,10 +84,8 @@ fn advance(costs: [Int], slips: [u8]) -> Ways {
   ways
 }
 
-// Slipping by half a repeat reaches any color, so a mark is only ignored where it's at odds with
-// other marks, or with the yarn.
 fn charge_for_ignoring(edit costs: List<Int>, yarn: Yarn, mark: Shade) {
   for cell, shade in yarn.cells {
-    if shade != mark { costs[cell] += yarn.size() / 2 + 1 }
+    if shade != mark { costs[cell] += cost_of_ignoring }
   }
 }

@@ -1,0 +1,134 @@
+// The blanket that's on the hook, and what its brushed stitches say about it.
+import json { Json }
+import ./fold { Blanket, Fold, Row, RowCount }
+import ./plan { Plan }
+import ./recovery { Recovery, lead_at, recover, rows_at }
+import ./tension { Marks, follow_marks }
+import ./yarn { Shade, runs_of }
+
+// It has its own copy of the plan, so that trying other widths doesn't disturb it.
+pub data Work { plan: Plan, rows_done: RowCount, marks: Marks } where rows_done <= plan.fold.rows
+pub Work is Json
+
+// A color that fills the slots `from..to`, which is `extra` more than the yarn's painted length.
+pub data Change { shade: Shade, from: Int, to: Int, painted: Int, extra: Int }
+
+pub data Review {
+  // The whole blanket, if the rest of it is worked evenly.
+  carried_on: List<Row>,
+  recovery: Recovery,
+  // How early the colors are at the end of each finished row.
+  leads: List<Int>,
+  slips: List<Change>,
+  fixes: List<Change>,
+  // The slots whose marks couldn't be explained.
+  strays: List<Int>,
+}
+
+const first_rows_done = 8
+
+pub fn Work.begin(plan: Plan) -> Work {
+  Work { plan, rows_done: min(first_rows_done, plan.fold.rows), marks: Marks() }
+}
+
+pub fn Work.slots_done(self) -> Int { @rows_done * @plan.fold.stride() }
+
+// Whether the marks would fall on the same stitches under another plan.
+pub fn Work.fits(self, plan: Plan) -> Bool {
+  plan.fold.width == @plan.fold.width and plan.fold.turn == @plan.fold.turn
+}
+
+pub fn Work.moved_to(self, plan: Plan) -> Work {
+  if not @fits(plan) { return Work.begin(plan) }
+  Work { plan, rows_done: min(@rows_done, plan.fold.rows), marks: @marks }
+}
+
+pub fn Work.review(self) -> Review {
+  blanket = @plan.blanket()
+  done = @slots_done()
+  var positions = follow_marks(blanket, @marks, done)
+  recovery = recover(blanket, positions)
+  changes = changes_in(blanket, recovery.positions)
+  strays = @marks.keys().filter(slot => {
+    0 <= slot < done and @marks.get(slot) != blanket.yarn.shade_at(positions[slot])
+  })
+
+  for slot in done..blanket.fold.slots() { positions.push(positions[slot - 1] + 1) }
+
+  stride = blanket.fold.stride()
+  Review {
+    carried_on: rows_at(blanket, positions),
+    leads: List.filled_by(@rows_done, row => lead_at(blanket, positions, (row + 1) * stride - 1)),
+    slips: changes.filter(change => change.from < done),
+    fixes: changes.filter(change => change.from >= done),
+    strays: strays.sorted(),
+    recovery,
+  }
+}
+
+// Finds each color that takes a different number of slots from the cells that it uses.
+fn changes_in(blanket: Blanket, positions: [Int]) -> List<Change> {
+  // The very first stitch can slip, so this begins one slot before it.
+  strand = [blanket.start - 1] + positions
+  runs_of(strand.map(position => blanket.yarn.shade_at(position))).filter_map(run => {
+    to = run.from + run.length
+    cells_used = (strand.get(to) else strand[to - 1] + 1) - strand[run.from]
+    if cells_used == run.length { return none }
+    painted = blanket.yarn.run_at(strand[run.from]).length
+    Change {
+      shade: run.shade,
+      from: run.from - 1,
+      to: to - 1,
+      painted,
+      extra: run.length - cells_used,
+    }
+  })
+}
+
+// The first slot whose color is different because of this change.
+pub fn Change.shows_at(self) -> Int { min(@to, @to - @extra) }
+
+pub fn Review.lead(self) -> Int { @leads.last() else 0 }
+
+// How many rows will be finished when the last fix has been seen through.
+pub fn Review.rows_after_fixes(self, fold: Fold) -> Int? {
+  last = try @fixes.last()
+  min(last.to / fold.stride() + 1, fold.rows)
+}
+
+// Records that the recovery was worked just as it was written.
+pub fn Work.after_recovery(self) -> Work {
+  review = @review()
+  rows_done = review.rows_after_fixes(@plan.fold) else return self
+  shades = review.recovery.positions.map(position => @plan.yarn.shade_at(position))
+  var work = Work { ..self, rows_done }
+  work.marks.retain((slot, _) => slot < @slots_done())
+  work.mark_edges(shades, @slots_done(), work.slots_done())
+
+  // The new marks can make another reading of the old rows cheaper, and then those are marked too.
+  if work.review().carried_on != review.recovery.rows { work.mark_edges(shades, 0, @slots_done()) }
+  work
+}
+
+// Marks the first and last slot of each color.
+fn Work.mark_edges(edit self, shades: [Shade], from: Int, to: Int) {
+  for slot in from..to {
+    is_edge = shades.get(slot - 1) != shades[slot] or shades.get(slot + 1) != shades[slot]
+    if is_edge { @marks[slot] = shades[slot] }
+  }
+}
+
+// Some tight crochet to look at: in three of the rows, one color lasts a stitch too long.
+pub fn Work.example(plan: Plan) -> Work {
+  var work = Work.begin(plan)
+  blanket = plan.blanket()
+  for row in [2, 4, 5] {
+    shades = follow_marks(blanket, work.marks, work.slots_done()).map(at => plan.yarn.shade_at(at))
+    middle = row * plan.fold.stride() + plan.fold.width / 2
+    if runs_of(shades).first_where(run => run.from >= middle) is some(run) {
+      work.marks[run.from] = shades[run.from - 1]
+    }
+  }
+
+  work
+}

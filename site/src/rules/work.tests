@@ -1,0 +1,87 @@
+import ./helpers { spell, yarn_of }
+import ./samples { Sample }
+
+// The rows begin aaabbbcccaaa|b, bbcccaaabbbc|c and caaabbbcccaa|a, with their turns after the
+// bars.
+fn small_plan(rows: Int = 6) -> Plan {
+  fold = Fold { width: 12, turn: 1, rows }
+  Plan { ..Sample.sherbet.plan(), yarn: yarn_of("aaabbbccc"), fold, start: :at(0) }
+}
+
+fn work_with(marks: [(Int, Shade)], rows_done: Int = 2) -> Work {
+  Work { plan: small_plan(), rows_done, marks: Map.of(marks, mark => mark) }
+}
+
+test "work with no marks is on its plan" {
+  review = work_with([]).review()
+  expect review.carried_on == small_plan().blanket().rows()
+  expect review.leads == [0, 0] and review.slips.is_empty() and review.fixes.is_empty()
+}
+
+test "a long color is found, and the next new color is cut to make up for it" {
+  review = work_with([(18, 2)]).review()
+  expect review.slips == [Change { shade: 2, from: 15, to: 19, painted: 3, extra: 1 }]
+  expect review.slips[0].shows_at() == 18 and review.leads == [0, -1]
+  expect review.fixes == [Change { shade: 0, from: 28, to: 30, painted: 3, extra: -1 }]
+  expect spell(review.carried_on[2].stitches) == "ccaaabbbccca"
+  expect spell(review.recovery.rows[2].stitches) == "ccaabbbcccaa"
+  expect review.recovery.back_on_plan == 3
+}
+
+test "slips that cancel out need no recovery" {
+  review = work_with([(3, 0), (18, 0)]).review()
+  expect review.slips.map(slip => (slip.shade, slip.extra, slip.shows_at()))
+    == [(0, 1, 3), (2, -1, 18)]
+  expect review.leads == [-1, 0] and review.fixes.is_empty()
+}
+
+test "only marks in finished rows can be strays" {
+  expect work_with([(30, 7), (20, 7), (4, 7)]).review().strays == [4, 20]
+}
+
+test "marks move to a new plan only if its rows are the same length" {
+  work = work_with([(3, 0)], rows_done: 5)
+  expect work.moved_to(small_plan(rows: 3))
+    == Work { plan: small_plan(rows: 3), rows_done: 3, marks: work.marks }
+  expect work.moved_to(Sample.sherbet.plan()).marks.is_empty()
+}
+
+test "the example has three tight colors" (sample: Sample) {
+  review = Work.example(sample.plan()).review()
+  expect review.slips.map(slip => slip.extra) == [1, 1, 1] and review.lead() == -3
+}
+
+type Length = Int where 1 <= it <= 9
+
+test "a recovery that's been worked leaves nothing to recover" (
+  lengths: [Length; 4],
+  marks: List<(u8, u8)>,
+  turn: u8,
+) {
+  letters = List.filled_by(4, at => ["a", "b", "c", "b"][at].repeat(lengths[at])).join("")
+  fold = Fold { width: 17, turn: Int(turn) % 5, rows: 60 }
+  plan = Plan { ..small_plan(), yarn: yarn_of(letters), fold }
+  work = Work {
+    plan,
+    rows_done: 3,
+    marks: Map.of(marks, ((slot, shade)) => (Int(slot), Shade(shade % 3))),
+  }
+
+  before = work.review()
+  expect before.fixes.sum(fix => fix.extra) == before.lead() or lengths.all(length => length == 1)
+
+  after = work.after_recovery().review()
+  expect after.lead() == 0 and after.fixes.is_empty()
+  expect after.carried_on == before.recovery.rows
+}
+
+test "working a recovery doesn't change how the earlier rows are read" {
+  plan = Plan {
+    ..small_plan(),
+    yarn: yarn_of("aabbccbb"),
+    fold: Fold { width: 17, turn: 1, rows: 9 },
+  }
+
+  work = Work { plan, rows_done: 3, marks: Map.of([10, 7, 3], slot => (slot, Shade(0))) }
+  expect work.after_recovery().review().carried_on == work.review().recovery.rows
+}
