@@ -10,6 +10,7 @@
   --bed: #3a3236;
 }
 
+:root,
 body {
   background: var(--paper);
 }
@@ -129,6 +130,7 @@ ol.rows {
 }
 
 @media print {
+  :root,
   body {
     background: none;
   }

@@ -10,12 +10,14 @@ import ./views/painter { Painter }
 import ./views/pattern { Pattern }
 import ./views/pots
 import ./views/preview { Preview }
+import ./views/tension { Tension }
 import ./views/toolbar { Toolbar }
 import ./views/widths { Widths }
 
 table Stage | label: Str {
   planning  | "Plan"
   pattern   | "Row by row"
+  tension   | "Check my tension"
 }
 
 type Command = undo | redo | dip(shade: Shade)
@@ -50,6 +52,7 @@ view Page() {
         match @stage {
           :planning => <Planner/>
           :pattern => <Pattern/>
+          :tension => <Tension/>
         }
       </tabs.Panel>
     </main>

@@ -1,6 +1,6 @@
 // Reads drawings back from the page. A picture is a list of rows from the bottom up, each spelled
 // from left to right, where "a" is the first paint pot.
-import test_tabs { BrowserTab, css }
+import test_tabs { BrowserTab, css, open_tab }
 
 pub fn text_of(tab: BrowserTab, selector: Str) -> Text { tab.texts(css(selector)).join("|") }
 
@@ -45,3 +45,24 @@ pub fn crochet(strand: Str, width: Int, turn: Int, rows: Int) -> List<Text> {
 pub const rose_garden = "aaaaabbbbcccccbbbbaaaaaddddddd"
 
 pub fn starting_at(cell: Int, yarn: Str) -> Text { yarn[cell..] + yarn[..cell] }
+
+// Opens the tension chart on a blanket that's 14 stitches wide, with two rows finished. Its rows
+// begin "abbbbcccccbbbb" and "aaadddddddaaaa", and they turn with "aa" and "ab".
+pub fn open_small_chart() -> BrowserTab {
+  tab = open_tab("/")
+  tab.type("stitches wide", "14")
+  tab.press("enter")
+  tab.click("Check my tension")
+  tab.type("Rows finished", "2")
+  tab.press("enter")
+  tab
+}
+
+// Brushes a stitch of the small chart's second row, or its turn, with the keys.
+pub fn brush_second_row(tab: BrowserTab, stitch: Int, color: Str) {
+  tab.click("Paint with {color}")
+  tab.focus(css(".scroller"))
+  for _ in 0..17 { tab.press("left") }
+  for _ in 1..stitch { tab.press("right") }
+  tab.press("enter")
+}

@@ -5,8 +5,10 @@ import extra/undo
 import ./rules/fold { Fold }
 import ./rules/plan { Plan }
 import ./rules/samples { Sample }
+import ./rules/work { Work }
 
-data Project { plan: Plan }
+// There's no work until a row has been counted or a stitch brushed.
+data Project { plan: Plan, work: Work? = none }
 Project is Json
 
 live saved = storage.slot(
@@ -22,6 +24,7 @@ var before_gesture: Project? = none
 
 pub live plan = @saved.value.plan
 pub live blanket = @plan.blanket()
+pub live work = @saved.value.work else Work.begin(@plan)
 
 live has_open_step = @before_gesture is some(before) and before != @saved.value
 pub live can_undo = @history.can_undo() or @has_open_step
@@ -34,6 +37,12 @@ pub fn set_fold(fold: Fold) { set_plan(Plan { ..@plan, fold }) }
 
 // Changes the plan as part of a gesture.
 pub fn adjust_plan(next: Plan) { adjust(Project { ..@saved.value, plan: next }) }
+
+pub fn set_work(next: Work) { change(Project { ..@saved.value, work: next }) }
+
+pub fn adjust_work(next: Work) { adjust(Project { ..@saved.value, work: next }) }
+
+pub fn start_work_over() { change(Project { ..@saved.value, work: none }) }
 
 pub fn end_gesture() {
   if @before_gesture is some(before) and @has_open_step { @history.record(before) }

@@ -27,6 +27,28 @@ pub fn Fold.slots(self) -> Int { @rows * @stride() }
 // The first row is worked from right to left, as in a crochet chart.
 pub fn is_leftward(row: Int) -> Bool { row % 2 == 0 }
 
+pub fn Fold.row_of(self, slot: Int) -> Int { slot / @stride() }
+
+// Columns count from the left edge. A turn is beyond the edge at which its row ends.
+pub fn Fold.column_of(self, slot: Int) -> Int {
+  along = slot % @stride()
+  if is_leftward(@row_of(slot)) { @width - 1 - along } else { along }
+}
+
+pub fn Fold.slot_at(self, row: Int, column: Int) -> Int? {
+  require row >= 0
+  claim if result is some(slot) { @row_of(slot) == row and @column_of(slot) == column }
+
+  along = if is_leftward(row) { @width - 1 - column } else { column }
+  if 0 <= along < @stride() { row * @stride() + along } else { none }
+}
+
+// Names a slot as a crocheter counts it.
+pub fn Fold.place_of(self, slot: Int) -> Text {
+  along = slot % @stride()
+  "Row {@row_of(slot) + 1}, " + if along < @width { "stitch {along + 1}" } else { "in the turn" }
+}
+
 // Lays a strand into rows. Whatever its colors are, each row gets the same number of stitches.
 pub fn Fold.lay(self, strand: [Shade]) -> List<Row> {
   require strand.size == @slots()

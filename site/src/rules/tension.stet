@@ -64,7 +64,7 @@ fn slip_from(yarn: Yarn, cell: Int) -> u8 {
   if left == 1 { 0 } else { u8(left) }
 }
 
-// A slip wins a tie, so that it's put as late as the marks allow, next to the one that shows it.
+// The larger slip wins a tie, so that slipping is put as late as the marks allow.
 fn advance(costs: [Int], slips: [u8]) -> Ways {
   size = costs.size
   var ways = Ways {
@@ -74,8 +74,8 @@ fn advance(costs: [Int], slips: [u8]) -> Ways {
 
   for cell, slip in slips {
     to = (cell + Int(slip)) % size
-    cost = costs[cell] + (Int(slip) - 1).abs()
-    if cost <= ways.costs[to] {
+    cost = costs[cell] + cost_of(slip)
+    if (cost, -cost_of(slip)) < (ways.costs[to], -cost_of(ways.moves[to])) {
       ways.costs[to] = cost
       ways.moves[to] = slip
     }
@@ -83,6 +83,8 @@ fn advance(costs: [Int], slips: [u8]) -> Ways {
 
   ways
 }
+
+fn cost_of(move: u8) -> Int { (Int(move) - 1).abs() }
 
 fn charge_for_ignoring(edit costs: List<Int>, yarn: Yarn, mark: Shade) {
   for cell, shade in yarn.cells {

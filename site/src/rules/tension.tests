@@ -25,6 +25,7 @@ test "one mark stretches or cuts the color beside it, and moves all that follow"
   expect reading("aaabbbccc", "............a.......") == "aaabbbcccaaaabbbccca"
   expect reading("aaabbbccc", "...........b........") == "aaabbbcccaabbbcccaaa"
   expect reading("aaaaabbbbbccccc", "...........b........") == "aaaaabbbbbbbcccccaaa"
+  expect reading("aaaaabbbbbccccc", "........c...........") == "aaaaabbbcccccaaaaabb"
 }
 
 test "the very first stitch can be out" {

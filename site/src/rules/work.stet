@@ -43,6 +43,16 @@ pub fn Work.moved_to(self, plan: Plan) -> Work {
   Work { plan, rows_done: min(@rows_done, plan.fold.rows), marks: @marks }
 }
 
+// Marks every slot from one to the other, in either order, or with no shade rubs their marks out.
+pub fn Work.brushed(self, from: Int, to: Int, shade: Shade?) -> Work {
+  var work = self
+  for slot in min(from, to)..=max(from, to) {
+    if shade is some(paint) { work.marks[slot] = paint } else { _ = work.marks.swap_remove(slot) }
+  }
+
+  work
+}
+
 pub fn Work.review(self) -> Review {
   blanket = @plan.blanket()
   done = @slots_done()
@@ -122,10 +132,10 @@ fn Work.mark_edges(edit self, shades: [Shade], from: Int, to: Int) {
 pub fn Work.example(plan: Plan) -> Work {
   var work = Work.begin(plan)
   blanket = plan.blanket()
-  for row in [2, 4, 5] {
+  for (row, quarters) in [(2, 1), (4, 2), (5, 1)] {
     shades = follow_marks(blanket, work.marks, work.slots_done()).map(at => plan.yarn.shade_at(at))
-    middle = row * plan.fold.stride() + plan.fold.width / 2
-    if runs_of(shades).first_where(run => run.from >= middle) is some(run) {
+    near = row * plan.fold.stride() + plan.fold.width * quarters / 4
+    if runs_of(shades).first_where(run => run.from >= near) is some(run) {
       work.marks[run.from] = shades[run.from - 1]
     }
   }

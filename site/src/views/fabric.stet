@@ -18,7 +18,7 @@ pub view Stitches(rows: [Row], palette: Palette) {
   </g>
 }
 
-view Paths(paths: [Text], palette: Palette) {
+pub view Paths(paths: [Text], palette: Palette) {
   for shade, path in paths key shade {
     dye = palette.dyes[shade]
     <path d={path} stroke="rgb({dye.red} {dye.green} {dye.blue})"/>

@@ -24,3 +24,11 @@
     radial-gradient(circle at 32% 28%, #fff5, #0000 45%, #0002),
     repeating-radial-gradient(circle at -20% 110%, #0000 0 2.5px, #0002 2.5px 3.5px);
 }
+
+.eraser {
+  display: grid;
+  place-items: center;
+  width: 1.75rem;
+  height: 1.75rem;
+  font-size: 1.1rem;
+}

@@ -2,7 +2,7 @@
 import extra/zoomable { Zoomable }
 import ../project
 import ../rules/design { look_of, makes_bands, step_of }
-import ../rules/fold { Fold, is_leftward }
+import ../rules/fold { Fold }
 import ../rules/repeat { repeat_height }
 import ../rules/yarn { Yarn }
 import ./fabric { Fabric }
@@ -60,8 +60,7 @@ view Picture() {
 // Four arrowheads outside the edges point at the middle stitch of the middle row.
 fn middle_marks(fold: Fold) -> Text {
   row = fold.rows / 2
-  stitch = fold.width / 2
-  x = F64(if is_leftward(row) { fold.width - 1 - stitch } else { stitch }) + 0.5
+  x = F64(fold.column_of(row * fold.stride() + fold.width / 2)) + 0.5
   y = F64(fold.rows - row) - 0.5
   "M{x} -0.4l-1 -1.4h2z"
     + "M{x} {fold.rows}.4l-1 1.4h2z"

@@ -1,0 +1,70 @@
+import test_tabs { BrowserTab, css }
+import ../helpers { brush_second_row, open_small_chart, picture, text_of }
+
+with test_tabs
+
+const as_planned: List<Text> = ["aabbbbcccccbbbba", "aaadddddddaaaaab"]
+
+// Rows count from 1 at the bottom, and columns from 0 at the left edge.
+fn point(tab: BrowserTab, row: Int, column: Int) {
+  tab.point_at(css("#chart"), F64(column) + 0.5, (F64(2 - row) + 0.5) * row_height)
+}
+
+test "a click brushes the stitch under it, and the stitches after it move along" {
+  tab = open_small_chart()
+  expect picture(tab, "#chart") == as_planned
+  point(tab, 1, 3)
+  expect text_of(tab, "#readout") == "Row 1, stitch 11: Blush, as planned."
+  tab.pointer_down()
+  tab.pointer_up()
+  expect picture(tab, "#chart") == ["abbbbccccccbbbba", "aaaadddddddaaaaa"]
+  expect text_of(tab, "#readout") == "Row 1, stitch 11: Berry, where the plan has Blush."
+  expect text_of(tab, ".lead") == "1 late|1 late"
+  expect tab.attribute(css(".slip"), "cx") == "3.5"
+  expect tab.attribute(css(".marks"), "d") == "M3.5 2.55h0"
+  expect tab.attribute(css(".planned path:nth-of-type(3)"), "d") == "M4 1h5"
+}
+
+test "a drag brushes every stitch that it passes, even if it ends off the chart" {
+  tab = open_small_chart()
+  tab.click("Paint with Cream")
+  point(tab, 2, 10)
+  tab.pointer_down()
+  point(tab, 2, 7)
+  point(tab, 5, 7)
+  tab.pointer_up()
+  point(tab, 2, 4)
+  expect picture(tab, "#chart")[1] == "aaaddddaaaaabbbb"
+  expect text_of(tab, ".lead") == "3 early"
+  tab.click("Undo")
+  expect picture(tab, "#chart") == as_planned
+}
+
+test "a tap brushes a stitch, and a finger that scrolls doesn't" {
+  tab = open_small_chart()
+  tab.finger_down(css("#chart"), 3.5, 2.5)
+  tab.cancel_touch()
+  expect picture(tab, "#chart") == as_planned
+  tab.finger_down(css("#chart"), 3.5, 2.5)
+  tab.finger_up()
+  expect text_of(tab, ".lead") == "1 late|1 late"
+}
+
+test "the keys reach the turn, and the eraser takes a mark off" {
+  tab = open_small_chart()
+  brush_second_row(tab, 16, "Cream")
+  expect text_of(tab, "#readout") == "Row 2, in the turn: Cream, where the plan has Blush."
+  expect picture(tab, "#chart")[1] == "aaadddddddaaaaaa"
+  tab.click("Eraser")
+  tab.press_in(css(".scroller"), "space")
+  expect picture(tab, "#chart") == as_planned
+}
+
+test "the cursor goes with its row when there are fewer rows" {
+  tab = open_small_chart()
+  brush_second_row(tab, 11, "Sage")
+  tab.type("Rows finished", "1")
+  tab.press("enter")
+  tab.press_in(css(".scroller"), "enter")
+  expect picture(tab, "#chart") == as_planned[..1] and tab.count(css("#cursor")) == 0
+}

@@ -1,0 +1,21 @@
+.tension {
+  display: grid;
+  grid-template-columns: minmax(0, 1fr);
+  align-items: start;
+  gap: 1rem;
+}
+
+.brushing,
+.note {
+  grid-column: 1 / -1;
+}
+
+.tools {
+  align-items: center;
+}
+
+@media (width >= 56rem) {
+  .tension {
+    grid-template-columns: minmax(0, 2fr) minmax(0, 3fr);
+  }
+}

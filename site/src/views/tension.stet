@@ -1,0 +1,67 @@
+// Compares the blanket on the hook with its plan.
+import ../project
+import ../rules/fold { RowCount }
+import ../rules/work { Work }
+import ./chart { Chart }
+import ./pots { Pots }
+
+live work = project.work
+
+pub view Tension() {
+  live review = @work.review()
+
+  <div class="tension">
+    if @work.plan != project.plan { <OtherPlanNote/> }
+    <section class="card stack step brushing">
+      <header>
+        <h2>"Brush in what you stitched"</h2>
+        <label class="inline">
+          "Rows finished"
+          <input
+            type="number"
+            min="1"
+            max={@work.plan.fold.rows}
+            value={@work.rows_done}
+            on.change={set_rows_done(value)}
+          />
+        </label>
+      </header>
+      <p class="hint">
+        "Start at the bottom, find the first stitch that differs from your blanket, and brush it the "
+        "color that you see. The stitches after it move along to match, so a few touches are enough."
+      </p>
+      <div class="row tools">
+        <Pots palette={@work.plan.palette} shades={@work.plan.yarn.shades()} has_eraser={true}/>
+        if @work.marks.is_empty() {
+          <button class="end" on.click={project.set_work(Work.example(@work.plan))}>
+            "Show me an example"
+          </button>
+        } else {
+          <button class="end" on.click={project.start_work_over()}>"Start over"</button>
+        }
+      </div>
+      <Chart review={@review}/>
+    </section>
+  </div>
+}
+
+view OtherPlanNote() {
+  <div id="other-plan" class="note row">
+    <p>
+      "The plan has changed since you began. This is still the blanket that you were stitching, "
+      "{@work.plan.fold.width} stitches wide."
+    </p>
+    <button class="small" on.click={project.set_plan(@work.plan)}>"Go back to its plan"</button>
+    <button class="small" on.click={project.set_work(@work.moved_to(project.plan))}>
+      if @work.fits(project.plan) {
+        "Check it against the new plan"
+      } else {
+        "Start over with the new plan"
+      }
+    </button>
+  </div>
+}
+
+fn set_rows_done(rows_done: RowCount) {
+  if rows_done <= @work.plan.fold.rows { project.set_work(Work { ..@work, rows_done }) }
+}

@@ -1,0 +1,52 @@
+import test_tabs { css }
+import ../helpers { brush_second_row, open_small_chart, picture, text_of }
+
+with test_tabs
+
+test "brushed stitches outlast a look at other widths, and a reload" {
+  tab = open_small_chart()
+  brush_second_row(tab, 11, "Sage")
+  brushed = picture(tab, "#chart")
+  tab.click("Plan")
+  tab.click("27 stitches, edges match")
+  tab.reload()
+  tab.click("Check my tension")
+  expect picture(tab, "#chart") == brushed and tab.has_text(css("#other-plan"), "14 stitches wide")
+  tab.click("Go back to its plan")
+  expect not tab.is_visible(css("#other-plan"))
+  tab.click("Plan")
+  expect tab.value("stitches wide") == "14"
+}
+
+test "starting over with another width can be undone" {
+  tab = open_small_chart()
+  brush_second_row(tab, 11, "Sage")
+  tab.click("Plan")
+  tab.click("27 stitches, edges match")
+  tab.click("Check my tension")
+  tab.click("Start over with the new plan")
+  expect picture(tab, "#chart").map(row => row.size) == List.filled(8, 29)
+  expect text_of(tab, ".lead") == ""
+  tab.click("Undo")
+  expect text_of(tab, ".lead") == "1 late"
+}
+
+test "a corrected yarn is checked against the same brushed stitches" {
+  tab = open_small_chart()
+  brush_second_row(tab, 11, "Sage")
+  tab.click("Plan")
+  for key in ["Start a stitch later", "Start a stitch earlier", "Lengthen Sage at cell 24"] {
+    tab.click(key)
+  }
+
+  tab.click("Check my tension")
+  tab.click("Check it against the new plan")
+  expect text_of(tab, ".lead") == "" and tab.is_visible("Start over")
+}
+
+test "more rows than the blanket has are refused" {
+  tab = open_small_chart()
+  tab.type("Rows finished", each("92", "0"))
+  tab.press("enter")
+  expect picture(tab, "#chart").size == 2
+}
