@@ -123,6 +123,23 @@ label.inline input[type="number"] {
   print-color-adjust: exact;
 }
 
+.lede {
+  font: 1.15rem var(--font-heading);
+}
+
+ol.changes {
+  max-height: 14rem;
+  overflow-y: auto;
+}
+
+.changes li {
+  display: flex;
+  align-items: baseline;
+  gap: 0.5rem;
+  margin-block: 0.25rem;
+}
+
+ol.changes,
 ol.rows {
   margin: 0;
   padding: 0;

@@ -43,6 +43,11 @@ pub fn Fold.slot_at(self, row: Int, column: Int) -> Int? {
   if 0 <= along < @stride() { row * @stride() + along } else { none }
 }
 
+// Whether any of the slots `from..to` is used in turning.
+pub fn Fold.has_turn_in(self, from: Int, to: Int) -> Bool {
+  @turn > 0 and from % @stride() + (to - from) > @width
+}
+
 // Names a slot as a crocheter counts it.
 pub fn Fold.place_of(self, slot: Int) -> Text {
   along = slot % @stride()

@@ -16,6 +16,6 @@
 
 @media (width >= 56rem) {
   .tension {
-    grid-template-columns: minmax(0, 2fr) minmax(0, 3fr);
+    grid-template-columns: minmax(0, 1fr) minmax(0, 1fr);
   }
 }

@@ -2,7 +2,9 @@
 import ../project
 import ../rules/fold { RowCount }
 import ../rules/work { Work }
+import ./advice { Advice }
 import ./chart { Chart }
+import ./findings { Findings }
 import ./pots { Pots }
 
 live work = project.work
@@ -42,6 +44,8 @@ pub view Tension() {
       </div>
       <Chart review={@review}/>
     </section>
+    <Findings review={@review}/>
+    <Advice review={@review}/>
   </div>
 }
 

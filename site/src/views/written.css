@@ -19,6 +19,13 @@ p {
   white-space: nowrap;
 }
 
+.fixed {
+  padding: 0.15rem 0.4rem;
+  border-radius: 1rem;
+  background: light-dark(#ffe7a3, #5a4715);
+  font-weight: 600;
+}
+
 .count :global(.swatch) {
   margin-inline-end: 0.25rem;
 }

@@ -1,11 +1,14 @@
 // A row in words, as a crochet pattern gives it.
 import ../rules/fold { Row }
 import ../rules/palette { Palette }
+import ../rules/work { Change }
 import ../rules/yarn { Run, runs_of }
 import ./pots { Swatch }
 
-// `at` counts rows from 0.
-pub view WrittenRow(at: Int, row: Row, palette: Palette) {
+// `at` counts rows from 0. The colors that `fixes` change are highlighted.
+pub view WrittenRow(at: Int, row: Row, palette: Palette, fixes: [Change] = []) {
+  live first_slot = at * (row.stitches.size + row.turn.size)
+
   <li class="written">
     <b>
       "Row {at + 1} "
@@ -14,18 +17,28 @@ pub view WrittenRow(at: Int, row: Row, palette: Palette) {
       </span>
     </b>
     <p>
-      for run in runs_of(row.stitches) key run.from { <Count run={run} palette={palette}/> }
+      for run in runs_of(row.stitches) key run.from {
+        <Count run={run} palette={palette} is_fixed={covers(fixes, @first_slot + run.from)}/>
+      }
       if not row.turn.is_empty() {
         <i>"turn with "</i>
-        for run in runs_of(row.turn) key run.from { <Count run={run} palette={palette}/> }
+        for run in runs_of(row.turn) key run.from {
+          <Count
+            run={run}
+            palette={palette}
+            is_fixed={covers(fixes, @first_slot + row.stitches.size + run.from)}
+          />
+        }
       }
     </p>
     <small>"{row.stitches.size} sts"</small>
   </li>
 }
 
-view Count(run: Run, palette: Palette) {
-  <span class="count">
+fn covers(fixes: [Change], slot: Int) -> Bool { fixes.any(fix => fix.from <= slot < fix.to) }
+
+view Count(run: Run, palette: Palette, is_fixed: Bool) {
+  <span class="count" class.fixed={is_fixed}>
     <Swatch dye={palette.dyes[run.shade]}/>
     "{run.length} {palette.name(run.shade)}"
   </span>

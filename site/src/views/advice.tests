@@ -1,0 +1,96 @@
+import test_tabs { BrowserTab, css, open_tab }
+import ../helpers {
+  brush_second_row, crochet, open_small_chart, picture, rose_garden, starting_at, text_of,
+}
+
+with test_tabs
+
+fn set_length(tab: BrowserTab, rows: Int) {
+  tab.click("Plan")
+  for key in ["Start a stitch later", "Start a stitch earlier"] { tab.click(key) }
+  tab.type("rows long", "{rows}")
+  tab.press("enter")
+  tab.click("Check my tension")
+  tab.click("Check it against the new plan")
+}
+
+test "even work needs no recovery" {
+  tab = open_small_chart()
+  expect text_of(tab, ".lede") == "No drift so far.|There's nothing to fix."
+}
+
+test "tight work is found, and is made up by shortening the next colors" {
+  tab = open_small_chart()
+  brush_second_row(tab, 12, "Sage")
+  expect text_of(tab, ".lede")
+    == "Your colors are coming 2 stitches late.|Work 2 colors a little looser."
+  expect text_of(tab, "#slips li")
+    == "Row 2, stitch 11: Sage ran 2 stitches long, so it was worked tight."
+  expect tab.texts(css("#fixes li")) == [
+    "Row 3, stitch 2: make Blush last 3 stitches instead of 4.",
+    "Row 3, stitch 5: make Berry last 4 stitches instead of 5.",
+  ]
+  expect text_of(tab, ".written")
+    == "Row 3 ← 1 Cream 3 Blush 4 Berry 4 Blush 2 Cream turn with 2 Cream 14 sts"
+  expect text_of(tab, ".fixed") == "3 Blush|4 Berry"
+  expect text_of(tab, "#promise")
+    == "Every row keeps its 14 stitches. From row 4 on, the blanket is just as you planned it."
+
+  worked = "abbbbcccccbbbbaaaaadddddddddaaaaa"
+  onward = starting_at(5, rose_garden).repeat(30)
+  expect picture(tab, "#carried-on") == crochet(worked + onward, 14, 2, 52)
+  expect picture(tab, "#recovered") == crochet(worked + "bbbcccc" + onward[9..], 14, 2, 52)
+  expect picture(tab, "#recovered")[3..] == crochet(starting_at(4, rose_garden), 14, 2, 52)[3..]
+}
+
+test "loose work is made up by stretching colors, which may run through a turn" {
+  tab = open_small_chart()
+  brush_second_row(tab, 9, "Cream")
+  expect text_of(tab, ".lede")
+    == "Your colors are coming 2 stitches early.|Work 2 colors a little tighter."
+  expect text_of(tab, "#slips li")
+    == "Row 2, stitch 9: Sage ran 2 stitches short, so it was worked loose."
+  brush_second_row(tab, 8, "Cream")
+  expect tab.texts(css("#fixes li")) == [
+    "Row 3, stitch 1: make Berry last 6 stitches instead of 5.",
+    "Row 3, stitch 7: make Blush last 5 stitches instead of 4.",
+    "Row 3, stitch 12: make Cream last 6 stitches instead of 5, counting the turn.",
+  ]
+  expect text_of(tab, ".fixed") == "6 Berry|5 Blush|3 Cream|2 Cream|1 Cream"
+  expect tab.is_visible("I've worked rows 3 to 4")
+}
+
+test "once the recovery is worked, there's nothing left to fix" {
+  tab = open_tab("/")
+  tab.click("Check my tension")
+  tab.click("Show me an example")
+  expect text_of(tab, "#drift") == "Your colors are coming 3 stitches late."
+  promised = picture(tab, "#recovered")
+  tab.click("I've worked row 9")
+  expect tab.value("Rows finished") == "9" and picture(tab, "#chart") == promised[..9]
+  expect text_of(tab, ".lede")
+    == "Your tension slipped, but you're back in step.|There's nothing to fix."
+  expect tab.is_focused(css("#advice"))
+  tab.click("Start over")
+  expect text_of(tab, "#drift") == "No drift so far."
+}
+
+test "it says when the blanket ends too soon" {
+  tab = open_small_chart()
+  brush_second_row(tab, 15, "Sage")
+  set_length(tab, 3)
+  expect text_of(tab, "#promise").ends_with("the blanket ends before they're back in step.")
+  set_length(tab, 2)
+  expect text_of(tab, "#advice") == "There's no room left in this blanket to make that up."
+}
+
+test "a color that isn't in the yarn is pointed out" {
+  tab = open_small_chart()
+  tab.press_in(css(".scroller"), "right")
+  tab.press("8")
+  tab.press("enter")
+  expect text_of(tab, "#strays").starts_with(
+    "No change of tension explains 1 brushed stitch, ringed in red. See row 2, stitch 1,"
+  )
+  expect text_of(tab, "#drift") == "No drift so far." and tab.count(css(".stray")) == 1
+}
