@@ -146,6 +146,25 @@ ol.rows {
   list-style: none;
 }
 
+@media (width < 40rem) {
+  .masthead {
+    gap: 0.5rem;
+  }
+
+  .masthead p {
+    display: none;
+  }
+
+  .masthead [role="tablist"] {
+    order: 1;
+    width: 100%;
+  }
+
+  .step {
+    padding: 1rem;
+  }
+}
+
 @media print {
   :root,
   body {

@@ -64,8 +64,8 @@ view Page() {
 
 view Planner() {
   <div class="planner">
-    <Painter/>
     <Preview/>
+    <Painter/>
     <Widths/>
     <Centering/>
   </div>

@@ -1,11 +1,12 @@
 .pots {
   display: flex;
   flex-wrap: wrap;
-  gap: 0.125rem;
 }
 
 .pot {
   width: auto;
+  min-width: 0;
+  min-height: 0;
   padding: 3px;
   border: 2px solid transparent;
   border-radius: 50%;

@@ -2,8 +2,7 @@
   display: grid;
   grid-template: auto minmax(0, 1fr) auto / minmax(0, 1fr);
   gap: 0.75rem;
-  height: calc(100dvh - 7rem);
-  min-height: 30rem;
+  height: min(100vw + 8rem, 44rem);
 }
 
 h2 {
@@ -46,10 +45,26 @@ dd {
   font: 1.25rem var(--font-heading);
 }
 
+@media (width < 30rem) {
+  .figures {
+    gap: 0.5rem;
+  }
+
+  dd {
+    font-size: 1.1rem;
+  }
+
+  small {
+    display: block;
+  }
+}
+
 @media (width >= 56rem) {
   .preview {
     position: sticky;
     top: 1rem;
     grid-area: 1 / 2 / span 4;
+    height: calc(100dvh - 7rem);
+    min-height: 30rem;
   }
 }

@@ -23,14 +23,14 @@
 
 .cell.first::after {
   position: absolute;
-  inset: auto 50% -0.45rem auto;
+  inset: 50% 50% auto auto;
   padding: 0 0.2rem;
   border-radius: 0.25rem;
   background: var(--foreground);
   color: var(--background);
   font-size: 0.625rem;
   line-height: 1.3;
-  translate: 50%;
+  translate: 50% -50%;
   z-index: 1;
   content: "start";
 }

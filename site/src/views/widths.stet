@@ -90,7 +90,12 @@ view Ruler() {
 }
 
 fn ticks(widths: [Width], look: Look) -> Text {
-  height = if look == :scatter { 4 } else { 10 }
+  height = match look {
+    :scatter => 3
+    :diamonds => 7
+    :stripes => 10
+  }
+
   widths.map(width => "M{width} 10v-{height}").join("")
 }
 

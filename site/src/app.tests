@@ -1,0 +1,73 @@
+import json
+import test_tabs { BrowserTab, css, open_blank_tab, open_tab }
+import ./helpers { text_of }
+import ./rules/fold { Fold }
+import ./rules/plan { Plan }
+import ./rules/samples { Sample }
+import ./rules/work { Work }
+import ./rules/yarn { Yarn }
+
+with test_tabs
+
+fn open_with(saved: Str) -> BrowserTab {
+  tab = open_blank_tab()
+  tab.store(:local, "project", saved)
+  tab.visit("/")
+  tab
+}
+
+fn open_work(work: Work) -> BrowserTab {
+  open_with(`{"plan":` + json.encode(work.plan) + `,"work":` + json.encode(work) + "}")
+}
+
+test "every stage fits a phone" {
+  tab = open_tab("/")
+  tab.resize(360, 740)
+  for target in ["Plan", "Row by row", "Check my tension", "Show me an example"] {
+    tab.click(target)
+    expect not tab.overflows_horizontally(css("html"))
+  }
+}
+
+test "a saved project that breaks the rules gives way to the sample" {
+  saved = json.encode(Sample.sherbet.plan())
+  expect text_of(open_with(`{"plan":` + saved + "}"), "#verdict") == "Diamonds at 87 stitches"
+  broken = saved.replace(`"width":87`, `"width":0`)
+  expect text_of(open_with(`{"plan":` + broken + "}"), "#verdict") == "Diamonds at 89 stitches"
+}
+
+test "the smallest project shows in every stage" {
+  fold = Fold { width: 12, turn: 0, rows: 1 }
+  plan = Plan { ..Sample.sherbet.plan(), yarn: Yarn { cells: [0] }, fold }
+  tab = open_work(Work.begin(plan))
+  expect text_of(tab, "#verdict") == "Stripes at 12 stitches"
+  tab.click("Row by row")
+  expect text_of(tab, ".written") == "Row 1 ← 12 Lemon 12 sts"
+  tab.click("Check my tension")
+  expect text_of(tab, "#drift") == "No drift so far."
+}
+
+test "the largest project can be painted and brushed" {
+  set_time_limit(120s)
+  yarn = Yarn { cells: List.filled_by(96, cell => Shade(cell / 4 % 7)) }
+  fold = Fold { width: 200, turn: 4, rows: 240 }
+  plan = Plan { ..Sample.sherbet.plan(), yarn, fold, start: :at(0) }
+  tab = open_work(Work { ..Work.begin(plan), rows_done: 239 })
+  tab.click("Cell 1, Lemon")
+  tab.click("Undo")
+  tab.click("Check my tension")
+
+  // Row 239 starts 238 * 204 slots along, which is at cell 72 and the first of a run of Mint.
+  tab.click("Paint with Lilac")
+  tab.press_in(css(".scroller"), "left")
+  tab.press("enter")
+  expect text_of(tab, "#slips li")
+    == "Row 239, stitch 1: Lilac ran 1 stitch long, so it was worked tight."
+}
+
+test "nothing that's done at random breaks the page" {
+  set_time_limit(120s)
+  tab = open_tab("/")
+  tab.click(each("Plan", "Check my tension"))
+  tab.run_random_steps(40)
+}
