@@ -38,9 +38,13 @@ pub fn set_fold(fold: Fold) { set_plan(Plan { ..@plan, fold }) }
 // Changes the plan as part of a gesture.
 pub fn adjust_plan(next: Plan) { adjust(Project { ..@saved.value, plan: next }) }
 
-pub fn set_work(next: Work) { change(Project { ..@saved.value, work: next }) }
+pub fn set_work(next: Work) {
+  if next != @work { change(Project { ..@saved.value, work: next }) }
+}
 
-pub fn adjust_work(next: Work) { adjust(Project { ..@saved.value, work: next }) }
+pub fn adjust_work(next: Work) {
+  if next != @work { adjust(Project { ..@saved.value, work: next }) }
+}
 
 pub fn start_work_over() { change(Project { ..@saved.value, work: none }) }
 

@@ -90,6 +90,7 @@ pub view Chart(review: Review) {
       on.pointermove={follow_pointer(event)}
       on.pointerup={end_stroke()}
       on.pointercancel={end_stroke()}
+      on.pointerleave={if not event.touch and not @is_stroking { @cursor = none }}
       on.click={brush_one(slot_under(event))}
     >
       <g transform="scale(1 {row_height})">

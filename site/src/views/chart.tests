@@ -68,3 +68,11 @@ test "the cursor goes with its row when there are fewer rows" {
   tab.press_in(css(".scroller"), "enter")
   expect picture(tab, "#chart") == as_planned[..1] and tab.count(css("#cursor")) == 0
 }
+
+test "the key to the chart comes back when the pointer leaves" {
+  tab = open_small_chart()
+  point(tab, 2, 0)
+  expect text_of(tab, "#readout") == "Row 2, stitch 1: Cream, as planned."
+  tab.hover("Eraser")
+  expect text_of(tab, "#readout").starts_with("A dot is a stitch that you brushed")
+}

@@ -11,6 +11,14 @@ live work = project.work
 
 pub view Tension() {
   live review = @work.review()
+  live shades = @work.plan.yarn.shades()
+
+  // Only the yarn's own colors are offered here, so the brush has to start on one of them.
+  task dip_in_the_yarn {
+    restart on @shades
+
+    if not @shades.has(pots.brush) { pots.dip(@shades[0]) }
+  }
 
   <div class="tension">
     if @work.plan != project.plan { <OtherPlanNote/> }
@@ -33,7 +41,7 @@ pub view Tension() {
         "color that you see. The stitches after it move along to match, so a few touches are enough."
       </p>
       <div class="row tools">
-        <Pots palette={@work.plan.palette} shades={@work.plan.yarn.shades()} has_eraser={true}/>
+        <Pots palette={@work.plan.palette} shades={@shades} has_eraser={true}/>
         if @work.marks.is_empty() {
           <button class="end" on.click={project.set_work(Work.example(@work.plan))}>
             "Show me an example"

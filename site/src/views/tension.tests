@@ -1,4 +1,4 @@
-import test_tabs { css }
+import test_tabs { css, open_tab }
 import ../helpers { brush_second_row, open_small_chart, picture, text_of }
 
 with test_tabs
@@ -49,4 +49,20 @@ test "more rows than the blanket has are refused" {
   tab.type("Rows finished", each("92", "0"))
   tab.press("enter")
   expect picture(tab, "#chart").size == 2
+}
+
+test "the brush starts on a color that's in the yarn" {
+  tab = open_tab("/")
+  tab.click("Paint with Denim")
+  tab.click("Check my tension")
+  expect tab.attribute("Paint with Cream", "aria-pressed") == "true"
+}
+
+test "erasing nothing leaves nothing to undo" {
+  tab = open_tab("/")
+  tab.click("Check my tension")
+  tab.click("Eraser")
+  tab.press_in(css(".scroller"), "left")
+  tab.press("enter")
+  expect tab.is_disabled("Undo")
 }
