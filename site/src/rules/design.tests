@@ -63,6 +63,18 @@ test "only rows of about a whole number of repeats are mirrored" {
     == [true, true, true, false, false, false]
 }
 
+test "a mirrored row is the one below it, reflected and moved half a step" (
+  yarn: Yarn,
+  width: Width,
+) {
+  fold = fold_at(width, rows: 2)
+  if not is_mirrored(yarn, fold) { return }
+  rows = Blanket { yarn, fold, start: 0 }.rows()
+  (below, reflected) = (rows[0].left_to_right().reversed(), rows[1].left_to_right())
+  half = step_of(yarn, fold) / 2
+  for at in max(0, -half)..min(width, width - half) { expect reflected[at] == below[at + half] }
+}
+
 test "centering puts the middle of the color's longest run in the middle" {
   yarn = yarn_of("aabbcaccccbbbbbcaaa")
   fold = fold_at(17, turn: 1, rows: 9)

@@ -31,6 +31,12 @@ pub fn recover(blanket: Blanket, worked: [Int]) -> Recovery {
     }
   }
 
+  claim every at, row in result.rows {
+    every link, shade in row.turn {
+      shade == yarn.dyed(result.positions[at * fold.stride() + fold.width + link])
+    }
+  }
+
   claim every slot in worked.size..fold.slots() { is_gentle(yarn, result.positions, slot) }
 
   claim if result.back_on_plan is some(first) {

@@ -83,6 +83,7 @@ pub view Chart(review: Review) {
   >
     <svg
       id="chart"
+      role="presentation"
       aria-hidden="true"
       viewBox="{-@margin} 0 {@chart_width} {F64(@work.rows_done) * row_height}"
       style.--stitches={@chart_width}

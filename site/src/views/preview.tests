@@ -1,4 +1,4 @@
-import test_tabs { open_tab }
+import test_tabs { css, open_tab }
 import ../helpers { crochet, picture, rose_garden, starting_at, text_of }
 
 with test_tabs
@@ -18,4 +18,16 @@ test "the figures describe the blanket" {
   expect text_of(tab, "#repeat-height") == "30 rows"
   expect text_of(tab, "#size") == "30 × 33 in 75 × 84 cm"
   expect text_of(tab, "#yarn-used") == "277 repeats of yarn"
+}
+
+test "the arrowheads point at the middle stitch" {
+  tab = open_tab("/")
+  tab.type("stitches wide", "20")
+  tab.type("rows long", "8")
+  tab.press("enter")
+
+  // That's stitch 11 of row 5, which is worked from the right and has three rows above it.
+  expect tab.attribute(css(".middle"), "d")
+    == "M9.5 -0.4l-1 -1.4h2zM9.5 8.4l-1 1.4h2zM-2.4 3.5l-1.4 -1v2zM22.4 3.5l1.4 -1v2z"
+  expect picture(tab, "#blanket")[4][8..15] == "bcccccb"
 }
