@@ -18,3 +18,10 @@ test "unraveling a blanket gives back the yarn" (yarn: Yarn, fold: Fold, start: 
     }
   }
 }
+
+test "a color that ends with its row has no part in the turn" {
+  fold = Fold { width: 12, turn: 2, rows: 3 }
+  expect [(23, 26), (23, 27), (27, 30), (28, 31)].map(((from, to)) => fold.has_turn_in(from, to))
+    == [false, true, true, false]
+  expect not Fold { ..fold, turn: 0 }.has_turn_in(10, 15)
+}

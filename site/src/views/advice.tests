@@ -94,3 +94,12 @@ test "a color that isn't in the yarn is pointed out" {
   )
   expect text_of(tab, "#drift") == "No drift so far." and tab.count(css(".stray")) == 1
 }
+
+test "far up the blanket, the pictures show the rows round the hook" {
+  tab = open_small_chart()
+  brush_second_row(tab, 12, "Sage")
+  tab.type("Rows finished", "60")
+  tab.press("enter")
+  expect picture(tab, "#carried-on") == crochet(starting_at(2, rose_garden), 14, 2, 91)[46..]
+  expect tab.attribute(css("#carried-on .hook"), "d") == "M-3 31h20"
+}

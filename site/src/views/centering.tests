@@ -46,10 +46,17 @@ test "a width that can't be made even says so, and offers one that can" {
   expect not tab.is_visible(css("#lopsided"))
 }
 
-test "the gauge sets the size" {
+test "the gauge sets the size and the shape" {
   tab = open_tab("/")
   tab.type("stitches", "20")
   tab.type("rows", "7")
   tab.press("enter")
   expect text_of(tab, "#size") == "18 × 52 in 45 × 132 cm"
+  expect tab.attribute(css("#blanket > g"), "transform")?.starts_with("scale(1 2.857") == true
+}
+
+test "when the centered color is painted out, the longest one takes its place" {
+  tab = open_tab("/")
+  for _ in 0..5 { tab.click("Shorten Berry at cell 10") }
+  expect tab.attribute("Center on Blush", "aria-pressed") == "true"
 }

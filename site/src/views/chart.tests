@@ -13,6 +13,7 @@ fn point(tab: BrowserTab, row: Int, column: Int) {
 test "a click brushes the stitch under it, and the stitches after it move along" {
   tab = open_small_chart()
   expect picture(tab, "#chart") == as_planned
+  expect text_of(tab, ".row-number") == "1←|2→"
   point(tab, 1, 3)
   expect text_of(tab, "#readout") == "Row 1, stitch 11: Blush, as planned."
   tab.pointer_down()

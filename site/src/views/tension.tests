@@ -12,6 +12,7 @@ test "brushed stitches outlast a look at other widths, and a reload" {
   tab.reload()
   tab.click("Check my tension")
   expect picture(tab, "#chart") == brushed and tab.has_text(css("#other-plan"), "14 stitches wide")
+  expect tab.attribute(css(".planned path:nth-of-type(3)"), "d") == "M4 1h5"
   tab.click("Go back to its plan")
   expect not tab.is_visible(css("#other-plan"))
   tab.click("Plan")
