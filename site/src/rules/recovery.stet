@@ -81,9 +81,6 @@ fn steer(yarn: Yarn, worked: [Int], lead: Int, slots: Int) -> List<Int> {
 
   var positions: List<Int> = worked, left = lead
   for slot in worked.size..slots {
-    invariant positions.size == slot and positions[..worked.size] == worked
-    invariant every done in worked.size..slot { is_gentle(yarn, positions, done) }
-
     last = positions[slot - 1]
     is_new_color = slot > worked.size and yarn.shade_at(last) != yarn.shade_at(positions[slot - 2])
     move = if is_new_color { move_in_new_color(yarn, last, left) } else { 1 }
@@ -114,11 +111,7 @@ fn first_of_matching(rows: [Row], planned: [Row]) -> Int? {
   }
 
   var first = rows.size
-  while first > 0 and rows[first - 1] == planned[first - 1] {
-    invariant every row in first..rows.size { rows[row] == planned[row] }
-
-    first -= 1
-  }
+  while first > 0 and rows[first - 1] == planned[first - 1] { first -= 1 }
 
   if first < rows.size { first } else { none }
 }

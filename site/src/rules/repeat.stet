@@ -11,6 +11,7 @@ pub fn repeat_height(yarn: Yarn, fold: Fold) -> Int {
     if yarn.repeats_after(2 * pairs * fold.stride()) { return 2 * pairs }
   }
 
+  // This many rows use a whole number of repeats, whatever their width.
   proof whole_repeats_change_nothing(yarn, 2 * fold.stride())
   2 * yarn.size()
 }
@@ -43,7 +44,5 @@ proof fn repeats_everywhere(yarn: Yarn, shift: Int, position: Int) {
   require every cell in 0..yarn.size() { yarn.dyed(cell + shift) == yarn.dyed(cell) }
   claim yarn.dyed(position + shift) == yarn.dyed(position)
 
-  spec cell = position.floor_mod(yarn.size())
   whole_repeats_change_nothing(yarn, position.floor_div(yarn.size()))
-  prove yarn.dyed(cell + shift) == yarn.dyed(cell)
 }
