@@ -13,7 +13,7 @@ server, and keeps your work there. It's written in Stet, whose pages are experim
   shorter to get back in step. "Show me an example" tries it without any crochet.
 
 The keys 1 to 8 pick a paint pot, the arrows move along the yarn or the chart, and Enter paints.
-Ctrl+Z undoes any change since the page was opened.
+Ctrl+Z undoes a change, and Ctrl+Shift+Z redoes it.
 
     stet run --watch    # serves it at http://127.0.0.1:8080, with Node 22.15 or later
     stet test           # runs the tests, some of them in Chromium

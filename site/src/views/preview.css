@@ -16,6 +16,12 @@ h2 {
   background: var(--bed);
 }
 
+/* The zoom buttons lie over the blanket, which mustn't show through them. */
+.bed :global(button:is(:disabled, [aria-disabled="true"])) {
+  color: color-mix(in srgb, var(--foreground) 35%, transparent);
+  opacity: 1;
+}
+
 #blanket {
   display: block;
   width: 100%;
