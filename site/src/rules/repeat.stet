@@ -1,6 +1,6 @@
 // How many rows it takes for a blanket to repeat itself.
 import ./fold { Blanket, Fold }
-import ./yarn { Yarn }
+import ./yarn { Yarn, repeats_everywhere, whole_repeats_change_nothing }
 
 // The fewest rows after which the yarn is back in step, and heading the same way across the work.
 pub fn repeat_height(yarn: Yarn, fold: Fold) -> Int {
@@ -93,18 +93,4 @@ proof fn difference_shows(blanket: Blanket, fewer: Int, slot: Int) {
   } else {
     prove below.turn[along - blanket.fold.width] != above.turn[along - blanket.fold.width]
   }
-}
-
-proof fn whole_repeats_change_nothing(yarn: Yarn, repeats: Int) {
-  claim every position: Int {
-    yarn.dyed(position + repeats * yarn.size()) == yarn.dyed(position)
-  }
-}
-
-// A shift that leaves one repeat unchanged leaves all of the yarn unchanged.
-proof fn repeats_everywhere(yarn: Yarn, shift: Int, position: Int) {
-  require every cell in 0..yarn.size() { yarn.dyed(cell + shift) == yarn.dyed(cell) }
-  claim yarn.dyed(position + shift) == yarn.dyed(position)
-
-  whole_repeats_change_nothing(yarn, position.floor_div(yarn.size()))
 }

@@ -24,13 +24,38 @@ pub fn Yarn.size(self) -> Int { @cells.size }
 // What the claims mean by the yarn's color at a position, however far along that is.
 pub spec fn Yarn.dyed(self, position: Int) -> Shade { @cells[position.floor_mod(@cells.size)] }
 
+pub spec fn Yarn.has_one_color(self) -> Bool {
+  every shade in @cells { shade == @cells[0] }
+}
+
+// Whether the positions `from..to` are all one color.
+pub spec fn Yarn.is_plain(self, from: Int, to: Int) -> Bool {
+  every position in from..to { @dyed(position) == @dyed(from) }
+}
+
+// Whether `to` is where the color at `from` gives way to the next.
+pub spec fn Yarn.lasts_until(self, from: Int, to: Int) -> Bool {
+  from < to and @is_plain(from, to) and @dyed(to) != @dyed(from)
+}
+
+// Whether this is a whole stretch of one color, with another on each side of it.
+pub spec fn Yarn.has_run(self, run: Run) -> Bool {
+  @dyed(run.from) == run.shade
+    and @dyed(run.from - 1) != run.shade
+    and @lasts_until(run.from, run.from + run.length)
+}
+
 pub fn Yarn.shade_at(self, position: Int) -> Shade {
   claim result == @dyed(position)
 
   @cells[position.floor_mod(@cells.size)]
 }
 
-pub fn Yarn.is_solid(self) -> Bool { @cells.all(shade => shade == @cells[0]) }
+pub fn Yarn.is_solid(self) -> Bool {
+  claim result == @has_one_color()
+
+  @cells.all(shade => shade == @cells[0])
+}
 
 // The colors that the yarn has, in the order of their pots.
 pub fn Yarn.shades(self) -> List<Shade> { all_shades().filter(shade => @cells.has(shade)) }
@@ -48,6 +73,10 @@ pub fn Yarn.repeats_after(self, shift: Int) -> Bool {
 // The true length of the repeat, which is less than its size if it was painted twice over.
 pub fn Yarn.period(self) -> Int {
   claim 1 <= result <= @size()
+  claim every cell in 0..@size() { @dyed(cell + result) == @dyed(cell) }
+  claim every shift in 1..result {
+    any cell in 0..@size() { @dyed(cell + shift) != @dyed(cell) }
+  }
 
   for shift in 1..@size() {
     if @repeats_after(shift) { return shift }
@@ -58,32 +87,114 @@ pub fn Yarn.period(self) -> Int {
 
 // The whole stretch of color round a position, which may cross the ends of the painted repeat.
 pub fn Yarn.run_at(self, position: Int) -> Run {
+  claim result.shade == @dyed(position) and 1 <= result.length <= @size()
+  claim result.from <= position < result.from + result.length
+  claim @has_one_color() or @has_run(result)
+
   shade = @shade_at(position)
   var from = position, to = position + 1
-  while to - from < @size() and @shade_at(from - 1) == shade { from -= 1 }
-  while to - from < @size() and @shade_at(to) == shade { to += 1 }
+  while to - from < @size() and @shade_at(from - 1) == shade {
+    invariant from <= position
+      and to - from <= @size()
+      and every at in from..to { @dyed(at) == shade }
+
+    from -= 1
+  }
+
+  while to - from < @size() and @shade_at(to) == shade {
+    invariant position < to and to - from <= @size() and every at in from..to { @dyed(at) == shade }
+    invariant to - from == @size() or @dyed(from - 1) != shade
+
+    to += 1
+  }
+
+  prove if to - from == @size() { @has_one_color() } by { long_color_is_solid(self, from) }
 
   Run { shade, from, length: to - from }
 }
 
 // The runs of one repeat, where a color that's split between its two ends counts once.
 pub fn Yarn.runs(self) -> List<Run> {
+  claim result.size > 0
+  claim every run in result {
+    0 <= run.from < @size() and 1 <= run.length <= @size() and run.shade == @dyed(run.from)
+  }
+
+  claim @has_one_color() or every run in result { @has_run(run) }
+  claim every cell in 0..@size() {
+    if @dyed(cell - 1) != @dyed(cell) {
+      any run in result { run.from == cell }
+    }
+  }
+
+  claim every shade in @cells {
+    any run in result { run.shade == shade }
+  }
+
   var runs = runs_of(@cells)
   if runs.size > 1 and @cells.first() == @cells.last() {
+    spec split = runs
+    proof ends_join_up(self, runs[0].length, runs[runs.size - 1].from)
     runs[runs.size - 1].length += runs[0].length
     _ = runs.remove(0)
+    prove every i in 1..split.size {
+      runs[i - 1].from == split[i].from and runs[i - 1].shade == split[i].shade
+    }
+
+    prove runs[runs.size - 1].shade == split[0].shade
+    prove every i in 0..runs.size - 1 {
+      runs[i] == split[i + 1] and runs[i].from + runs[i].length < @size() and runs[i].from > 0
+    }
+
+    prove every i in 0..runs.size - 1 { @has_run(runs[i]) }
+    prove @has_run(runs[runs.size - 1])
   }
 
   runs
 }
 
+// Whether `from..to` is all one color, and has no more of it on either side.
+pub spec fn is_stretch(shades: [Shade], from: Int, to: Int) -> Bool {
+  0 <= from < to <= shades.size
+    and (every at in from..to { shades[at] == shades[from] })
+    and (from == 0 or shades[from - 1] != shades[from])
+    and (to == shades.size or shades[to] != shades[from])
+}
+
 // Groups stitches by color, as a written pattern does.
 pub fn runs_of(shades: [Shade]) -> List<Run> {
   claim result.sum(run => run.length) == shades.size
+  claim every run in result {
+    is_stretch(shades, run.from, run.from + run.length) and run.shade == shades[run.from]
+  }
+
+  // Each run begins where the last one ended, and no stitch is left out.
+  claim every i, run in result {
+    run.from == if i == 0 { 0 } else { result[i - 1].from + result[i - 1].length }
+  }
+
+  claim if result.last() is some(run) { run.from + run.length == shades.size }
+  claim every at in 0..shades.size {
+    any run in result { run.from <= at < run.from + run.length }
+  }
 
   var runs = List<Run>(), from = 0
   for at, shade in shades {
     invariant runs.sum(run => run.length) == from and (at < shades.size or from == at)
+    invariant 0 <= from <= at and every other in from..at { shades[other] == shades[at] }
+    invariant from == 0 or from == shades.size or shades[from - 1] != shades[from]
+    invariant every run in runs {
+      is_stretch(shades, run.from, run.from + run.length) and run.shade == shades[run.from]
+    }
+
+    invariant every i, run in runs {
+      run.from == if i == 0 { 0 } else { runs[i - 1].from + runs[i - 1].length }
+    }
+
+    invariant from == if runs.last() is some(run) { run.from + run.length } else { 0 }
+    invariant every other in 0..from {
+      any run in runs { run.from <= other < run.from + run.length }
+    }
 
     if at + 1 == shades.size or shades[at + 1] != shade {
       runs.push(Run { shade, from, length: at + 1 - from })
@@ -102,4 +213,41 @@ pub fn nearest_shift(shift: Int, repeat: Int) -> Int {
 
   forward = shift.floor_mod(repeat)
   if 2 * forward > repeat { forward - repeat } else { forward }
+}
+
+pub proof fn whole_repeats_change_nothing(yarn: Yarn, repeats: Int) {
+  claim every position: Int {
+    yarn.dyed(position + repeats * yarn.size()) == yarn.dyed(position)
+  }
+}
+
+// A shift that leaves one repeat unchanged leaves all of the yarn unchanged.
+pub proof fn repeats_everywhere(yarn: Yarn, shift: Int, position: Int) {
+  require every cell in 0..yarn.size() { yarn.dyed(cell + shift) == yarn.dyed(cell) }
+  claim yarn.dyed(position + shift) == yarn.dyed(position)
+
+  whole_repeats_change_nothing(yarn, position.floor_div(yarn.size()))
+}
+
+// A color that lasts for a whole repeat is the yarn's only one.
+pub proof fn long_color_is_solid(yarn: Yarn, from: Int) {
+  require yarn.is_plain(from, from + yarn.size())
+  claim yarn.has_one_color()
+
+  prove every cell, shade in yarn.cells { shade == yarn.dyed(from) } by {
+    prove yarn.dyed(from + (cell - from).floor_mod(yarn.size())) == shade
+  }
+}
+
+// A color at both ends of the painted repeat is a single run along the yarn.
+proof fn ends_join_up(yarn: Yarn, first_ends: Int, last_begins: Int) {
+  require is_stretch(yarn.cells, 0, first_ends) and is_stretch(yarn.cells, last_begins, yarn.size())
+  require first_ends <= last_begins and yarn.cells[0] == yarn.cells[yarn.size() - 1]
+  claim yarn.lasts_until(last_begins, yarn.size() + first_ends)
+  claim yarn.dyed(last_begins - 1) != yarn.dyed(last_begins)
+
+  prove every at in 0..=first_ends { yarn.dyed(yarn.size() + at) == yarn.cells[at] }
+  prove every at in yarn.size()..yarn.size() + first_ends {
+    yarn.dyed(at) == yarn.cells[at - yarn.size()]
+  }
 }
