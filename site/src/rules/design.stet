@@ -4,7 +4,7 @@
 // row to the one two above it. With no step they stack into stripes. A small step leans the
 // leftward rows one way and the rightward rows the other, and they cross in diamonds.
 import ./fold { Blanket, Fold, Width, max_width, min_width }
-import ./yarn { Cell, Run, Shade, Yarn, nearest_shift }
+import ./yarn { Cell, Run, Shade, Yarn, nearest_shift, run_comes_again }
 
 pub table Look | label: Str {
   diamonds     | "Diamonds"
@@ -63,9 +63,56 @@ pub fn nearest_mirrored_diamonds(yarn: Yarn, fold: Fold) -> Width? {
     .min_by(width => (step_of(yarn, Fold { ..fold, width }).abs(), (width - fold.width).abs()))
 }
 
-// The longest run of a color, or of any color if the yarn has none of that one.
+// Whether a run is the longest of a color, or of any color if the yarn has none of that one.
+pub spec fn is_feature(yarn: Yarn, shade: Shade, run: Run) -> Bool {
+  yarn.has_run(run) and (run.shade == shade or not yarn.cells.has(shade)) and every other: Run {
+    if yarn.has_run(other) and (other.shade == shade or not yarn.cells.has(shade)) {
+      other.length <= run.length
+    }
+  }
+}
+
 pub fn feature_run(yarn: Yarn, shade: Shade) -> Run {
-  yarn.runs().max_by(run => (run.shade == shade, run.length)) else panic("a yarn has a run")
+  claim 0 <= result.from < yarn.size() and 1 <= result.length <= yarn.size()
+  claim yarn.has_one_color() or is_feature(yarn, shade, result)
+
+  runs = yarn.runs()
+  prove every other: Run {
+    if yarn.has_run(other) {
+      any run in runs { run.shade == other.shade and run.length == other.length }
+    }
+  } by {
+    run_is_listed(yarn, runs, other)
+  }
+
+  runs.max_by(run => (run.shade == shade, run.length)) else panic("a yarn has a run")
+}
+
+proof fn run_is_listed(yarn: Yarn, runs: [Run], other: Run) {
+  require yarn.has_run(other)
+  require yarn.has_one_color() or every run in runs { yarn.has_run(run) }
+  require every cell in 0..yarn.size() {
+    if yarn.dyed(cell - 1) != yarn.dyed(cell) {
+      any run in runs { run.from == cell }
+    }
+  }
+
+  claim any run in runs { run.shade == other.shade and run.length == other.length }
+
+  spec cell = other.from.floor_mod(yarn.size())
+  run_comes_again(yarn, other, cell)
+  prove every run in runs {
+    if run.from == cell { run.shade == other.shade and run.length == other.length }
+  }
+}
+
+// Whether the middle stitch of the middle row comes from the middle of that longest run.
+pub spec fn is_centered(blanket: Blanket, shade: Shade) -> Bool {
+  fold = blanket.fold
+  middle = blanket.start + fold.rows / 2 * fold.stride() + fold.width / 2
+  blanket.yarn.has_one_color() or any run: Run {
+    run.from + run.length / 2 == middle and is_feature(blanket.yarn, shade, run)
+  }
 }
 
 // Returns the start that puts a cell on the middle stitch of the middle row.
@@ -84,6 +131,14 @@ pub proof fn centering_lands_in_the_middle(yarn: Yarn, fold: Fold, cell: Cell) {
 
 // Returns the start that puts the middle of a color in the middle of the blanket.
 pub fn start_to_center(yarn: Yarn, fold: Fold, shade: Shade) -> Cell {
+  claim result < yarn.size() and is_centered(Blanket { yarn, fold, start: result }, shade)
+
   run = feature_run(yarn, shade)
-  centered_start(yarn, fold, (run.from + run.length / 2) % yarn.size())
+  start = centered_start(yarn, fold, (run.from + run.length / 2) % yarn.size())
+  spec from = start + fold.rows / 2 * fold.stride() + fold.width / 2 - run.length / 2
+  prove yarn.has_one_color() or is_feature(yarn, shade, Run { ..run, from }) by {
+    if not yarn.has_one_color() { run_comes_again(yarn, run, from) }
+  }
+
+  start
 }

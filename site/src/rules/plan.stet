@@ -1,6 +1,6 @@
 // Everything that's chosen before the first stitch.
 import json { Json }
-import ./design { start_to_center }
+import ./design { is_centered, start_to_center }
 import ./fold { Blanket, Fold }
 import ./palette { Palette }
 import ./yarn { Cell, Shade, Yarn }
@@ -17,10 +17,31 @@ pub Gauge is Json
 pub data Plan { palette: Palette, yarn: Yarn, fold: Fold, start: Start, gauge: Gauge }
 pub Plan is Json
 
-pub fn Plan.blanket(self) -> Blanket { @blanket_for(@fold) }
+// Whether a blanket is of this plan's yarn, and starts where the plan asks.
+pub spec fn Plan.asks_for(self, blanket: Blanket) -> Bool {
+  blanket.yarn == @yarn and blanket.start < @yarn.size() and match @start {
+    :centered_on(shade) => is_centered(blanket, shade)
+    :at(cell) => blanket.start == cell % @yarn.size()
+  }
+}
+
+pub fn Plan.blanket(self) -> Blanket {
+  claim result.fold == @fold and @asks_for(result)
+
+  @blanket_for(@fold)
+}
+
+// Whichever of the yarn's colors she picks for the middle, that's the color of the middle stitch.
+pub proof fn chosen_color_is_in_the_middle(plan: Plan, shade: Shade) {
+  require plan.start == :centered_on(shade) and plan.yarn.cells.has(shade)
+
+  claim plan.blanket().rows()[plan.fold.rows / 2].stitches[plan.fold.width / 2] == shade
+}
 
 // The same yarn folded another way, and centered afresh if the plan asks for that.
 pub fn Plan.blanket_for(self, fold: Fold) -> Blanket {
+  claim result.fold == fold and @asks_for(result)
+
   start = match @start {
     :centered_on(shade) => start_to_center(@yarn, fold, shade)
     :at(cell) => Cell(cell % @yarn.size())
@@ -31,10 +52,20 @@ pub fn Plan.blanket_for(self, fold: Fold) -> Blanket {
 
 // Tells someone who has the yarn in her hand where the first stitch comes.
 pub fn Plan.how_to_start(self) -> Text {
+  spec cell = @blanket().start
+  claim if @yarn.has_one_color() { result == "Start row 1 anywhere." }
+  claim @yarn.has_one_color() or any stitches in 1..=@yarn.size() {
+    @yarn.lasts_until(cell, cell + stitches)
+      and result
+        == "Start row 1 at cell {cell + 1}, with {stitches.with_noun("stitch", "stitches")} of "
+          + "{@palette.name(@yarn.cells[cell])} left before {@palette.name(@yarn.dyed(cell + stitches))}."
+  }
+
   if @yarn.is_solid() { return "Start row 1 anywhere." }
   start = @blanket().start
   run = @yarn.run_at(start)
   end = run.from + run.length
+  prove @yarn.lasts_until(start, start + (end - start))
   left = (end - start).with_noun("stitch", "stitches")
   (first, second) = (@palette.name(run.shade), @palette.name(@yarn.shade_at(end)))
   "Start row 1 at cell {start + 1}, with {left} of {first} left before {second}."

@@ -1,4 +1,5 @@
 import ./design { look_of, is_mirrored }
+import ./helpers { yarn_of }
 import ./samples { Sample }
 
 test "every sample opens on mirrored diamonds" (sample: Sample) {
@@ -19,4 +20,15 @@ test "the size comes from the gauge" {
 
 test "a start that's past the end of a shortened repeat wraps round" {
   expect Plan { ..Sample.rose_garden.plan(), start: :at(47) }.blanket().start == 17
+}
+
+fn opening(letters: Str, cell: Cell) -> Text {
+  Plan { ..Sample.rose_garden.plan(), yarn: yarn_of(letters), start: :at(cell) }.how_to_start()
+}
+
+test opening {
+  "aabbca", 5 => "Start row 1 at cell 6, with 3 stitches of Cream left before Blush."
+  "aabbca", 1 => "Start row 1 at cell 2, with 1 stitch of Cream left before Blush."
+  "aabbcc", 4 => "Start row 1 at cell 5, with 2 stitches of Berry left before Cream."
+  "bbb", 1    => "Start row 1 anywhere."
 }

@@ -251,3 +251,14 @@ proof fn ends_join_up(yarn: Yarn, first_ends: Int, last_begins: Int) {
     yarn.dyed(at) == yarn.cells[at - yarn.size()]
   }
 }
+
+// Each repeat has the same runs.
+pub proof fn run_comes_again(yarn: Yarn, run: Run, from: Int) {
+  require yarn.has_run(run) and (from - run.from).floor_mod(yarn.size()) == 0
+  claim yarn.dyed(from) == run.shade and yarn.dyed(from - 1) != run.shade
+  claim yarn.lasts_until(from, from + run.length)
+
+  prove every at in from - 1..=from + run.length {
+    yarn.dyed(at) == yarn.dyed(at - from + run.from)
+  }
+}
