@@ -3,8 +3,10 @@
 // Every second row is worked in the same direction, so the colors move by a fixed step from each
 // row to the one two above it. With no step they stack into stripes. A small step leans the
 // leftward rows one way and the rightward rows the other, and they cross in diamonds.
-import ./fold { Blanket, Fold, Width, max_width, min_width }
-import ./yarn { Cell, Run, Shade, Yarn, nearest_shift, run_comes_again }
+import ./fold { Blanket, Fold, Row, Width, max_width, min_width }
+import ./yarn {
+  Cell, Run, Shade, Yarn, nearest_shift, run_comes_again, whole_periods_change_nothing,
+}
 
 pub table Look | label: Str {
   diamonds     | "Diamonds"
@@ -36,10 +38,75 @@ fn joins_up(yarn: Yarn, step: Int) -> Bool {
 }
 
 // Whether the design is its own mirror image, give or take a row. That takes rows of about a whole
-// number of repeats. With half a repeat over, one edge cuts the design at a different place from
-// the other, wherever the yarn is started.
+// number of repeats. With half a repeat over, the two edges show opposite parts of the repeat.
 pub fn is_mirrored(yarn: Yarn, fold: Fold) -> Bool {
   2 * nearest_shift(fold.stride(), yarn.period()) == step_of(yarn, fold)
+}
+
+// In a mirrored design each row is the one below it, reflected and moved by half a step. That's so
+// wherever the yarn is started.
+pub proof fn mirrored_rows_reflect(blanket: Blanket, row: Int, column: Int) {
+  spec width = blanket.fold.width
+  spec half_step = step_of(blanket.yarn, blanket.fold) / 2
+  spec opposite = width - 1 - column + if row % 2 == 0 { half_step } else { -half_step }
+
+  require is_mirrored(blanket.yarn, blanket.fold)
+  require 0 < row < blanket.fold.rows and 0 <= column < width and 0 <= opposite < width
+
+  claim blanket.rows()[row].left_to_right()[column]
+    == blanket.rows()[row - 1].left_to_right()[opposite]
+
+  spec along = if row % 2 == 0 { width - 1 - column } else { column }
+  spec position = blanket.start + row * blanket.fold.stride() + along
+  whole_periods_change_nothing(blanket.yarn, position - blanket.fold.stride() + half_step, position)
+}
+
+// Whether one edge has a color in this row that the other edge doesn't have within a row of it.
+pub spec fn is_unmatched(rows: [Row], at: Int, edge: Int, other_edge: Int) -> Bool {
+  shade = rows[at].left_to_right()[edge]
+  every near in at - 1..=at + 1 { rows[near].left_to_right()[other_edge] != shade }
+}
+
+// The first and last rows are left out, since their match may be just beyond the blanket.
+pub fn edges_differ(blanket: Blanket) -> Bool {
+  spec rows = blanket.rows()
+  spec last = blanket.fold.width - 1
+  claim result == any at in 1..rows.size - 1 {
+    is_unmatched(rows, at, 0, last) or is_unmatched(rows, at, last, 0)
+  }
+
+  right = blanket.fold.width - 1
+  for row in 1..blanket.fold.rows - 1 {
+    if stands_alone(blanket, row, 0, right) or stands_alone(blanket, row, right, 0) { return true }
+  }
+
+  false
+}
+
+fn stands_alone(blanket: Blanket, row: Int, edge: Int, other_edge: Int) -> Bool {
+  require 0 < row < blanket.fold.rows - 1
+  require 0 <= edge < blanket.fold.width and 0 <= other_edge < blanket.fold.width
+  claim result == is_unmatched(blanket.rows(), row, edge, other_edge)
+
+  shade = blanket.shade_at(row, edge)
+  [row - 1, row, row + 1].all(near => blanket.shade_at(near, other_edge) != shade)
+}
+
+// Whether to warn that the edges cut the diamonds differently wherever the yarn is started. Half a
+// repeat over isn't enough, since a repeat's two halves may be nearly alike, so this tries each
+// start.
+pub fn is_lopsided(yarn: Yarn, fold: Fold) -> Bool {
+  claim result
+    == (look_of(yarn, fold) == :diamonds
+      and not is_mirrored(yarn, fold)
+      and every start in 0..yarn.size() { edges_differ(Blanket { yarn, fold, start }) })
+
+  if look_of(yarn, fold) != :diamonds or is_mirrored(yarn, fold) { return false }
+  for start in 0..yarn.size() {
+    if not edges_differ(Blanket { yarn: copy yarn, fold, start }) { return false }
+  }
+
+  true
 }
 
 // Sorts out the widths that give one look, from the narrowest to the widest.
@@ -58,6 +125,10 @@ pub fn widths_that_make(look: Look, yarn: Yarn, fold: Fold) -> List<Width> {
 
 // Of the mirrored widths that make the tallest diamonds, this is the nearest to the fold's own.
 pub fn nearest_mirrored_diamonds(yarn: Yarn, fold: Fold) -> Width? {
+  claim if result is some(width) {
+    look_of(yarn, Fold { ..fold, width }) == :diamonds and is_mirrored(yarn, Fold { ..fold, width })
+  }
+
   widths_that_make(:diamonds, yarn, fold)
     .filter(width => is_mirrored(yarn, Fold { ..fold, width }))
     .min_by(width => (step_of(yarn, Fold { ..fold, width }).abs(), (width - fold.width).abs()))

@@ -1,5 +1,6 @@
 import ./fold { Turn }
 import ./helpers { spell, yarn_of }
+import ./samples { Sample }
 
 // Twenty cells, in runs of five.
 const even_runs = "aaaaabbbbbcccccddddd"
@@ -93,4 +94,43 @@ test "a centered color looks the same with the blanket turned round" {
 
 test "a color that isn't in the yarn gives way to the longest one" {
   expect feature_run(yarn_of("abbbcc"), 7).shade == 1
+}
+
+test "a repeat whose halves are nearly alike isn't called lopsided" {
+  (yarn, fold) = (yarn_of("aaaaabbbbbaaaaabbbbbb"), fold_at(71, turn: 2, rows: 91))
+  expect look_of(yarn, fold) == :diamonds and not is_mirrored(yarn, fold)
+  expect not is_lopsided(yarn, fold)
+}
+
+test "a width isn't called lopsided if just some of the starts make its edges match" {
+  (yarn, fold) = (yarn_of("a".repeat(20) + "b"), fold_at(70, turn: 2, rows: 91))
+  expect look_of(yarn, fold) == :diamonds and not is_mirrored(yarn, fold)
+  differ = List.filled_by(21, start => edges_differ(Blanket { yarn, fold, start }))
+  expect differ.has(true) and differ.has(false) and not is_lopsided(yarn, fold)
+}
+
+test "each sample's diamonds are either mirrored or lopsided" (sample: Sample) {
+  plan = sample.plan()
+  for width in widths_that_make(:diamonds, plan.yarn, plan.fold) {
+    fold = Fold { ..plan.fold, width }
+    expect is_lopsided(plan.yarn, fold) != is_mirrored(plan.yarn, fold)
+  }
+}
+
+type Length = Int where 1 <= it <= 12
+
+// An edge moves a step along the yarn every two rows, so it can miss a color that's shorter.
+test "mirrored edges match at every start, if no color is shorter than the step" (
+  lengths: [Length; 4],
+  turn: Turn,
+) {
+  yarn = yarn_of(List.filled_by(4, at => ["a", "b", "c", "b"][at].repeat(lengths[at])).join(""))
+  for width in 40..40 + yarn.size() {
+    fold = fold_at(width, turn: turn)
+    if not is_mirrored(yarn, fold) or lengths.any(length => length < step_of(yarn, fold).abs()) {
+      continue
+    }
+
+    for start in 0..yarn.size() { expect not edges_differ(Blanket { yarn, fold, start }) }
+  }
 }

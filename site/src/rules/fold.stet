@@ -115,3 +115,12 @@ pub fn Blanket.rows(self) -> List<Row> {
 
   @fold.lay(List.filled_by(@fold.slots(), slot => @yarn.shade_at(@start + slot)))
 }
+
+// The color of one stitch, where columns count from the left edge.
+pub fn Blanket.shade_at(self, row: Int, column: Int) -> Shade {
+  require 0 <= row < @fold.rows and 0 <= column < @fold.width
+  claim result == @rows()[row].left_to_right()[column]
+
+  along = if is_leftward(row) { @fold.width - 1 - column } else { column }
+  @yarn.shade_at(@start + row * @fold.stride() + along)
+}

@@ -229,6 +229,23 @@ pub proof fn repeats_everywhere(yarn: Yarn, shift: Int, position: Int) {
   whole_repeats_change_nothing(yarn, position.floor_div(yarn.size()))
 }
 
+pub proof fn whole_periods_change_nothing(yarn: Yarn, one: Int, other: Int) {
+  require (other - one).floor_mod(yarn.period()) == 0
+  claim yarn.dyed(one) == yarn.dyed(other)
+
+  repeats_again(yarn, yarn.period(), min(one, other), (other - one).abs() / yarn.period())
+}
+
+proof fn repeats_again(yarn: Yarn, shift: Int, position: Int, times: Int) {
+  require times >= 0 and every cell in 0..yarn.size() { yarn.dyed(cell + shift) == yarn.dyed(cell) }
+  claim yarn.dyed(position + times * shift) == yarn.dyed(position)
+
+  if times > 0 {
+    repeats_again(yarn, shift, position, times - 1)
+    repeats_everywhere(yarn, shift, position + (times - 1) * shift)
+  }
+}
+
 // A color that lasts for a whole repeat is the yarn's only one.
 pub proof fn long_color_is_solid(yarn: Yarn, from: Int) {
   require yarn.is_plain(from, from + yarn.size())

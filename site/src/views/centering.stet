@@ -1,7 +1,7 @@
 // The blanket's length, and where in the yarn to start.
 import icons { Icon }
 import ../project
-import ../rules/design { feature_run, is_mirrored, look_of, nearest_mirrored_diamonds }
+import ../rules/design { feature_run, is_lopsided, nearest_mirrored_diamonds }
 import ../rules/fold { Fold, max_rows }
 import ../rules/plan { Gauge, PerSwatch, Plan, Start }
 import ../rules/yarn { Cell }
@@ -69,7 +69,7 @@ pub view Centering() {
 }
 
 view LopsidedNote() {
-  if look_of(@plan.yarn, @plan.fold) != :diamonds or is_mirrored(@plan.yarn, @plan.fold) { return }
+  if not is_lopsided(@plan.yarn, @plan.fold) { return }
   <p id="lopsided" class="note">
     "At this width the left and right edges cut the diamonds differently, wherever you start. "
     if nearest_mirrored_diamonds(@plan.yarn, @plan.fold) is some(width) {

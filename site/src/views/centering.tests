@@ -46,6 +46,22 @@ test "a width that can't be made even says so, and offers one that can" {
   expect not tab.is_visible(css("#lopsided"))
 }
 
+test "edges that look alike aren't said to differ, though the row is half a repeat over" {
+  tab = open_tab("/")
+  tab.type("Stitches in the repeat", "21")
+  tab.press("enter")
+  for cell, letter in "aaaaabbbbbaaaaabbbbbb".bytes {
+    tab.click(if letter == 'a' { "Paint with Cream" } else { "Paint with Blush" })
+    tab.click(css(".cell:nth-of-type({cell + 1})"))
+  }
+
+  tab.type("stitches wide", "71")
+  tab.press("enter")
+  expect text_of(tab, "#verdict") == "Diamonds at 71 stitches"
+  expect text_of(tab, ".lengths li") == "5 Cream|5 Blush|5 Cream|6 Blush"
+  expect not tab.is_visible(css("#lopsided"))
+}
+
 test "the gauge sets the size and the shape" {
   tab = open_tab("/")
   tab.type("stitches", "20")
