@@ -147,34 +147,7 @@ pub fn feature_run(yarn: Yarn, shade: Shade) -> Run {
   claim 0 <= result.from < yarn.size() and 1 <= result.length <= yarn.size()
   claim yarn.has_one_color() or is_feature(yarn, shade, result)
 
-  runs = yarn.runs()
-  prove every other: Run {
-    if yarn.has_run(other) {
-      any run in runs { run.shade == other.shade and run.length == other.length }
-    }
-  } by {
-    run_is_listed(yarn, runs, other)
-  }
-
-  runs.max_by(run => (run.shade == shade, run.length)) else panic("a yarn has a run")
-}
-
-proof fn run_is_listed(yarn: Yarn, runs: [Run], other: Run) {
-  require yarn.has_run(other)
-  require yarn.has_one_color() or every run in runs { yarn.has_run(run) }
-  require every cell in 0..yarn.size() {
-    if yarn.dyed(cell - 1) != yarn.dyed(cell) {
-      any run in runs { run.from == cell }
-    }
-  }
-
-  claim any run in runs { run.shade == other.shade and run.length == other.length }
-
-  spec cell = other.from.floor_mod(yarn.size())
-  run_comes_again(yarn, other, cell)
-  prove every run in runs {
-    if run.from == cell { run.shade == other.shade and run.length == other.length }
-  }
+  yarn.runs().max_by(run => (run.shade == shade, run.length)) else panic("a yarn has a run")
 }
 
 // Whether the middle stitch of the middle row comes from the middle of that longest run.

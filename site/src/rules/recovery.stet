@@ -1,6 +1,11 @@
 // Gets a drifting blanket back on its plan, by giving the coming colors a stitch more or less.
 import ./fold { Blanket, Row }
-import ./yarn { Yarn, nearest_shift }
+import ./yarn {
+  Run, Yarn, long_color_is_solid, nearest_shift, only_periods_repeat, run_comes_again,
+  same_cell_same_color, whole_periods_change_nothing,
+}
+
+part proofs/recovery
 
 pub data Recovery {
   // The position along the yarn of every slot, including those that are already worked.
@@ -14,6 +19,7 @@ pub data Recovery {
 pub fn recover(blanket: Blanket, worked: [Int]) -> Recovery {
   spec yarn = blanket.yarn
   spec fold = blanket.fold
+  spec drift = lead_to_give_back(blanket, worked)
   require 0 < worked.size <= blanket.fold.slots()
 
   // No row gains or loses a stitch, and nothing has to be unraveled.
@@ -44,15 +50,57 @@ pub fn recover(blanket: Blanket, worked: [Int]) -> Recovery {
       and every row in first..fold.rows { result.rows[row] == blanket.rows()[row] }
   }
 
+  // Each new color makes up a stitch of the drift if it can, until there's none left.
+  claim is_steered(yarn, result.positions, worked.size, drift)
+
+  // No change is wasted, and the recovery never overshoots.
+  spec left_at_end = drift_left(result.positions, worked.size, drift, fold.slots() - 1)
+  claim colors_changed(result.positions, worked.size) + left_at_end.abs() == drift.abs()
+
+  // Given room, it gets back.
+  claim every row in 0..fold.rows {
+    if is_due_back(yarn, result.positions, worked.size, drift, row * fold.stride()) {
+      result.back_on_plan is some(first) and first <= row
+    }
+  }
+
   positions = steer(blanket.yarn, worked, lead_to_give_back(blanket, worked), blanket.fold.slots())
   rows = rows_at(blanket, positions)
+  proof each_change_makes_up_a_stitch(yarn, positions, worked.size, drift, positions.size)
+  prove every row in 0..fold.rows {
+    if is_due_back(yarn, positions, worked.size, drift, row * fold.stride()) {
+      every later in row..fold.rows { rows[later] == blanket.rows()[later] }
+    }
+  } by {
+    gets_back(blanket, positions, worked.size, drift, row)
+  }
+
   Recovery { back_on_plan: first_of_matching(rows, blanket.rows()), positions, rows }
+}
+
+// No other way of giving colors a stitch more or less gets back in step by changing fewer of them.
+pub proof fn no_recovery_changes_fewer(blanket: Blanket, worked: [Int], other: [Int]) {
+  spec yarn = blanket.yarn
+  spec last = other.size - 1
+
+  require 0 < worked.size <= blanket.fold.slots() and worked.is_prefix_of(other)
+  require every slot in worked.size..other.size { is_gentle(yarn, other, slot) }
+  require every ahead in 0..yarn.size() {
+    yarn.dyed(other[last] + ahead) == yarn.dyed(blanket.start + last + ahead)
+  }
+
+  claim if recover(blanket, worked) returns recovery {
+    colors_changed(recovery.positions, worked.size) <= colors_changed(other, worked.size)
+  }
+
+  in_step_by_whole_periods(yarn, other[last], blanket.start + last)
+  gentle_changes_add_up(yarn, other, worked.size, other.size)
 }
 
 // A slot takes the next cell, unless it follows the first stitch of a color. There it may take the
 // same cell again, or pass over one more of that color. So no color is dropped, added or moved, and
 // none changes by more than a stitch.
-spec fn is_gentle(yarn: Yarn, positions: [Int], slot: Int) -> Bool {
+pub spec fn is_gentle(yarn: Yarn, positions: [Int], slot: Int) -> Bool {
   last = positions[slot - 1]
   move = positions[slot] - last
   if move == 1 { return true }
@@ -61,13 +109,66 @@ spec fn is_gentle(yarn: Yarn, positions: [Int], slot: Int) -> Bool {
     and (move == 0 or (move == 2 and yarn.dyed(last + 1) == yarn.dyed(last)))
 }
 
+// Each changed color has one slot that doesn't take the next cell.
+pub spec fn colors_changed(positions: [Int], done: Int) -> Int {
+  range_list(done, positions.size).count(slot => positions[slot] != positions[slot - 1] + 1)
+}
+
+// What's left at a slot of the drift that there was after `done` slots.
+pub spec fn drift_left(positions: [Int], done: Int, drift: Int, slot: Int) -> Int {
+  drift + (positions[slot] - positions[done - 1]) - (slot - (done - 1))
+}
+
+// Every color that begins after the hook is stretched while the colors are early, and cut while
+// they're late unless it has just one stitch. Nothing else is changed.
+pub spec fn is_steered(yarn: Yarn, positions: [Int], done: Int, drift: Int) -> Bool {
+  0 < done <= positions.size
+    and every slot in done..positions.size { is_steered_at(yarn, positions, done, drift, slot) }
+}
+
+pub spec fn is_steered_at(yarn: Yarn, positions: [Int], done: Int, drift: Int, slot: Int) -> Bool {
+  last = positions[slot - 1]
+  left = drift_left(positions, done, drift, slot - 1)
+  has_begun = slot > done and yarn.dyed(last) != yarn.dyed(positions[slot - 2])
+  if has_begun and left > 0 { return positions[slot] == last }
+  if has_begun and left < 0 and yarn.dyed(last + 1) == yarn.dyed(last) {
+    return positions[slot] == last + 2
+  }
+
+  positions[slot] == last + 1
+}
+
+// Whether a slot has to be back on the plan: either the drift is all made up, or there's been a
+// repeat of yarn and one more stitch for each stitch of it, which is the longest that it can take.
+pub spec fn is_due_back(yarn: Yarn, positions: [Int], done: Int, drift: Int, slot: Int) -> Bool {
+  slot >= done + drift.abs() * (yarn.size() + 1)
+    or (slot >= done and drift_left(positions, done, drift, slot) == 0)
+}
+
 // How many stitches early the colors are coming at a slot, or how many late if it's negative.
 pub fn lead_at(blanket: Blanket, positions: [Int], slot: Int) -> Int {
+  require 0 <= slot < positions.size
+  claim (positions[slot] - blanket.start - slot - result).floor_mod(blanket.yarn.period()) == 0
+  claim 2 * result.abs() <= blanket.yarn.period()
+
   nearest_shift(positions[slot] - blanket.start - slot, blanket.yarn.period())
 }
 
 // Colors of one stitch can't be shortened, so a yarn that has no others goes the long way round.
-fn lead_to_give_back(blanket: Blanket, worked: [Int]) -> Int {
+pub fn lead_to_give_back(blanket: Blanket, worked: [Int]) -> Int {
+  spec yarn = blanket.yarn
+  spec ahead = worked[worked.size - 1] - blanket.start - (worked.size - 1)
+  require worked.size > 0
+  claim (ahead - result).floor_mod(yarn.period()) == 0 and result.abs() < yarn.period()
+  claim if yarn.has_long_run() {
+    result == lead_at(blanket, worked, worked.size - 1)
+  } else {
+    result >= 0
+  }
+
+  claim if yarn.has_one_color() { result == 0 }
+
+  prove if yarn.has_one_color() { yarn.period() == 1 }
   lead = lead_at(blanket, worked, worked.size - 1)
   can_shorten = blanket.yarn.runs().any(run => run.length > 1)
   if lead < 0 and not can_shorten { lead + blanket.yarn.period() } else { lead }
@@ -78,9 +179,15 @@ fn steer(yarn: Yarn, worked: [Int], lead: Int, slots: Int) -> List<Int> {
   require 0 < worked.size <= slots
   claim result.size == slots and result[..worked.size] == worked
   claim every slot in worked.size..slots { is_gentle(yarn, result, slot) }
+  claim is_steered(yarn, result, worked.size, lead)
 
   var positions: List<Int> = worked, left = lead
   for slot in worked.size..slots {
+    invariant left == drift_left(positions, worked.size, lead, slot - 1)
+    invariant every earlier in worked.size..slot {
+      is_steered_at(yarn, positions, worked.size, lead, earlier)
+    }
+
     last = positions[slot - 1]
     is_new_color = slot > worked.size and yarn.shade_at(last) != yarn.shade_at(positions[slot - 2])
     move = if is_new_color { move_in_new_color(yarn, last, left) } else { 1 }
@@ -94,6 +201,14 @@ fn steer(yarn: Yarn, worked: [Int], lead: Int, slots: Int) -> List<Int> {
 // A change only ever brings the lead nearer to nothing.
 fn move_in_new_color(yarn: Yarn, position: Int, lead: Int) -> Int {
   claim result == 1 or (lead + result - 1).abs() == lead.abs() - 1
+  claim result
+    == if lead > 0 {
+      0
+    } else if lead < 0 and yarn.dyed(position + 1) == yarn.dyed(position) {
+      2
+    } else {
+      1
+    }
 
   if lead > 0 { return 0 }
   if lead < 0 and yarn.shade_at(position + 1) == yarn.shade_at(position) { 2 } else { 1 }
@@ -108,6 +223,11 @@ fn first_of_matching(rows: [Row], planned: [Row]) -> Int? {
   require rows.size == planned.size
   claim if result is some(first) {
     0 <= first < rows.size and every row in first..rows.size { rows[row] == planned[row] }
+  }
+
+  claim every from in 0..rows.size {
+    (any row in from..rows.size { rows[row] != planned[row] })
+      or (result is some(first) and first <= from)
   }
 
   var first = rows.size

@@ -1,6 +1,8 @@
 // One painted repeat of a yarn. A position counts cells along the endless yarn that it stands for.
 import json { Json }
 
+part proofs/yarn
+
 pub const shade_count = 8
 pub const max_cells = 96
 
@@ -43,6 +45,11 @@ pub spec fn Yarn.has_run(self, run: Run) -> Bool {
   @dyed(run.from) == run.shade
     and @dyed(run.from - 1) != run.shade
     and @lasts_until(run.from, run.from + run.length)
+}
+
+// Whether some color lasts more than a stitch, so that it could be made shorter.
+pub spec fn Yarn.has_long_run(self) -> Bool {
+  any run: Run { @has_run(run) and run.length > 1 }
 }
 
 pub fn Yarn.shade_at(self, position: Int) -> Shade {
@@ -121,9 +128,9 @@ pub fn Yarn.runs(self) -> List<Run> {
   }
 
   claim @has_one_color() or every run in result { @has_run(run) }
-  claim every cell in 0..@size() {
-    if @dyed(cell - 1) != @dyed(cell) {
-      any run in result { run.from == cell }
+  claim every other: Run {
+    if @has_run(other) {
+      any run in result { run.shade == other.shade and run.length == other.length }
     }
   }
 
@@ -148,6 +155,21 @@ pub fn Yarn.runs(self) -> List<Run> {
 
     prove every i in 0..runs.size - 1 { @has_run(runs[i]) }
     prove @has_run(runs[runs.size - 1])
+  }
+
+  prove @has_one_color() or every run in runs { @has_run(run) }
+  prove every cell in 0..@size() {
+    if @dyed(cell - 1) != @dyed(cell) {
+      any run in runs { run.from == cell }
+    }
+  }
+
+  prove every other: Run {
+    if @has_run(other) {
+      any run in runs { run.shade == other.shade and run.length == other.length }
+    }
+  } by {
+    run_is_listed(self, runs, other)
   }
 
   runs
@@ -213,69 +235,4 @@ pub fn nearest_shift(shift: Int, repeat: Int) -> Int {
 
   forward = shift.floor_mod(repeat)
   if 2 * forward > repeat { forward - repeat } else { forward }
-}
-
-pub proof fn whole_repeats_change_nothing(yarn: Yarn, repeats: Int) {
-  claim every position: Int {
-    yarn.dyed(position + repeats * yarn.size()) == yarn.dyed(position)
-  }
-}
-
-// A shift that leaves one repeat unchanged leaves all of the yarn unchanged.
-pub proof fn repeats_everywhere(yarn: Yarn, shift: Int, position: Int) {
-  require every cell in 0..yarn.size() { yarn.dyed(cell + shift) == yarn.dyed(cell) }
-  claim yarn.dyed(position + shift) == yarn.dyed(position)
-
-  whole_repeats_change_nothing(yarn, position.floor_div(yarn.size()))
-}
-
-pub proof fn whole_periods_change_nothing(yarn: Yarn, one: Int, other: Int) {
-  require (other - one).floor_mod(yarn.period()) == 0
-  claim yarn.dyed(one) == yarn.dyed(other)
-
-  repeats_again(yarn, yarn.period(), min(one, other), (other - one).abs() / yarn.period())
-}
-
-proof fn repeats_again(yarn: Yarn, shift: Int, position: Int, times: Int) {
-  require times >= 0 and every cell in 0..yarn.size() { yarn.dyed(cell + shift) == yarn.dyed(cell) }
-  claim yarn.dyed(position + times * shift) == yarn.dyed(position)
-
-  if times > 0 {
-    repeats_again(yarn, shift, position, times - 1)
-    repeats_everywhere(yarn, shift, position + (times - 1) * shift)
-  }
-}
-
-// A color that lasts for a whole repeat is the yarn's only one.
-pub proof fn long_color_is_solid(yarn: Yarn, from: Int) {
-  require yarn.is_plain(from, from + yarn.size())
-  claim yarn.has_one_color()
-
-  prove every cell, shade in yarn.cells { shade == yarn.dyed(from) } by {
-    prove yarn.dyed(from + (cell - from).floor_mod(yarn.size())) == shade
-  }
-}
-
-// A color at both ends of the painted repeat is a single run along the yarn.
-proof fn ends_join_up(yarn: Yarn, first_ends: Int, last_begins: Int) {
-  require is_stretch(yarn.cells, 0, first_ends) and is_stretch(yarn.cells, last_begins, yarn.size())
-  require first_ends <= last_begins and yarn.cells[0] == yarn.cells[yarn.size() - 1]
-  claim yarn.lasts_until(last_begins, yarn.size() + first_ends)
-  claim yarn.dyed(last_begins - 1) != yarn.dyed(last_begins)
-
-  prove every at in 0..=first_ends { yarn.dyed(yarn.size() + at) == yarn.cells[at] }
-  prove every at in yarn.size()..yarn.size() + first_ends {
-    yarn.dyed(at) == yarn.cells[at - yarn.size()]
-  }
-}
-
-// Each repeat has the same runs.
-pub proof fn run_comes_again(yarn: Yarn, run: Run, from: Int) {
-  require yarn.has_run(run) and (from - run.from).floor_mod(yarn.size()) == 0
-  claim yarn.dyed(from) == run.shade and yarn.dyed(from - 1) != run.shade
-  claim yarn.lasts_until(from, from + run.length)
-
-  prove every at in from - 1..=from + run.length {
-    yarn.dyed(at) == yarn.dyed(at - from + run.from)
-  }
 }

@@ -1,0 +1,211 @@
+// Why steering gets back to the plan, with as few changes as any recovery could.
+part of recovery
+
+proof fn each_change_makes_up_a_stitch(
+  yarn: Yarn,
+  positions: [Int],
+  done: Int,
+  drift: Int,
+  to: Int,
+) {
+  require is_steered(yarn, positions, done, drift) and done <= to <= positions.size
+  claim range_list(done, to).count(slot => positions[slot] != positions[slot - 1] + 1)
+      + drift_left(positions, done, drift, to - 1).abs()
+    == drift.abs()
+
+  if to > done {
+    each_change_makes_up_a_stitch(yarn, positions, done, drift, to - 1)
+    prove is_steered_at(yarn, positions, done, drift, to - 1)
+  }
+}
+
+// The drift never grows or changes its sign.
+pub proof fn drift_shrinks(
+  yarn: Yarn,
+  positions: [Int],
+  done: Int,
+  drift: Int,
+  from: Int,
+  to: Int,
+) {
+  spec (before, after) =
+    (drift_left(positions, done, drift, from), drift_left(positions, done, drift, to))
+
+  require is_steered(yarn, positions, done, drift) and done - 1 <= from <= to < positions.size
+
+  claim 0 <= after <= before or before <= after <= 0
+
+  decreases to - from
+
+  if to > from {
+    drift_shrinks(yarn, positions, done, drift, from, to - 1)
+    prove is_steered_at(yarn, positions, done, drift, to)
+  }
+}
+
+// Every repeat has a color that can be changed.
+proof fn a_repeat_makes_up_a_stitch(
+  yarn: Yarn,
+  positions: [Int],
+  done: Int,
+  drift: Int,
+  from: Int,
+  run: Run,
+) {
+  spec to = from + yarn.size() + 1
+
+  require is_steered(yarn, positions, done, drift) and done - 1 <= from and to < positions.size
+  require yarn.has_run(run) and (drift > 0 or run.length > 1)
+  require drift_left(positions, done, drift, from) != 0
+
+  claim drift_left(positions, done, drift, to).abs()
+    < drift_left(positions, done, drift, from).abs()
+
+  spec wait = (run.from - positions[from] - 1).floor_mod(yarn.size())
+  spec first = from + wait + 1
+  run_comes_again(yarn, run, positions[from] + wait + 1)
+  drift_shrinks(yarn, positions, done, drift, done - 1, from)
+  drift_shrinks(yarn, positions, done, drift, from, first - 1)
+  drift_shrinks(yarn, positions, done, drift, first - 1, first)
+  drift_shrinks(yarn, positions, done, drift, first + 1, to)
+  prove is_steered_at(yarn, positions, done, drift, first + 1)
+}
+
+proof fn drift_runs_out(yarn: Yarn, positions: [Int], done: Int, drift: Int, from: Int, to: Int) {
+  spec left = drift_left(positions, done, drift, from)
+
+  require is_steered(yarn, positions, done, drift) and done - 1 <= from <= to < positions.size
+  require drift == 0 or any run: Run { yarn.has_run(run) and (drift > 0 or run.length > 1) }
+  require from + left.abs() * (yarn.size() + 1) <= to
+
+  claim drift_left(positions, done, drift, to) == 0
+
+  decreases to - from
+
+  drift_shrinks(yarn, positions, done, drift, done - 1, from)
+  drift_shrinks(yarn, positions, done, drift, from, to)
+  if left != 0 {
+    spec next = from + yarn.size() + 1
+    prove every run: Run {
+      if yarn.has_run(run) and (drift > 0 or run.length > 1) {
+        drift_left(positions, done, drift, next).abs() < left.abs()
+      }
+    } by {
+      a_repeat_makes_up_a_stitch(yarn, positions, done, drift, from, run)
+    }
+
+    drift_runs_out(yarn, positions, done, drift, next, to)
+  }
+}
+
+proof fn gets_back(blanket: Blanket, positions: [Int], done: Int, drift: Int, row: Int) {
+  spec (yarn, slot) = (blanket.yarn, row * blanket.fold.stride())
+
+  require positions.size == blanket.fold.slots() and 0 <= row < blanket.fold.rows
+  require is_steered(yarn, positions, done, drift)
+    and is_due_back(yarn, positions, done, drift, slot)
+  require drift == 0 or any run: Run { yarn.has_run(run) and (drift > 0 or run.length > 1) }
+  require (positions[done - 1] - blanket.start - (done - 1) - drift).floor_mod(yarn.period()) == 0
+
+  claim every later in row..blanket.fold.rows {
+    rows_at(blanket, positions)[later] == blanket.rows()[later]
+  } by {
+    if drift_left(positions, done, drift, slot) != 0 {
+      drift_runs_out(yarn, positions, done, drift, done - 1, slot)
+    }
+
+    stays_on_plan(blanket, positions, done, drift, slot)
+    same_colors_make_same_row(blanket, positions, later)
+  }
+}
+
+proof fn stays_on_plan(blanket: Blanket, positions: [Int], done: Int, drift: Int, from: Int) {
+  spec yarn = blanket.yarn
+
+  require is_steered(yarn, positions, done, drift) and done <= from < positions.size
+  require (positions[done - 1] - blanket.start - (done - 1) - drift).floor_mod(yarn.period()) == 0
+  require drift_left(positions, done, drift, from) == 0
+
+  claim every slot in from..positions.size {
+    yarn.dyed(positions[slot]) == yarn.dyed(blanket.start + slot)
+  } by {
+    drift_shrinks(yarn, positions, done, drift, from, slot)
+    whole_periods_change_nothing(yarn, blanket.start + slot, positions[slot])
+  }
+}
+
+proof fn same_colors_make_same_row(blanket: Blanket, positions: [Int], row: Int) {
+  spec stride = blanket.fold.stride()
+
+  require positions.size == blanket.fold.slots() and 0 <= row < blanket.fold.rows
+  require every slot in row * stride..positions.size {
+    blanket.yarn.dyed(positions[slot]) == blanket.yarn.dyed(blanket.start + slot)
+  }
+
+  claim rows_at(blanket, positions)[row] == blanket.rows()[row]
+}
+
+// A changed color moves the yarn by one stitch, and only a long one can move it forward.
+proof fn gentle_changes_add_up(yarn: Yarn, positions: [Int], done: Int, to: Int) {
+  spec gained = drift_left(positions, done, 0, to - 1)
+
+  require 0 < done <= to <= positions.size
+  require every slot in done..positions.size { is_gentle(yarn, positions, slot) }
+
+  claim gained.abs()
+    <= range_list(done, to).count(slot => positions[slot] != positions[slot - 1] + 1)
+  claim gained <= 0 or yarn.has_long_run()
+
+  if to > done {
+    gentle_changes_add_up(yarn, positions, done, to - 1)
+    prove is_gentle(yarn, positions, to - 1)
+    if positions[to - 1] == positions[to - 2] + 2 {
+      two_alike_make_a_long_run(yarn, positions[to - 2])
+    }
+  }
+}
+
+proof fn two_alike_make_a_long_run(yarn: Yarn, position: Int) {
+  require not yarn.has_one_color() and yarn.dyed(position + 1) == yarn.dyed(position)
+  claim yarn.has_long_run()
+
+  spec cell = position.floor_mod(yarn.size())
+  prove yarn.dyed(cell + 1) == yarn.dyed(cell)
+  grows_to_a_long_run(yarn, cell, cell + 2)
+}
+
+proof fn grows_to_a_long_run(yarn: Yarn, from: Int, to: Int) {
+  require not yarn.has_one_color() and yarn.is_plain(from, to)
+  require from + 2 <= to and from < yarn.size() and 0 < to and to - from <= yarn.size() + 1
+  claim yarn.has_long_run()
+  decreases yarn.size() + 1 - (to - from)
+
+  if to - from >= yarn.size() {
+    long_color_is_solid(yarn, from)
+  } else if yarn.dyed(from - 1) == yarn.dyed(from) {
+    grows_to_a_long_run(yarn, from - 1, to)
+  } else if yarn.dyed(to) == yarn.dyed(from) {
+    grows_to_a_long_run(yarn, from, to + 1)
+  } else {
+    is_a_long_run(yarn, Run { shade: yarn.dyed(from), from, length: to - from })
+  }
+}
+
+proof fn is_a_long_run(yarn: Yarn, run: Run) {
+  require yarn.has_run(run) and run.length > 1
+  claim yarn.has_long_run()
+}
+
+proof fn in_step_by_whole_periods(yarn: Yarn, one: Int, other: Int) {
+  require every ahead in 0..yarn.size() { yarn.dyed(one + ahead) == yarn.dyed(other + ahead) }
+  claim (one - other).floor_mod(yarn.period()) == 0
+
+  prove every cell in 0..yarn.size() { yarn.dyed(cell + (one - other)) == yarn.dyed(cell) } by {
+    spec ahead = (cell - other).floor_mod(yarn.size())
+    prove yarn.dyed(one + ahead) == yarn.dyed(other + ahead)
+    same_cell_same_color(yarn, other + ahead, cell)
+    same_cell_same_color(yarn, one + ahead, cell + (one - other))
+  }
+
+  only_periods_repeat(yarn, one - other)
+}
