@@ -9,6 +9,7 @@ pub const min_width = 12
 pub const max_width = 200
 pub const max_rows = 240
 pub const max_turn = 4
+pub const max_slots = max_rows * (max_width + max_turn)
 
 pub type Width = Int where min_width <= it <= max_width, "Choose from 12 to 200 stitches."
 pub type RowCount = Int where 1 <= it <= max_rows, "Choose from 1 to 240 rows."

@@ -67,3 +67,19 @@ test "any uneven crochet that's brushed in full is read back, with its drift" (
   expect spell(positions.map(at => blanket.yarn.shade_at(at))) == stitched
   expect positions.last() == stitched.size - 1 - wobbles.sum(wobble => Int(wobble))
 }
+
+type Length = Int where 1 <= it <= 9
+
+test "true marks are all agreed with, whatever the yarn, the tension and the stitches brushed" (
+  painted: [Length; 4],
+  stitched: [Length; 9],
+  brushed: List<u8>,
+) {
+  colors = ["a", "b", "c", "b"]
+  letters = List.filled_by(4, at => colors[at].repeat(painted[at])).join("")
+  truth = shades(List.filled_by(9, at => colors[at % 4].repeat(stitched[at])).join(""))
+  marks = Map.of(brushed, at => (at % truth.size, truth[at % truth.size]))
+  blanket = blanket_of(letters)
+  positions = follow_marks(blanket, marks, truth.size)
+  for slot, mark in marks { expect blanket.yarn.shade_at(positions[slot]) == mark }
+}
