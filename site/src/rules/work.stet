@@ -1,5 +1,6 @@
 // The blanket that's on the hook, and what its brushed stitches say about it.
 import json { Json }
+import ./changes { Change, changes_in }
 import ./fold { Blanket, Fold, Row, RowCount }
 import ./plan { Plan }
 import ./recovery { Recovery, lead_at, recover, rows_at }
@@ -9,9 +10,6 @@ import ./yarn { Shade, runs_of }
 // It has its own copy of the plan, so that trying other widths doesn't disturb it.
 pub data Work { plan: Plan, rows_done: RowCount, marks: Marks } where rows_done <= plan.fold.rows
 pub Work is Json
-
-// A color that fills the slots `from..to`, which is `extra` more than the yarn's painted length.
-pub data Change { shade: Shade, from: Int, to: Int, painted: Int, extra: Int }
 
 pub data Review {
   // The whole blanket, if the rest of it is worked evenly.
@@ -75,28 +73,6 @@ pub fn Work.review(self) -> Review {
     recovery,
   }
 }
-
-// Finds each color that takes a different number of slots from the cells that it uses.
-fn changes_in(blanket: Blanket, positions: [Int]) -> List<Change> {
-  // The very first stitch can slip, so this begins one slot before it.
-  strand = [blanket.start - 1] + positions
-  runs_of(strand.map(position => blanket.yarn.shade_at(position))).filter_map(run => {
-    to = run.from + run.length
-    cells_used = (strand.get(to) else strand[to - 1] + 1) - strand[run.from]
-    if cells_used == run.length { return none }
-    painted = blanket.yarn.run_at(strand[run.from]).length
-    Change {
-      shade: run.shade,
-      from: run.from - 1,
-      to: to - 1,
-      painted,
-      extra: run.length - cells_used,
-    }
-  })
-}
-
-// The first slot whose color is different because of this change.
-pub fn Change.shows_at(self) -> Int { min(@to, @to - @extra) }
 
 pub fn Review.lead(self) -> Int { @leads.last() else 0 }
 

@@ -1,7 +1,8 @@
 // How to get back on the plan.
 import icons { Icon }
 import ../project
-import ../rules/work { Change, Review }
+import ../rules/changes { Change }
+import ../rules/work { Review }
 import ./pots { Swatch }
 import ./written { WrittenRow }
 

@@ -1,7 +1,8 @@
 // Where the tension drifted, and what that does to the blanket.
 import ../project
+import ../rules/changes { Change }
 import ../rules/fold { Row }
-import ../rules/work { Change, Review }
+import ../rules/work { Review }
 import ./fabric { Fabric }
 import ./pots { Swatch }
 

@@ -1,7 +1,7 @@
 // A row in words, as a crochet pattern gives it.
+import ../rules/changes { Change }
 import ../rules/fold { Row }
 import ../rules/palette { Palette }
-import ../rules/work { Change }
 import ../rules/yarn { Run, runs_of }
 import ./pots { Swatch }
 
