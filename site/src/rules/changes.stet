@@ -1,6 +1,9 @@
 // The colors that last longer or shorter than they were painted: past slips, and coming fixes.
-import ./fold { Blanket }
+import ./fold { Blanket, Row }
+import ./recovery { Recovery, drift_left, drift_shrinks, is_steered, is_steered_at }
 import ./yarn { Run, Shade, Yarn, is_stretch, runs_of }
+
+part proofs/changes
 
 // A color that fills the slots `from..to`, which is `extra` more than the yarn's painted length.
 pub data Change { shade: Shade, from: Int, to: Int, painted: Int, extra: Int }
@@ -95,3 +98,53 @@ fn change_in(yarn: Yarn, strand: [Int], run: Run) -> Change? {
 
 // The first slot whose color is different because of this change.
 pub fn Change.shows_at(self) -> Int { min(@to, @to - @extra) }
+
+// The color at a slot, for someone who has only the yarn and the list of fixes. She's at the slot
+// `from` and at `position` on the yarn. She works each color until it runs out, unless a fix says
+// how many stitches to make it last.
+pub spec fn color_by_the_fixes(
+  yarn: Yarn,
+  fixes: [Change],
+  position: Int,
+  from: Int,
+  slot: Int,
+) -> Shade {
+  decreases max(slot - from + 1, 0)
+
+  left = yarn.stitches_left(position)
+  length = if fixes.first_where(fix => fix.from == from) is some(fix) {
+    max(fix.painted + fix.extra, 1)
+  } else {
+    left
+  }
+
+  if slot < from + length { return yarn.dyed(position) }
+  color_by_the_fixes(yarn, fixes, position + left, from + length, slot)
+}
+
+// Whether that gives a row's stitches and its turn, when she carries on from the worked slots.
+pub spec fn is_worked_by_the_fixes(
+  yarn: Yarn,
+  fixes: [Change],
+  worked: [Int],
+  first_slot: Int,
+  row: Row,
+) -> Bool {
+  hook = worked.size - 1
+  hook >= 0 and every along, shade in row.stitches + row.turn {
+    shade == color_by_the_fixes(yarn, fixes, worked[hook], hook, first_slot + along)
+  }
+}
+
+// A fix names a whole color that hasn't been begun, with its painted length. It asks for one stitch
+// more if the colors are early and one fewer if they're late, and never for none at all.
+pub spec fn is_fix(yarn: Yarn, positions: [Int], done: Int, drift: Int, fix: Change) -> Bool {
+  0 < done <= fix.from < positions.size - 1
+    and yarn.dyed(positions[fix.from - 1]) != fix.shade
+    and yarn.dyed(positions[fix.from]) == fix.shade
+    and yarn.dyed(positions[fix.from] - 1) != fix.shade
+    and yarn.lasts_until(positions[fix.from], positions[fix.from] + fix.painted)
+    and fix.extra == (if drift > 0 { 1 } else { -1 })
+    and fix.from < fix.to
+    and fix.to == min(fix.from + fix.painted + fix.extra, positions.size)
+}

@@ -1,11 +1,11 @@
 // The blanket that's on the hook, and what its brushed stitches say about it.
 import json { Json }
-import ./changes { Change, changes_in }
+import ./changes { Change, changes_in, fixes_give_the_rows, is_fix, is_worked_by_the_fixes }
 import ./fold { Blanket, Fold, Row, RowCount }
 import ./plan { Plan }
-import ./recovery { Recovery, lead_at, recover, rows_at }
-import ./tension { Marks, follow_marks }
-import ./yarn { Shade, runs_of }
+import ./recovery { Recovery, colors_changed, lead_at, lead_to_give_back, recover, rows_at }
+import ./tension { Marks, follow_marks, goes_against, is_best_reading }
+import ./yarn { Shade, Yarn, runs_of }
 
 // It has its own copy of the plan, so that trying other widths doesn't disturb it.
 pub data Work { plan: Plan, rows_done: RowCount, marks: Marks } where rows_done <= plan.fold.rows
@@ -52,14 +52,46 @@ pub fn Work.brushed(self, from: Int, to: Int, shade: Shade?) -> Work {
 }
 
 pub fn Work.review(self) -> Review {
+  spec yarn = @plan.yarn
+  spec fold = @plan.fold
+  spec hook = @slots_done()
+  spec recovered = result.recovery.positions
+  spec worked = recovered[..hook]
+  spec drift = lead_to_give_back(@plan.blanket(), worked)
+
+  // The recovery sets out from the best reading of the finished rows.
+  claim recovered.size == fold.slots() and is_best_reading(@plan.blanket(), @marks, worked)
+  claim result.recovery == recover(@plan.blanket(), worked)
+
+  // That reading agrees with every mark in those rows, but for the ones that are pointed out.
+  claim every slot in result.strays { 0 <= slot < hook }
+  claim every slot, position in worked {
+    result.strays.has(slot) == goes_against(@marks, slot, yarn.dyed(position))
+  }
+
+  // Working just the listed fixes, and every other color as it comes, gives the recovery's rows.
+  claim every at in @rows_done..fold.rows {
+    is_worked_by_the_fixes(yarn, result.fixes, worked, at * fold.stride(), result.recovery.rows[at])
+  }
+
+  claim every fix in result.fixes { is_fix(yarn, recovered, hook, drift, fix) }
+  claim every at in 1..result.fixes.size { result.fixes[at - 1].to <= result.fixes[at].from }
+  claim result.fixes.size <= colors_changed(recovered, hook)
+
   blanket = @plan.blanket()
   done = @slots_done()
   var positions = follow_marks(blanket, @marks, done)
   recovery = recover(blanket, positions)
   changes = changes_in(blanket, recovery.positions)
-  strays = @marks.keys().filter(slot => {
-    0 <= slot < done and @marks.get(slot) != blanket.yarn.shade_at(positions[slot])
-  })
+  strays = strays_in(blanket.yarn, @marks, positions)
+  prove recovery.positions[..done] == positions
+  proof fixes_give_the_rows(
+    blanket,
+    recovery,
+    @rows_done,
+    lead_to_give_back(blanket, positions),
+    changes,
+  )
 
   for slot in done..blanket.fold.slots() { positions.push(positions[slot - 1] + 1) }
 
@@ -69,9 +101,28 @@ pub fn Work.review(self) -> Review {
     leads: List.filled_by(@rows_done, row => lead_at(blanket, positions, (row + 1) * stride - 1)),
     slips: changes.filter(change => change.from < done),
     fixes: changes.filter(change => change.from >= done),
-    strays: strays.sorted(),
+    strays,
     recovery,
   }
+}
+
+fn strays_in(yarn: Yarn, marks: Marks, positions: [Int]) -> List<Int> {
+  claim every slot in result { 0 <= slot < positions.size }
+  claim every slot, position in positions {
+    result.has(slot) == goes_against(marks, slot, yarn.dyed(position))
+  }
+
+  strays = marks.keys().filter(slot => {
+    0 <= slot < positions.size and marks.get(slot) != yarn.shade_at(positions[slot])
+  })
+
+  prove every slot, position in positions {
+    strays.has(slot) == goes_against(marks, slot, yarn.dyed(position))
+  } by {
+    prove marks.has(slot) == marks.keys().has(slot)
+  }
+
+  strays.sorted()
 }
 
 pub fn Review.lead(self) -> Int { @leads.last() else 0 }

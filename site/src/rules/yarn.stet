@@ -40,6 +40,23 @@ pub spec fn Yarn.lasts_until(self, from: Int, to: Int) -> Bool {
   from < to and @is_plain(from, to) and @dyed(to) != @dyed(from)
 }
 
+// How many stitches there are of the color at a position, from there on.
+pub spec fn Yarn.stitches_left(self, position: Int) -> Int {
+  opaque
+
+  claim result >= 1 and (@has_one_color() or @lasts_until(position, position + result))
+
+  found = range_list(1, @size()).find_where(ahead => @dyed(position + ahead) != @dyed(position))
+  prove every at in position + 1..position + (found else @size() - 1) + 1 {
+    @dyed(at) == @dyed(position)
+  } by {
+    prove range_list(1, @size())[at - position - 1] == at - position
+  }
+
+  prove if found is none { @has_one_color() } by { long_color_is_solid(self, position) }
+  (found else @size() - 1) + 1
+}
+
 // Whether this is a whole stretch of one color, with another on each side of it.
 pub spec fn Yarn.has_run(self, run: Run) -> Bool {
   @dyed(run.from) == run.shade

@@ -103,3 +103,45 @@ test "far up the blanket, the pictures show the rows round the hook" {
   expect picture(tab, "#carried-on") == crochet(starting_at(2, rose_garden), 14, 2, 91)[46..]
   expect tab.attribute(css("#carried-on .hook"), "d") == "M-3 31h20"
 }
+
+// Pulls a picture out into the strand that it was worked from.
+fn unraveled(rows: [Text]) -> List<u8> {
+  List
+    .filled_by(rows.size, at => if at % 2 == 0 {
+      rows[at].bytes.reversed()
+    } else {
+      rows[at].bytes.list()
+    })
+    .flat_map(row => row)
+}
+
+test "doing just what the list says turns the drifting blanket into the recovered one" {
+  (stitch, color) =
+    each((11, "Sage"), (14, "Sage"), (16, "Sage"), (10, "Cream"), (5, "Cream"), (3, "Berry"))
+  tab = open_small_chart()
+  brush_second_row(tab, stitch, color)
+  var fixes = tab.texts(css("#fixes li")), made = ""
+  expect not fixes.is_empty()
+
+  yarn = unraveled(picture(tab, "#carried-on"))
+  var from = 0
+  for to in 1..yarn.size {
+    if yarn[to] == yarn[from] { continue }
+    name = ["Cream", "Blush", "Berry", "Sage"][Int(yarn[from] - 'a')]
+    (row, along) = (made.size / 16 + 1, made.size % 16)
+    place = if along < 14 { "stitch {along + 1}" } else { "in the turn" }
+    var length = to - from
+    if fixes.first()?.strip_prefix("Row {row}, {place}: make {name} last ") is some(rest) {
+      length = rest.cut(' ').0.to_int() else panic("a fix gives a length")
+      ending = if along + length > 14 { ", counting the turn." } else { "." }
+      expect rest.ends_with("instead of {to - from}{ending}")
+      _ = fixes.remove(0)
+    }
+
+    made.add("{Char(yarn[from])}".repeat(length))
+    from = to
+  }
+
+  expect fixes.is_empty()
+  expect crochet(made, 14, 2, 48) == picture(tab, "#recovered")[..48]
+}
