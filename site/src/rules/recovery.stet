@@ -218,6 +218,20 @@ pub fn rows_at(blanket: Blanket, positions: [Int]) -> List<Row> {
   blanket.fold.lay(positions.map(position => blanket.yarn.shade_at(position)))
 }
 
+// The rest of the blanket, worked evenly.
+pub fn carry_on(worked: [Int], slots: Int) -> List<Int> {
+  require 0 < worked.size <= slots
+  claim result.size == slots and result[..worked.size] == worked
+  claim every slot in worked.size..slots {
+    result[slot] == worked[worked.size - 1] + (slot - worked.size + 1)
+  }
+
+  var positions: List<Int> = worked
+  for slot in worked.size..slots { positions.push(positions[slot - 1] + 1) }
+
+  positions
+}
+
 // Returns the row from which two blankets are the same, up to the end.
 fn first_of_matching(rows: [Row], planned: [Row]) -> Int? {
   require rows.size == planned.size

@@ -1,11 +1,17 @@
 // The blanket that's on the hook, and what its brushed stitches say about it.
 import json { Json }
-import ./changes { Change, changes_in, fixes_give_the_rows, is_fix, is_worked_by_the_fixes }
+import ./changes {
+  Change, are_the_changes, changes_in, changes_split_at, fixes_give_the_rows, is_fix,
+  is_worked_by_the_fixes,
+}
 import ./fold { Blanket, Fold, Row, RowCount }
 import ./plan { Plan }
-import ./recovery { Recovery, colors_changed, lead_at, lead_to_give_back, recover, rows_at }
+import ./recovery {
+  Recovery, carry_on, colors_changed, lead_at, lead_to_give_back, recover, rows_at,
+  same_colors_make_same_row,
+}
 import ./tension { Marks, follow_marks, goes_against, is_best_reading }
-import ./yarn { Shade, Yarn, runs_of }
+import ./yarn { Shade, Yarn, runs_of, whole_periods_change_nothing }
 
 // It has its own copy of the plan, so that trying other widths doesn't disturb it.
 pub data Work { plan: Plan, rows_done: RowCount, marks: Marks } where rows_done <= plan.fold.rows
@@ -78,9 +84,19 @@ pub fn Work.review(self) -> Review {
   claim every at in 1..result.fixes.size { result.fixes[at - 1].to <= result.fixes[at].from }
   claim result.fixes.size <= colors_changed(recovered, hook)
 
+  // The slips are all the other colors that changed.
+  claim are_the_changes(yarn, [@plan.blanket().start - 1] + recovered, result.slips + result.fixes)
+  claim every slip in result.slips { slip.from < hook }
+
+  claim result.carried_on == rows_at(@plan.blanket(), carry_on(worked, fold.slots()))
+  claim result.leads.size == @rows_done
+  claim every row, lead in result.leads {
+    lead == lead_at(@plan.blanket(), worked, (row + 1) * fold.stride() - 1)
+  }
+
   blanket = @plan.blanket()
   done = @slots_done()
-  var positions = follow_marks(blanket, @marks, done)
+  positions = follow_marks(blanket, @marks, done)
   recovery = recover(blanket, positions)
   changes = changes_in(blanket, recovery.positions)
   strays = strays_in(blanket.yarn, @marks, positions)
@@ -93,17 +109,38 @@ pub fn Work.review(self) -> Review {
     changes,
   )
 
-  for slot in done..blanket.fold.slots() { positions.push(positions[slot - 1] + 1) }
-
+  proof changes_split_at(changes, done)
   stride = blanket.fold.stride()
   Review {
-    carried_on: rows_at(blanket, positions),
+    carried_on: rows_at(blanket, carry_on(positions, blanket.fold.slots())),
     leads: List.filled_by(@rows_done, row => lead_at(blanket, positions, (row + 1) * stride - 1)),
     slips: changes.filter(change => change.from < done),
     fixes: changes.filter(change => change.from >= done),
     strays,
     recovery,
   }
+}
+
+// If she's told that there's nothing to fix, then even work gives the rest of the plan.
+pub proof fn nothing_to_fix_means_on_plan(work: Work, row: Int) {
+  spec blanket = work.plan.blanket()
+  spec review = work.review()
+
+  require work.rows_done <= row < blanket.fold.rows and review.lead() == 0
+
+  claim review.fixes.is_empty() and review.carried_on[row] == blanket.rows()[row]
+
+  spec worked = review.recovery.positions[..work.slots_done()]
+  spec positions = carry_on(worked, blanket.fold.slots())
+  prove lead_at(blanket, worked, worked.size - 1) == 0
+  prove lead_to_give_back(blanket, worked) == 0
+  prove every slot in row * blanket.fold.stride()..positions.size {
+    blanket.yarn.dyed(positions[slot]) == blanket.yarn.dyed(blanket.start + slot)
+  } by {
+    whole_periods_change_nothing(blanket.yarn, blanket.start + slot, positions[slot])
+  }
+
+  same_colors_make_same_row(blanket, positions, row)
 }
 
 fn strays_in(yarn: Yarn, marks: Marks, positions: [Int]) -> List<Int> {
@@ -129,6 +166,11 @@ pub fn Review.lead(self) -> Int { @leads.last() else 0 }
 
 // How many rows will be finished when the last fix has been seen through.
 pub fn Review.rows_after_fixes(self, fold: Fold) -> Int? {
+  claim (result is none) == @fixes.is_empty()
+  claim if result is some(rows) and @fixes.last() is some(last) {
+    rows == fold.rows or (rows < fold.rows and last.to < rows * fold.stride())
+  }
+
   last = try @fixes.last()
   min(last.to / fold.stride() + 1, fold.rows)
 }

@@ -302,3 +302,16 @@ proof fn each_fix_makes_up_a_stitch(
     drift_shrinks(yarn, positions, done, drift, from + 1, slot)
   }
 }
+
+// Changes are in order, so those before a slot and those after it make up the list.
+pub proof fn changes_split_at(changes: [Change], done: Int) {
+  spec later = changes.filter(change => change.from >= done)
+
+  require every change in changes { change.from < change.to }
+  require every at in 1..changes.size { changes[at - 1].to <= changes[at].from }
+
+  claim changes.filter(change => change.from < done) + later == changes
+  claim later.size == 0 or changes[changes.size - 1].from >= done
+
+  if changes.size > 0 { changes_split_at(changes[..changes.size - 1], done) }
+}

@@ -134,7 +134,7 @@ proof fn stays_on_plan(blanket: Blanket, positions: [Int], done: Int, drift: Int
   }
 }
 
-proof fn same_colors_make_same_row(blanket: Blanket, positions: [Int], row: Int) {
+pub proof fn same_colors_make_same_row(blanket: Blanket, positions: [Int], row: Int) {
   spec stride = blanket.fold.stride()
 
   require positions.size == blanket.fold.slots() and 0 <= row < blanket.fold.rows
