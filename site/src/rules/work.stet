@@ -183,9 +183,15 @@ pub fn Work.after_recovery(self) -> Work {
   var work = Work { ..self, rows_done }
   work.marks.retain((slot, _) => slot < @slots_done())
   work.mark_edges(shades, @slots_done(), work.slots_done())
+  if work.review().carried_on == review.recovery.rows { return work }
 
   // The new marks can make another reading of the old rows cheaper, and then those are marked too.
-  if work.review().carried_on != review.recovery.rows { work.mark_edges(shades, 0, @slots_done()) }
+  work.mark_edges(shades, 0, @slots_done())
+  if work.review().carried_on == review.recovery.rows { return work }
+
+  // A short color can even be read in between the two ends of a stretched one.
+  for slot in 0..work.slots_done() { work.marks[slot] = shades[slot] }
+
   work
 }
 

@@ -85,3 +85,38 @@ test "working a recovery doesn't change how the earlier rows are read" {
   work = Work { plan, rows_done: 3, marks: Map.of([10, 7, 3], slot => (slot, Shade(0))) }
   expect work.after_recovery().review().carried_on == work.review().recovery.rows
 }
+
+type Pot = Int where 0 <= it <= 2
+type Letters = List<Pot> where 1 <= it.size <= 14
+type Near = Int where 0 <= it < 60
+
+test "a recovery that's been worked is read back, for any short yarn" (
+  cells: Letters,
+  marks: List<(Near, Pot)>,
+  start: Near,
+  rows: Near,
+) {
+  fold = Fold { width: 13, turn: 1, rows: 3 + rows / 4 }
+  plan = Plan {
+    ..small_plan(),
+    yarn: Yarn { cells: cells.map(pot => Shade(pot)) },
+    fold,
+    start: :at(start),
+  }
+
+  work = Work { plan, rows_done: 3, marks: Map.of(marks, ((slot, pot)) => (Int(slot), Shade(pot))) }
+  before = work.review()
+  after = work.after_recovery().review()
+  expect after.carried_on == before.recovery.rows and after.fixes.is_empty()
+  if before.recovery.back_on_plan is not none and not before.fixes.is_empty() {
+    expect after.lead() == 0
+  }
+}
+
+test "a color that was stretched isn't read back with a short one inside it" {
+  fold = Fold { width: 13, turn: 1, rows: 4 }
+  plan = Plan { ..small_plan(), yarn: yarn_of("aaaababb"), fold, start: :at(1) }
+  work = Work { plan, rows_done: 3, marks: Map.of([0, 23], slot => (slot, Shade(1))) }
+  expect spell(work.review().recovery.rows[3].stitches) == "baaaaabbaabbb"
+  expect work.after_recovery().review().carried_on == work.review().recovery.rows
+}
