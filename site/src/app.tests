@@ -1,6 +1,6 @@
 import json
-import test_tabs { BrowserTab, css, open_blank_tab, open_tab }
-import ./helpers { text_of }
+import test_tabs { css, open_tab }
+import ./helpers { open_with, open_work, text_of }
 import ./rules/fold { Fold }
 import ./rules/plan { Plan }
 import ./rules/samples { Sample }
@@ -8,17 +8,6 @@ import ./rules/work { Work }
 import ./rules/yarn { Yarn }
 
 with test_tabs
-
-fn open_with(saved: Str) -> BrowserTab {
-  tab = open_blank_tab()
-  tab.store(:local, "project", saved)
-  tab.visit("/")
-  tab
-}
-
-fn open_work(work: Work) -> BrowserTab {
-  open_with(`{"plan":` + json.encode(work.plan) + `,"work":` + json.encode(work) + "}")
-}
 
 test "every stage fits a phone" {
   tab = open_tab("/")

@@ -1,6 +1,19 @@
 // Reads drawings back from the page. A picture is a list of rows from the bottom up, each spelled
 // from left to right, where "a" is the first paint pot.
-import test_tabs { BrowserTab, css, open_tab }
+import json
+import test_tabs { BrowserTab, css, open_blank_tab, open_tab }
+import ./rules/work { Work }
+
+pub fn open_with(saved: Str) -> BrowserTab {
+  tab = open_blank_tab()
+  tab.store(:local, "project", saved)
+  tab.visit("/")
+  tab
+}
+
+pub fn open_work(work: Work) -> BrowserTab {
+  open_with(`{"plan":` + json.encode(work.plan) + `,"work":` + json.encode(work) + "}")
+}
 
 pub fn text_of(tab: BrowserTab, selector: Str) -> Text { tab.texts(css(selector)).join("|") }
 

@@ -13,6 +13,8 @@ pub data Recovery {
   rows: List<Row>,
   // The row from which the blanket is as it was planned, or none if it ends too soon for that.
   back_on_plan: Int?,
+  // How early the colors are at the blanket's very last slot.
+  lead_at_end: Int,
 }
 
 // `worked` has the position along the yarn of each slot so far.
@@ -56,6 +58,7 @@ pub fn recover(blanket: Blanket, worked: [Int]) -> Recovery {
   // No change is wasted, and the recovery never overshoots.
   spec left_at_end = drift_left(result.positions, worked.size, drift, fold.slots() - 1)
   claim colors_changed(result.positions, worked.size) + left_at_end.abs() == drift.abs()
+  claim result.lead_at_end == lead_at(blanket, result.positions, fold.slots() - 1)
 
   // Given room, it gets back.
   claim every row in 0..fold.rows {
@@ -75,7 +78,12 @@ pub fn recover(blanket: Blanket, worked: [Int]) -> Recovery {
     gets_back(blanket, positions, worked.size, drift, row)
   }
 
-  Recovery { back_on_plan: first_of_matching(rows, blanket.rows()), positions, rows }
+  Recovery {
+    back_on_plan: first_of_matching(rows, blanket.rows()),
+    lead_at_end: lead_at(blanket, positions, positions.size - 1),
+    positions,
+    rows,
+  }
 }
 
 // No other way of giving colors a stitch more or less gets back in step by changing fewer of them.

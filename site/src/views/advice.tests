@@ -1,7 +1,14 @@
 import test_tabs { BrowserTab, css, open_tab }
 import ../helpers {
-  brush_second_row, crochet, open_small_chart, picture, rose_garden, starting_at, text_of,
+  brush_second_row, crochet, open_small_chart, open_work, picture, rose_garden, starting_at,
+  text_of,
 }
+import ../rules/fold { Fold }
+import ../rules/helpers as letters { yarn_of }
+import ../rules/plan { Plan }
+import ../rules/samples { Sample }
+import ../rules/work { Work }
+import ../rules/yarn { Shade }
 
 with test_tabs
 
@@ -82,6 +89,36 @@ test "it says when the blanket ends too soon" {
   expect text_of(tab, "#promise").ends_with("the blanket ends before they're back in step.")
   set_length(tab, 2)
   expect text_of(tab, "#advice") == "There's no room left in this blanket to make that up."
+}
+
+test "fixes that end in the last row aren't said to come too late" {
+  tab = open_small_chart()
+  brush_second_row(tab, 12, "Sage")
+  set_length(tab, 3)
+  expect text_of(tab, "#promise")
+    == "Every row keeps its 14 stitches. The colors come back in step during the last row."
+}
+
+test "going the long way round isn't said to come closer when it doesn't" {
+  fold = Fold { width: 12, turn: 0, rows: 2 }
+  speckled = Plan {
+    ..Sample.sherbet.plan(),
+    yarn: yarn_of("abcdabcdabcdabcdabce"),
+    fold,
+    start: :at(0),
+  }
+
+  tab = open_work(Work {
+    plan: speckled,
+    rows_done: 1,
+    marks: Map.of([1], slot => (slot, Shade(0))),
+  })
+
+  tab.click("Check my tension")
+  expect text_of(tab, ".lede")
+    == "Your colors are coming 1 stitch late.|Work 6 colors a little tighter."
+  expect text_of(tab, "#promise")
+    .ends_with("The blanket ends before that brings the colors any closer.")
 }
 
 test "a color that isn't in the yarn is pointed out" {
