@@ -65,7 +65,6 @@ pub fn Plan.how_to_start(self) -> Text {
   start = @blanket().start
   run = @yarn.run_at(start)
   end = run.from + run.length
-  prove @yarn.lasts_until(start, start + (end - start))
   left = (end - start).with_noun("stitch", "stitches")
   (first, second) = (@palette.name(run.shade), @palette.name(@yarn.shade_at(end)))
   "Start row 1 at cell {start + 1}, with {left} of {first} left before {second}."

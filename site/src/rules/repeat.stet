@@ -61,9 +61,9 @@ pub proof fn no_fewer_rows_would_do(blanket: Blanket, fewer: Int) {
 
   spec yarn = blanket.yarn
   spec stride = blanket.fold.stride()
-  if fewer % 2 == 1 {
-    prove blanket.rows()[fewer].is_leftward != blanket.rows()[0].is_leftward
-  } else {
+
+  // After an odd number of rows the direction differs, and after an even one a color does.
+  if fewer % 2 == 0 {
     prove every cell in 0..yarn.size() {
       if yarn.dyed(cell + fewer * stride) != yarn.dyed(cell) {
         any row in 0..8 { blanket.rows()[row + fewer] != blanket.rows()[row] }
@@ -85,12 +85,4 @@ proof fn difference_shows(blanket: Blanket, fewer: Int, slot: Int) {
 
   claim 0 <= slot / stride < 8
     and blanket.rows()[slot / stride + fewer] != blanket.rows()[slot / stride]
-
-  spec (row, along) = (slot / stride, slot % stride)
-  spec (below, above) = (blanket.rows()[row], blanket.rows()[row + fewer])
-  if along < blanket.fold.width {
-    prove below.stitches[along] != above.stitches[along]
-  } else {
-    prove below.turn[along - blanket.fold.width] != above.turn[along - blanket.fold.width]
-  }
 }

@@ -130,16 +130,6 @@ fn cheapest_reading(blanket: Blanket, marks: Marks, slots: Int) -> List<Int> {
     history.push(moves)
     if marks.get(slot) is some(shade) { charge_for_ignoring(edit costs, yarn, shade) }
     proof makes_a_layer(yarn, marks, slot, slips, tables[slot], uncharged, costs, arrivals)
-    proof layer_bounds(
-      yarn,
-      marks,
-      slot,
-      tables[slot],
-      costs,
-      arrivals,
-      blanket.start - 1 + slot,
-      blanket.start + slot,
-    )
     spec tables += [costs]
   }
 
@@ -175,7 +165,6 @@ fn cheapest_reading(blanket: Blanket, marks: Marks, slots: Int) -> List<Int> {
     positions[slot].floor_mod(yarn.size()) == traced[slot].floor_mod(yarn.size())
   }
 
-  prove is_traced(blanket, history, positions)
   prove position_before(blanket, positions, slots).floor_mod(yarn.size()) == last
   proof cheapest_trace_is_cheapest(blanket, marks, tables, history, positions)
   positions

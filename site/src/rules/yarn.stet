@@ -125,12 +125,7 @@ pub fn Yarn.run_at(self, position: Int) -> Run {
     from -= 1
   }
 
-  while to - from < @size() and @shade_at(to) == shade {
-    invariant position < to and to - from <= @size() and every at in from..to { @dyed(at) == shade }
-    invariant to - from == @size() or @dyed(from - 1) != shade
-
-    to += 1
-  }
+  while to - from < @size() and @shade_at(to) == shade { to += 1 }
 
   prove if to - from == @size() { @has_one_color() } by { long_color_is_solid(self, from) }
 
@@ -221,14 +216,6 @@ pub fn runs_of(shades: [Shade]) -> List<Run> {
   for at, shade in shades {
     invariant runs.sum(run => run.length) == from and (at < shades.size or from == at)
     invariant 0 <= from <= at and every other in from..at { shades[other] == shades[at] }
-    invariant from == 0 or from == shades.size or shades[from - 1] != shades[from]
-    invariant every run in runs {
-      is_stretch(shades, run.from, run.from + run.length) and run.shade == shades[run.from]
-    }
-
-    invariant every i, run in runs {
-      run.from == if i == 0 { 0 } else { runs[i - 1].from + runs[i - 1].length }
-    }
 
     invariant from == if runs.last() is some(run) { run.from + run.length } else { 0 }
     invariant every other in 0..from {

@@ -60,8 +60,6 @@ pub proof fn fixes_give_the_rows(
       )
     }
   } by {
-    prove done <= at * fold.stride() + along < positions.size
-    prove shade == yarn.dyed(positions[at * fold.stride() + along])
     fixes_give_the_colors(yarn, positions, done, drift, fixes, done - 1, at * fold.stride() + along)
   }
 }
@@ -102,16 +100,11 @@ proof fn color_is_worked_out(
     == (to < from + length_at(yarn, positions, from))
   decreases to - from
 
-  prove yarn.lasts_until(positions[from], positions[from] + yarn.stitches_left(positions[from]))
-
-  if from + 1 < positions.size { prove is_steered_at(yarn, positions, done, drift, from + 1) }
   if to > from {
     color_is_worked_out(yarn, positions, done, drift, from, to - 1)
     if to > from + 1 {
       color_is_worked_out(yarn, positions, done, drift, from, to - 2)
     }
-
-    prove is_steered_at(yarn, positions, done, drift, to)
   }
 }
 
@@ -131,7 +124,6 @@ proof fn color_is_a_stretch(
   claim is_stretch(strand.map(position => yarn.dyed(position)), from + 1, to + 1)
   claim to - from - cells_used(strand, from + 1, to + 1) == extra_at(positions, from)
 
-  color_is_worked_out(yarn, positions, done, drift, from, from)
   color_is_worked_out(yarn, positions, done, drift, from, min(to, positions.size - 1))
   prove every at in from + 1..to + 1 { yarn.dyed(strand[at]) == yarn.dyed(positions[from]) } by {
     color_is_worked_out(yarn, positions, done, drift, from, at - 1)
@@ -154,14 +146,7 @@ proof fn later_change_is_a_fix(
     and change.extra == extra_at(positions, change.from)
 
   spec from = change.from
-  prove begins_color(yarn, positions, done, from)
   color_is_a_stretch(yarn, strand, positions, done, drift, from)
-  prove change.to == min(from + length_at(yarn, positions, from), positions.size)
-  prove change.extra == extra_at(positions, from)
-  prove is_steered_at(yarn, positions, done, drift, from)
-    and is_steered_at(yarn, positions, done, drift, from + 1)
-  prove yarn.dyed(positions[from] - 1) != change.shade
-  prove yarn.lasts_until(positions[from], positions[from] + yarn.stitches_left(positions[from]))
   prove every run: Run {
     if yarn.has_run(run) and run.from <= positions[from] < run.from + run.length {
       run.from == positions[from] and run.length == yarn.stitches_left(positions[from])
@@ -218,7 +203,6 @@ proof fn later_changes_are_the_fixes(
     }
   } by {
     color_is_a_stretch(yarn, strand, positions, done, drift, slot)
-    prove any change in changes { change.from == slot }
   }
 }
 
@@ -256,13 +240,10 @@ proof fn fixes_give_the_colors(
     one_color_stays(yarn, fixes, positions[from], from, slot)
   } else {
     spec next = from + length_at(yarn, positions, from)
-    prove yarn.lasts_until(positions[from], positions[from] + yarn.stitches_left(positions[from]))
     prove every fix in fixes {
       if fix.from == from { fix.painted + fix.extra == next - from }
     }
 
-    if from + 1 < positions.size { prove is_steered_at(yarn, positions, done, drift, from + 1) }
-    prove if fixes.first_where(fix => fix.from == from) is none { extra_at(positions, from) == 0 }
     color_is_worked_out(yarn, positions, done, drift, from, min(slot, next))
     if slot >= next {
       color_is_worked_out(yarn, positions, done, drift, from, next - 1)
@@ -298,7 +279,6 @@ proof fn each_fix_makes_up_a_stitch(
   } else {
     spec from = fixes[count - 1].from
     each_fix_makes_up_a_stitch(yarn, positions, done, drift, fixes, count - 1, from)
-    prove is_steered_at(yarn, positions, done, drift, from + 1)
     drift_shrinks(yarn, positions, done, drift, from + 1, slot)
   }
 }

@@ -15,7 +15,6 @@ proof fn each_change_makes_up_a_stitch(
 
   if to > done {
     each_change_makes_up_a_stitch(yarn, positions, done, drift, to - 1)
-    prove is_steered_at(yarn, positions, done, drift, to - 1)
   }
 }
 
@@ -37,10 +36,7 @@ pub proof fn drift_shrinks(
 
   decreases to - from
 
-  if to > from {
-    drift_shrinks(yarn, positions, done, drift, from, to - 1)
-    prove is_steered_at(yarn, positions, done, drift, to)
-  }
+  if to > from { drift_shrinks(yarn, positions, done, drift, from, to - 1) }
 }
 
 // Every repeat has a color that can be changed.
@@ -66,9 +62,7 @@ proof fn a_repeat_makes_up_a_stitch(
   run_comes_again(yarn, run, positions[from] + wait + 1)
   drift_shrinks(yarn, positions, done, drift, done - 1, from)
   drift_shrinks(yarn, positions, done, drift, from, first - 1)
-  drift_shrinks(yarn, positions, done, drift, first - 1, first)
   drift_shrinks(yarn, positions, done, drift, first + 1, to)
-  prove is_steered_at(yarn, positions, done, drift, first + 1)
 }
 
 proof fn drift_runs_out(yarn: Yarn, positions: [Int], done: Int, drift: Int, from: Int, to: Int) {
@@ -158,7 +152,6 @@ proof fn gentle_changes_add_up(yarn: Yarn, positions: [Int], done: Int, to: Int)
 
   if to > done {
     gentle_changes_add_up(yarn, positions, done, to - 1)
-    prove is_gentle(yarn, positions, to - 1)
     if positions[to - 1] == positions[to - 2] + 2 {
       two_alike_make_a_long_run(yarn, positions[to - 2])
     }
@@ -170,7 +163,6 @@ proof fn two_alike_make_a_long_run(yarn: Yarn, position: Int) {
   claim yarn.has_long_run()
 
   spec cell = position.floor_mod(yarn.size())
-  prove yarn.dyed(cell + 1) == yarn.dyed(cell)
   grows_to_a_long_run(yarn, cell, cell + 2)
 }
 
@@ -202,7 +194,6 @@ proof fn in_step_by_whole_periods(yarn: Yarn, one: Int, other: Int) {
 
   prove every cell in 0..yarn.size() { yarn.dyed(cell + (one - other)) == yarn.dyed(cell) } by {
     spec ahead = (cell - other).floor_mod(yarn.size())
-    prove yarn.dyed(one + ahead) == yarn.dyed(other + ahead)
     same_cell_same_color(yarn, other + ahead, cell)
     same_cell_same_color(yarn, one + ahead, cell + (one - other))
   }

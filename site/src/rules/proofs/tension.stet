@@ -116,8 +116,6 @@ proof fn moves_come_again(yarn: Yarn, from: Int, to: Int, again: Int) {
 
   prove every at in again..=again + max(to - from, 1) {
     yarn.dyed(at) == yarn.dyed(at - again + from)
-  } by {
-    same_cell_same_color(yarn, at, at - again + from)
   }
 
   if to > from + yarn.size() { long_color_is_solid(yarn, from) }
@@ -149,7 +147,6 @@ proof fn makes_a_layer(
 
   prove every cell in 0..size { can_move(yarn, cell - moves[cell], cell) } by {
     spec from = (cell - moves[cell]).floor_mod(size)
-    prove is_slip(yarn, from, Int(slips[from]))
     moves_come_again(yarn, from, from + moves[cell], cell - moves[cell])
   }
 
@@ -159,10 +156,6 @@ proof fn makes_a_layer(
         after[to.floor_mod(size)] <= before[cell] + price(yarn, marks, slot, cell, to)
       }
     }
-  } by {
-    prove is_slip(yarn, cell, Int(slips[cell]))
-    prove to == cell + 1 or to == cell + slips[cell]
-    prove uncharged[to.floor_mod(size)] <= before[cell] + (to - cell - 1).abs()
   }
 }
 
@@ -186,8 +179,6 @@ proof fn layer_bounds(
   spec cell = from.floor_mod(size)
   moves_come_again(yarn, from, to, cell)
   prove (cell + (to - from)).floor_mod(size) == to.floor_mod(size)
-  prove after[(cell + (to - from)).floor_mod(size)]
-    <= before[cell] + price(yarn, marks, slot, cell, cell + (to - from))
 }
 
 proof fn layer_traces(
@@ -364,8 +355,6 @@ proof fn even_work_keeps_it_best(blanket: Blanket, marks: Marks, marked: [Int], 
   require is_reading(blanket, marked) and is_cheapest(blanket, marks, marked)
   claim is_best_reading(blanket, marks, positions)
 
-  prove is_reading(blanket, positions)
-
   even_work_is_free(blanket, marks, marked, positions, positions.size)
   total_splits(blanket, marks, positions, positions.size)
   prove every other: List<Int> {
@@ -389,7 +378,6 @@ proof fn plan_is_best(blanket: Blanket, marks: Marks, positions: [Int], planned:
   prove is_reading(blanket, planned)
     and marks_missed(blanket, marks, planned) == 0
     and stitches_slipped(blanket, planned) == 0
-  prove stitches_slipped(blanket, positions) <= 0
 
   without_slips_it_is_the_plan(blanket, positions, positions.size)
 }

@@ -53,11 +53,6 @@ proof fn ends_join_up(yarn: Yarn, first_ends: Int, last_begins: Int) {
   require first_ends <= last_begins and yarn.cells[0] == yarn.cells[yarn.size() - 1]
   claim yarn.lasts_until(last_begins, yarn.size() + first_ends)
   claim yarn.dyed(last_begins - 1) != yarn.dyed(last_begins)
-
-  prove every at in 0..=first_ends { yarn.dyed(yarn.size() + at) == yarn.cells[at] }
-  prove every at in yarn.size()..yarn.size() + first_ends {
-    yarn.dyed(at) == yarn.cells[at - yarn.size()]
-  }
 }
 
 // Each repeat has the same runs.
@@ -84,9 +79,6 @@ proof fn run_is_listed(yarn: Yarn, runs: [Run], other: Run) {
 
   spec cell = other.from.floor_mod(yarn.size())
   run_comes_again(yarn, other, cell)
-  prove every run in runs {
-    if run.from == cell { run.shade == other.shade and run.length == other.length }
-  }
 }
 
 // Only a shift by whole periods leaves the yarn unchanged.
