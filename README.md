@@ -29,22 +29,57 @@ by reading the picture back and comparing it with a separate model.
 
 **The stated repeat height reproduces the same rows exactly.**
 It's proved that each row has the same stitches, turn and direction as the one that many rows below
-it ([repeat.stet](site/src/rules/repeat.stet)). That no fewer rows would do is only tested.
+it, and that no fewer rows would do ([repeat.stet](site/src/rules/repeat.stet)). That's of the whole
+design, so a blanket that ends within eight rows of a smaller height may not show the difference.
+The written rows, and how many times to work them, are only tested.
 
 **A recovery changes the lengths of colors, and never the number of stitches in a row.**
-It's proved that every row keeps its width, that the worked stitches stay as they are, that the
-colors keep their order with none dropped, and that the recovery changes none by more than a stitch
-([recovery.stet](site/src/rules/recovery.stet)). "From row 10 on, the blanket is just as you planned
-it" is checked on every call, by comparing the rows. That a recovery does get back when there's room
-is only tested, and so are the words that describe it.
+All of these are proved ([recovery.stet](site/src/rules/recovery.stet)):
+
+- Every row keeps its width, and the worked stitches stay as they are. The colors keep their order
+  with none dropped, and the recovery changes none by more than a stitch.
+- Each new color makes up a stitch of the drift until there's none left, except that a color of one
+  stitch is never cut. So it gets back if there's room, which at worst takes a repeat of yarn and a
+  stitch for each stitch of drift.
+- No other way of giving colors a stitch more or less gets back by changing fewer of them.
+
+"From row 10 on, the blanket is just as you planned it" is checked on every call, by comparing the
+rows. What the page says when there's no such row is only tested.
+
+**Working just the listed fixes gives the recovery's rows.**
+That's proved for someone who carries on from where the page reads her to be, and works every other
+color as it comes. So is that each fix names a color that she hasn't begun, with its painted length,
+and that after "There's nothing to fix", even work gives the rest of the plan
+([work.stet](site/src/rules/work.stet), [changes.stet](site/src/rules/changes.stet)). Putting the
+fixes into words is only tested, by following the sentences on the page. So is that "I've worked
+rows 3 to 4" records the recovery.
+
+**Brushed stitches are read as well as any tension could explain them.**
+It's proved that the reading keeps the yarn's order of colors, and that no other reading agrees with
+more of the marks, or with as many by slipping less. If no mark differs from the plan, the reading
+is the plan ([tension.stet](site/src/rules/tension.stet)). It's also proved that the marks it goes
+against are just those that are pointed out, and that every color whose length changed is listed,
+once and in order. Which of two equally good readings it picks is only tested, and so are the stitch
+and the words that it gives for a slip. No proof can say that the reading is what she really did.
 
 **Centering puts the middle of a color on the middle stitch of the middle row.**
-It's proved that the start that's found puts a given cell there
-([design.stet](site/src/rules/design.stet)). Picking the middle cell of the color is only tested.
+It's proved that the plan's blanket has the middle of that color's longest run there, or of the
+longest of any color if that one has been painted out ([design.stet](site/src/rules/design.stet)).
+It's also proved that "Start row 1 at cell 13, with 2 stitches of Berry left before Blush" gives that
+blanket's own cell, count and colors ([plan.stet](site/src/rules/plan.stet)). Looking up a color's
+name is only tested.
+
+**What it says about the edges is true of every start.**
+"Left and right edges match" is proved to mean that each row is the one below it, reflected and
+moved by half the colors' step. An edge can still miss a color that's shorter than the step. "The
+edges cut the diamonds differently, wherever you start" is checked on every call, by trying each
+start. It's proved that this finds, in the rows themselves, a color on one edge that the other
+doesn't have within a row of it.
 
 It's also proved that each width is listed under the one look that the page gives it. Which look
-that should be is a judgment, and is only tested. So are reading slips from brushed stitches,
-painting, saving, Undo and everything else that's on the screen.
+that should be is a judgment, and is only tested. So are painting, saving, Undo, and that the screen
+shows what the rules worked out. The proofs are about calls that return, and that nothing panics is
+mostly only tested.
 
 ## What it assumes
 
@@ -54,7 +89,11 @@ painting, saving, Undo and everything else that's on the screen.
   The foundation chain isn't counted.
 - A row only counts as repeated if it's worked in the same direction, so a repeat height is even.
 - A start can move diamonds up and down, but not sideways. At some widths the two edges cut them
-  differently wherever you start, and the page says so and offers a width where they match.
+  differently wherever you start, and the page says so and offers a width where they match. It
+  says nothing if some start makes them look alike, as when a repeat's halves are nearly the same.
+- Where a width or a length is even, the middle is the later of the two middle stitches or rows.
+- If every color is one stitch long, none can be cut, so late colors are stretched all the way round
+  the repeat.
 - Stitches that you don't brush are taken to be even. The page finds the least slipping that fits
   your marks, and puts it as late as they allow, so brush from the bottom up to see where it began.
 - The work on the hook keeps its own copy of the plan, so trying other yarns or widths doesn't
@@ -62,8 +101,9 @@ painting, saving, Undo and everything else that's on the screen.
 
 ## The code
 
-site/src/rules has the rules, with no state or markup. site/src/project.stet has what's saved and
-Undo, and site/src/views has the screens.
+site/src/rules has the rules and their claims, with no state or markup, and its proofs/ folder has
+the longer lemmas. site/src/project.stet has what's saved and Undo, and site/src/views has the
+screens.
 
 It uses Stet's look, tabs, menus, tooltips, toasts, shortcuts, icons, undo, zoomable and pagination.
 It leaves these parts out:
