@@ -30,7 +30,7 @@ by reading the picture back and comparing it with a separate model.
 **The stated repeat height reproduces the same rows exactly.**
 It's proved that each row has the same stitches, turn and direction as the one that many rows below
 it, and that no fewer rows would do ([repeat.stet](site/src/rules/repeat.stet)). That's of the whole
-design, so a blanket that ends within eight rows of a smaller height may not show the difference.
+design. A blanket has to be eight rows longer than a smaller height to be sure of showing it.
 The written rows, and how many times to work them, are only tested.
 
 **A recovery changes the lengths of colors, and never the number of stitches in a row.**
