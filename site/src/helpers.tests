@@ -2,6 +2,7 @@
 // from left to right, where "a" is the first paint pot.
 import json
 import test_tabs { BrowserTab, css, open_blank_tab, open_tab }
+import ./rules/plan { Plan }
 import ./rules/work { Work }
 
 pub fn open_with(saved: Str) -> BrowserTab {
@@ -11,9 +12,11 @@ pub fn open_with(saved: Str) -> BrowserTab {
   tab
 }
 
-pub fn open_work(work: Work) -> BrowserTab {
-  open_with(`{"plan":` + json.encode(work.plan) + `,"work":` + json.encode(work) + "}")
+pub fn project_text(plan: Plan, work: Work) -> Text {
+  `{"plan":` + json.encode(plan) + `,"work":` + json.encode(work) + "}"
 }
+
+pub fn open_work(work: Work) -> BrowserTab { open_with(project_text(work.plan, work)) }
 
 pub fn text_of(tab: BrowserTab, selector: Str) -> Text { tab.texts(css(selector)).join("|") }
 

@@ -67,3 +67,26 @@ test "erasing nothing leaves nothing to undo" {
   tab.press("enter")
   expect tab.is_disabled("Undo")
 }
+
+test "starting over keeps her yarn, though she has looked at another since" {
+  tab = open_small_chart()
+  planned = picture(tab, "#chart")
+  brush_second_row(tab, 11, "Sage")
+  tab.click("Yarns")
+  tab.click("Woodland")
+  tab.click("Start over")
+  tab.reload()
+  tab.click("Check my tension")
+  expect picture(tab, "#chart") == planned
+}
+
+test "the example keeps her count of rows, and shows in the newest of them" {
+  (rows, first_slip) = each(("41", "Row 36,"), ("8", "Row 3,"), ("1", "Row 1,"))
+  tab = open_tab("/")
+  tab.click("Check my tension")
+  tab.type("Rows finished", rows)
+  tab.press("enter")
+  tab.click("Show me an example")
+  expect tab.value("Rows finished") == rows
+  expect text_of(tab, "#slips li").starts_with(first_slip) and tab.count(css("#slips li")) == 3
+}
