@@ -1,6 +1,6 @@
 // Reads drawings back from the page. A picture is a list of rows from the bottom up, each spelled
 // from left to right, where "a" is the first paint pot.
-import json
+import json { Json }
 import test_tabs { BrowserTab, css, open_blank_tab, open_tab }
 import ./rules/plan { Plan }
 import ./rules/work { Work }
@@ -17,6 +17,13 @@ pub fn project_text(plan: Plan, work: Work) -> Text {
 }
 
 pub fn open_work(work: Work) -> BrowserTab { open_with(project_text(work.plan, work)) }
+
+pub data Saved { plan: Plan, work: Work? = none }
+pub Saved is Json
+
+pub fn saved_in(tab: BrowserTab) -> Saved {
+  json.try_decode<Saved>(tab.stored(:local, "project") else "") else panic("a project is saved")
+}
 
 pub fn text_of(tab: BrowserTab, selector: Str) -> Text { tab.texts(css(selector)).join("|") }
 

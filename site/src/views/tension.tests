@@ -1,5 +1,8 @@
 import test_tabs { css, open_tab }
-import ../helpers { brush_second_row, open_small_chart, picture, text_of }
+import ../helpers {
+  brush_second_row, open_small_chart, open_with, picture, project_text, saved_in, text_of,
+}
+import ../rules/samples { Sample }
 
 with test_tabs
 
@@ -89,4 +92,18 @@ test "the example keeps her count of rows, and shows in the newest of them" {
   tab.click("Show me an example")
   expect tab.value("Rows finished") == rows
   expect text_of(tab, "#slips li").starts_with(first_slip) and tab.count(css("#slips li")) == 3
+}
+
+test "a button only changes her plan or her count of rows if it says so" {
+  begun = Work { ..Work.begin(Sample.tide_pool.plan()), rows_done: 11 }
+  hers = each(begun, begun.brushed(5, 5, 0))
+  tab = open_with(project_text(Sample.woodland.plan(), hers))
+  tab.click("Check my tension")
+  for label in tab.texts(css(".tension button:not(.pot)")) {
+    tab.click(label)
+    kept = saved_in(tab).work else panic("{label} dropped the work")
+    expect kept.plan == hers.plan or label.contains("new plan")
+    expect kept.rows_done == 11 or label.contains("new plan") or label.contains("row")
+    tab.click("Undo")
+  }
 }
