@@ -46,7 +46,11 @@ pub fn adjust_work(next: Work) {
   if next != @work { adjust(Project { ..@saved.value, work: next }) }
 }
 
-pub fn start_work_over() { change(Project { ..@saved.value, work: none }) }
+// If nothing of hers is left, as after trying the example, the work follows the plan again.
+pub fn rub_out_marks() {
+  bare = Work { ..@work, marks: Map() }
+  change(Project { ..@saved.value, work: if bare == Work.begin(@plan) { none } else { bare } })
+}
 
 pub fn end_gesture() {
   if @before_gesture is some(before) and @has_open_step { @history.record(before) }

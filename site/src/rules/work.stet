@@ -203,13 +203,15 @@ fn Work.mark_edges(edit self, shades: [Shade], from: Int, to: Int) {
   }
 }
 
-// Some tight crochet to look at: in three of the rows, one color lasts a stitch too long.
-pub fn Work.example(plan: Plan) -> Work {
-  var work = Work.begin(plan)
-  blanket = plan.blanket()
-  for (row, quarters) in [(2, 1), (4, 2), (5, 1)] {
-    shades = follow_marks(blanket, work.marks, work.slots_done()).map(at => plan.yarn.shade_at(at))
-    near = row * plan.fold.stride() + plan.fold.width * quarters / 4
+// Some tight crochet to look at: at three places in the newest rows, a color lasts a stitch too
+// long.
+pub fn Work.with_example(self) -> Work {
+  var work = self
+  blanket = @plan.blanket()
+  span = min(@rows_done, first_rows_done) * @plan.fold.stride()
+  for percent in [28, 56, 66] {
+    shades = follow_marks(blanket, work.marks, @slots_done()).map(at => @plan.yarn.shade_at(at))
+    near = @slots_done() - span + span * percent / 100
     if runs_of(shades).first_where(run => run.from >= near) is some(run) {
       work.marks[run.from] = shades[run.from - 1]
     }

@@ -47,7 +47,7 @@ test "marks move to a new plan only if its rows are the same length" {
 }
 
 test "the example has three tight colors" (sample: Sample) {
-  review = Work.example(sample.plan()).review()
+  review = Work.begin(sample.plan()).with_example().review()
   expect review.slips.map(slip => slip.extra) == [1, 1, 1] and review.lead() == -3
 }
 

@@ -43,11 +43,11 @@ pub view Tension() {
       <div class="row tools">
         <Pots palette={@work.plan.palette} shades={@shades} has_eraser={true}/>
         if @work.marks.is_empty() {
-          <button class="end" on.click={project.set_work(Work.example(@work.plan))}>
+          <button class="end" on.click={project.set_work(@work.with_example())}>
             "Show me an example"
           </button>
         } else {
-          <button class="end" on.click={project.start_work_over()}>"Start over"</button>
+          <button class="end" on.click={project.rub_out_marks()}>"Start over"</button>
         }
       </div>
       <Chart review={@review}/>
@@ -64,12 +64,13 @@ view OtherPlanNote() {
       "{@work.plan.fold.width} stitches wide."
     </p>
     <button class="small" on.click={project.set_plan(@work.plan)}>"Go back to its plan"</button>
-    <button class="small" on.click={project.set_work(@work.moved_to(project.plan))}>
-      if @work.fits(project.plan) {
+    if @work.fits(project.plan) {
+      <button class="small" on.click={project.set_work(@work.moved_to(project.plan))}>
         "Check it against the new plan"
-      } else {
-        "Start over with the new plan"
-      }
+      </button>
+    }
+    <button class="small" on.click={project.set_work(Work.begin(project.plan))}>
+      "Start over with the new plan"
     </button>
   </div>
 }

@@ -107,3 +107,12 @@ test "a button only changes her plan or her count of rows if it says so" {
     tab.click("Undo")
   }
 }
+
+test "after trying the example and starting over, the chart follows the plan again" {
+  tab = open_tab("/")
+  for target in ["Check my tension", "Show me an example", "Start over", "Yarns", "Woodland"] {
+    tab.click(target)
+  }
+
+  expect tab.is_visible("Paint with Moss") and not tab.is_visible(css("#other-plan"))
+}
