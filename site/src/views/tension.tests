@@ -116,3 +116,19 @@ test "after trying the example and starting over, the chart follows the plan aga
 
   expect tab.is_visible("Paint with Moss") and not tab.is_visible(css("#other-plan"))
 }
+
+test "making the blanket longer doesn't change the rows that she has worked" {
+  tab = open_small_chart()
+  brush_second_row(tab, 11, "Sage")
+  worked = picture(tab, "#chart")
+  tab.click("Plan")
+  tab.type("rows long", "101")
+  tab.press("enter")
+  tab.click("Check my tension")
+  tab.click("Check it against the new plan")
+  expect text_of(tab, "#drift") == "Your colors are coming 1 stitch late."
+  expect picture(tab, "#chart") == worked and not tab.is_visible(css("#other-plan"))
+  tab.click("Row by row")
+  expect text_of(tab, "#directions").starts_with("Start row 1 at cell 5, with 1 stitch of Cream")
+  expect text_of(tab, ".pattern h2") == "14 stitches by 101 rows"
+}
