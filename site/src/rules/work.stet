@@ -43,6 +43,15 @@ pub fn Work.fits(self, plan: Plan) -> Bool {
 }
 
 pub fn Work.moved_to(self, plan: Plan) -> Work {
+  claim result.plan == Plan { ..plan, start: result.plan.start }
+  claim if @fits(plan) { result.marks == @marks }
+  claim if plan.start != @plan.start { result.plan == plan }
+
+  // With the same yarn, the first stitch is where it was, unless she has asked for another start.
+  claim if @fits(plan) and plan.yarn == @plan.yarn and plan.start == @plan.start {
+    result.plan.blanket().start == @plan.blanket().start
+  }
+
   if not @fits(plan) { return Work.begin(plan) }
   Work { plan, rows_done: min(@rows_done, plan.fold.rows), marks: @marks }
 }

@@ -120,3 +120,22 @@ test "a color that was stretched isn't read back with a short one inside it" {
   expect spell(work.review().recovery.rows[3].stitches) == "baaaaabbaabbb"
   expect work.after_recovery().review().carried_on == work.review().recovery.rows
 }
+
+test "a corrected yarn starts in the same color, with as many stitches of it left" (
+  lengths: [Length; 4],
+  corrected: [Length; 4],
+  shade: Pot,
+  rows: RowCount,
+) {
+  yarns = [lengths, corrected].map(counts => {
+    yarn_of(List.filled_by(4, at => ["a", "b", "c", "d"][at].repeat(counts[at])).join(""))
+  })
+
+  plan = Plan { ..small_plan(), yarn: yarns[0], start: :centered_on(Shade(shade)) }
+  changed = Plan { ..plan, yarn: yarns[1], fold: Fold { ..plan.fold, rows } }
+  (before, after) = (plan.blanket(), Work.begin(plan).moved_to(changed).plan.blanket())
+  color = before.yarn.cells[before.start]
+  left = before.yarn.cells[before.start..].count(cell => cell == color)
+  expect after.yarn.cells[after.start] == color
+  expect after.yarn.cells[after.start..].count(cell => cell == color) == min(left, corrected[color])
+}
