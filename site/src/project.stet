@@ -46,6 +46,12 @@ pub fn adjust_work(next: Work) {
   if next != @work { adjust(Project { ..@saved.value, work: next }) }
 }
 
+// The plan takes the work's start, so that the written rows are the ones that she's stitching.
+pub fn move_work_to_plan() {
+  moved = @work.moved_to(@plan)
+  change(Project { plan: moved.plan, work: moved })
+}
+
 // If nothing of hers is left, as after trying the example, the work follows the plan again.
 pub fn rub_out_marks() {
   bare = Work { ..@work, marks: Map() }

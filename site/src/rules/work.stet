@@ -11,7 +11,7 @@ import ./recovery {
   same_colors_make_same_row,
 }
 import ./tension { Marks, follow_marks, goes_against, is_best_reading }
-import ./yarn { Shade, Yarn, runs_of, whole_periods_change_nothing }
+import ./yarn { Cell, Shade, Yarn, runs_of, whole_periods_change_nothing }
 
 // It has its own copy of the plan, so that trying other widths doesn't disturb it.
 pub data Work { plan: Plan, rows_done: RowCount, marks: Marks } where rows_done <= plan.fold.rows
@@ -42,6 +42,8 @@ pub fn Work.fits(self, plan: Plan) -> Bool {
   plan.fold.width == @plan.fold.width and plan.fold.turn == @plan.fold.turn
 }
 
+// A new length or yarn would be centered afresh, but her first row has already been worked. So the
+// result keeps the start that she used, unless she has chosen another.
 pub fn Work.moved_to(self, plan: Plan) -> Work {
   claim result.plan == Plan { ..plan, start: result.plan.start }
   claim if @fits(plan) { result.marks == @marks }
@@ -53,7 +55,30 @@ pub fn Work.moved_to(self, plan: Plan) -> Work {
   }
 
   if not @fits(plan) { return Work.begin(plan) }
-  Work { plan, rows_done: min(@rows_done, plan.fold.rows), marks: @marks }
+  var moved = Work { plan, rows_done: min(@rows_done, plan.fold.rows), marks: @marks }
+  begun_at = same_place_in(plan.yarn, @plan.blanket())
+  if plan.start == @plan.start and plan.blanket().start != begun_at {
+    moved.plan.start = :at(begun_at)
+  }
+
+  moved
+}
+
+// Where a blanket's first stitch comes in a repainted yarn. If only the lengths have changed,
+// that's in the same color with as many stitches of it left. Otherwise it's the cell with the same
+// number.
+fn same_place_in(yarn: Yarn, begun: Blanket) -> Cell {
+  claim result < yarn.size()
+
+  (before, after) = (runs_of(begun.yarn.cells), runs_of(yarn.cells))
+  if before.map(run => run.shade) != after.map(run => run.shade) {
+    return begun.start % yarn.size()
+  }
+
+  at = before.find_where(run => begun.start < run.from + run.length)
+    else panic("a cell is in a run")
+  left = before[at].from + before[at].length - begun.start
+  after[at].from + max(after[at].length - left, 0)
 }
 
 // Marks every slot from one to the other, in either order, or with no shade rubs their marks out.

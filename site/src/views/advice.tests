@@ -14,7 +14,6 @@ with test_tabs
 
 fn set_length(tab: BrowserTab, rows: Int) {
   tab.click("Plan")
-  for key in ["Start a stitch later", "Start a stitch earlier"] { tab.click(key) }
   tab.type("rows long", "{rows}")
   tab.press("enter")
   tab.click("Check my tension")

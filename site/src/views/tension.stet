@@ -62,10 +62,13 @@ view OtherPlanNote() {
     <p>
       "The plan has changed since you began. This is still the blanket that you were stitching, "
       "{@work.plan.fold.width} stitches wide."
+      if @work.moved_to(project.plan).plan != project.plan {
+        " If you check it against the new plan, that will start where you did, and may be off center."
+      }
     </p>
     <button class="small" on.click={project.set_plan(@work.plan)}>"Go back to its plan"</button>
     if @work.fits(project.plan) {
-      <button class="small" on.click={project.set_work(@work.moved_to(project.plan))}>
+      <button class="small" on.click={project.move_work_to_plan()}>
         "Check it against the new plan"
       </button>
     }

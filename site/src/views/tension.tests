@@ -39,10 +39,7 @@ test "a corrected yarn is checked against the same brushed stitches" {
   tab = open_small_chart()
   brush_second_row(tab, 11, "Sage")
   tab.click("Plan")
-  for key in ["Start a stitch later", "Start a stitch earlier", "Lengthen Sage at cell 24"] {
-    tab.click(key)
-  }
-
+  tab.click("Lengthen Sage at cell 24")
   tab.click("Check my tension")
   tab.click("Check it against the new plan")
   expect text_of(tab, ".lead") == "" and tab.is_visible("Start over")
@@ -125,6 +122,7 @@ test "making the blanket longer doesn't change the rows that she has worked" {
   tab.type("rows long", "101")
   tab.press("enter")
   tab.click("Check my tension")
+  expect tab.has_text(css("#other-plan"), "will start where you did")
   tab.click("Check it against the new plan")
   expect text_of(tab, "#drift") == "Your colors are coming 1 stitch late."
   expect picture(tab, "#chart") == worked and not tab.is_visible(css("#other-plan"))
