@@ -1,5 +1,5 @@
 import test_tabs { BrowserTab, css, open_tab }
-import ./helpers { project_text, saved_in, text_of }
+import ./helpers { Saved, project_text, saved_in, text_of }
 
 with test_tabs
 
@@ -16,4 +16,36 @@ test "a tab that was asleep doesn't erase the stitches that were brushed in anot
   tab.click("Start a stitch later")
   expect saved_in(tab).work == theirs
   expect text_of(tab, "#verdict") == "Diamonds at 83 stitches"
+}
+
+test "nothing that's done to an old copy of the project is saved over a newer one" {
+  steps = each(
+    "Undo",
+    "Redo",
+    "Cell 1, Cream",
+    "Center on Sage",
+    "Yarns|Woodland",
+    "Check my tension|Start over",
+    "Check my tension|I've worked row 9",
+    "Check my tension|Check it against the new plan",
+  )
+  tab = open_tab("/")
+  for target in ["Check my tension", "Show me an example", "Plan"] { tab.click(target) }
+  for target in ["Start a stitch later", "Start a stitch later", "Undo"] { tab.click(target) }
+  theirs = save_unheard(tab)
+  for target in steps.split('|') { tab.click(target) }
+  expect saved_in(tab) == Saved { plan: theirs.plan, work: theirs }
+  expect tab.is_disabled("Undo") and tab.is_disabled("Redo")
+}
+
+test "she can go on working while the browser's storage is full" {
+  tab = open_tab("/")
+  tab.click("Lengthen Cream at cell 1")
+  tab.set_storage_full(true)
+  for _ in 0..2 { tab.click("Lengthen Cream at cell 1") }
+  expect text_of(tab, ".lengths li").starts_with("8 Cream|")
+  tab.set_storage_full(false)
+  tab.click("Lengthen Cream at cell 1")
+  tab.reload()
+  expect text_of(tab, ".lengths li").starts_with("9 Cream|")
 }
