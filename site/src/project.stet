@@ -2,6 +2,7 @@
 import json { Json }
 import storage
 import extra/undo
+import widgets/toasts
 import ./rules/fold { Fold }
 import ./rules/plan { Plan }
 import ./rules/samples { Sample }
@@ -64,20 +65,20 @@ pub fn end_gesture() {
 }
 
 pub fn cancel_gesture() {
-  if @before_gesture is some(before) { @saved.set(before) }
+  if @before_gesture is some(before) { save(before) }
   @before_gesture = none
 }
 
 pub fn go_back() {
   end_gesture()
   var project = copy @saved.value
-  if @history.undo(edit project) { @saved.set(project) }
+  if @history.undo(edit project) { save(project) }
 }
 
 pub fn go_forward() {
   end_gesture()
   var project = copy @saved.value
-  if @history.redo(edit project) { @saved.set(project) }
+  if @history.redo(edit project) { save(project) }
 }
 
 fn change(next: Project) {
@@ -89,7 +90,23 @@ fn change(next: Project) {
 fn adjust(next: Project) {
   if next == @saved.value { return }
   if @before_gesture is none { @before_gesture = @saved.value }
-  @saved.set(next)
+  save(next)
+}
+
+// A tab that was asleep may have missed another's changes. Then `next` was made from an old copy of
+// the project, and saving it would erase them.
+fn save(next: Project) {
+  seen = copy @saved.value
+  was_current = @saved.change(newest => {
+    is_current = newest == seen
+    if is_current { newest = copy next }
+    is_current
+  })
+
+  if not was_current {
+    forget_history()
+    toasts.show("This blanket was changed in another tab. It's up to date now, so try that again.")
+  }
 }
 
 // Undoing past another tab's change would erase it.

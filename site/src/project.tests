@@ -16,15 +16,18 @@ test "a tab that was asleep doesn't erase the stitches that were brushed in anot
   tab.click("Start a stitch later")
   expect saved_in(tab).work == theirs
   expect text_of(tab, "#verdict") == "Diamonds at 83 stitches"
+  expect tab.has_text(css("body"), "changed in another tab")
 }
 
 test "nothing that's done to an old copy of the project is saved over a newer one" {
+  set_time_limit(120s)
   steps = each(
     "Undo",
     "Redo",
     "Cell 1, Cream",
     "Center on Sage",
     "Yarns|Woodland",
+    "Check my tension|{css("#chart")}",
     "Check my tension|Start over",
     "Check my tension|I've worked row 9",
     "Check my tension|Check it against the new plan",

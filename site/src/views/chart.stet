@@ -19,6 +19,7 @@ pub view Chart(review: Review) {
   // The slot that the pointer or the arrow keys are on.
   var cursor: Int? = none
   var is_stroking = false
+  var is_finger = false
 
   live shown_cursor = if @cursor is some(slot) and slot < @work.slots_done() {
     some(slot)
@@ -30,6 +31,7 @@ pub view Chart(review: Review) {
 
   // A finger scrolls the chart, and so only brushes with a tap.
   fn begin_stroke(event: PointerEvent) {
+    @is_finger = event.touch
     if event.button != 0 or event.touch { return }
     project.end_gesture()
     @is_stroking = true
@@ -92,7 +94,7 @@ pub view Chart(review: Review) {
       on.pointerup={end_stroke()}
       on.pointercancel={end_stroke()}
       on.pointerleave={if not event.touch and not @is_stroking { @cursor = none }}
-      on.click={brush_one(slot_under(event))}
+      on.click={if @is_finger { brush_one(slot_under(event)) }}
     >
       <g transform="scale(1 {row_height})">
         <Fabric rows={review.carried_on[..@work.rows_done]} palette={@work.plan.palette}/>

@@ -70,10 +70,15 @@ pub view Strand() {
         tabindex={if cell == @tab_stop { 0 } else { -1 }}
         style.background-color="rgb({dye.red} {dye.green} {dye.blue})"
         on.focus={@last_focused = cell}
-        on.click={project.set_plan(with_paint(cell, cell))}
+        on.click={paint_by_key(event, cell)}
       ></button>
     }
   </div>
+}
+
+// A pointer has already painted by the time of its click.
+fn paint_by_key(event: PointerEvent, cell: Int) {
+  if event.click_count == 0 { project.set_plan(with_paint(cell, cell)) }
 }
 
 fn with_paint(from: Int, to: Int) -> Plan {

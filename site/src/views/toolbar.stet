@@ -49,7 +49,9 @@ pub view Toolbar() {
 fn load(plan: Plan, name: Str) {
   if plan == project.plan { return }
   project.set_plan(plan)
-  toasts.show("{name} is ready. Undo brings back the yarn that you had.")
+  if plan == project.plan {
+    toasts.show("{name} is ready. Undo brings back the yarn that you had.")
+  }
 }
 
 fn undyed() -> Plan {
