@@ -71,3 +71,19 @@ test "an empty shelf says why" {
   tab.press("enter")
   expect tab.is_visible("A yarn of one color looks the same at every width.")
 }
+
+test "edges aren't said to match when one has a color that the other misses" {
+  tab = open_tab("/")
+  tab.click("Yarns")
+  tab.click("Woodland")
+  tab.type("stitches wide", "90")
+  tab.press("enter")
+
+  // Rows 1, 3 and so on have their turn on the left, and the others on the right.
+  rows = picture(tab, "#blanket")
+  left = List.filled_by(rows.size, at => rows[at][1 - at % 2])
+  right = List.filled_by(rows.size, at => rows[at][90 - at % 2])
+  expect List.filled_by(rows.size - 2, at => right[at..at + 3].has(left[at + 1])).has(false)
+  expect tab.name_of(css(".thumbnail[aria-pressed=true]")) == "90 stitches"
+  expect tab.is_visible("93 stitches, edges match")
+}
