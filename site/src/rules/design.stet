@@ -92,6 +92,18 @@ fn stands_alone(blanket: Blanket, row: Int, edge: Int, other_edge: Int) -> Bool 
   [row - 1, row, row + 1].all(near => blanket.shade_at(near, other_edge) != shade)
 }
 
+// Whether to say that the left and right edges match.
+pub fn edges_match(blanket: Blanket) -> Bool {
+  spec rows = blanket.rows()
+  spec last = blanket.fold.width - 1
+  claim result
+    == (is_mirrored(blanket.yarn, blanket.fold) and every at in 1..rows.size - 1 {
+      not is_unmatched(rows, at, 0, last) and not is_unmatched(rows, at, last, 0)
+    })
+
+  is_mirrored(blanket.yarn, blanket.fold)
+}
+
 // Whether to warn that the edges cut the diamonds differently wherever the yarn is started. Half a
 // repeat over isn't enough, since a repeat's two halves may be nearly alike, so this tries each
 // start.
@@ -121,17 +133,6 @@ pub fn widths_that_make(look: Look, yarn: Yarn, fold: Fold) -> List<Width> {
   }
 
   widths
-}
-
-// Of the mirrored widths that make the tallest diamonds, this is the nearest to the fold's own.
-pub fn nearest_mirrored_diamonds(yarn: Yarn, fold: Fold) -> Width? {
-  claim if result is some(width) {
-    look_of(yarn, Fold { ..fold, width }) == :diamonds and is_mirrored(yarn, Fold { ..fold, width })
-  }
-
-  widths_that_make(:diamonds, yarn, fold)
-    .filter(width => is_mirrored(yarn, Fold { ..fold, width }))
-    .min_by(width => (step_of(yarn, Fold { ..fold, width }).abs(), (width - fold.width).abs()))
 }
 
 // Whether a run is the longest of a color, or of any color if the yarn has none of that one.

@@ -1,7 +1,7 @@
 // Everything that's chosen before the first stitch.
 import json { Json }
-import ./design { is_centered, start_to_center }
-import ./fold { Blanket, Fold }
+import ./design { edges_match, is_centered, look_of, start_to_center, step_of, widths_that_make }
+import ./fold { Blanket, Fold, Width }
 import ./palette { Palette }
 import ./yarn { Cell, Shade, Yarn }
 
@@ -48,6 +48,18 @@ pub fn Plan.blanket_for(self, fold: Fold) -> Blanket {
   }
 
   Blanket { yarn: @yarn, fold, start }
+}
+
+// Of the widths with matching edges that make the tallest diamonds, this is the nearest to her own.
+pub fn Plan.nearest_matching_width(self) -> Width? {
+  claim if result is some(width) {
+    look_of(@yarn, Fold { ..@fold, width }) == :diamonds
+      and edges_match(@blanket_for(Fold { ..@fold, width }))
+  }
+
+  widths_that_make(:diamonds, @yarn, @fold)
+    .filter(width => edges_match(@blanket_for(Fold { ..@fold, width })))
+    .min_by(width => (step_of(@yarn, Fold { ..@fold, width }).abs(), (width - @fold.width).abs()))
 }
 
 // Tells someone who has the yarn in her hand where the first stitch comes.

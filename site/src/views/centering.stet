@@ -1,7 +1,7 @@
 // The blanket's length, and where in the yarn to start.
 import icons { Icon }
 import ../project
-import ../rules/design { feature_run, is_lopsided, nearest_mirrored_diamonds }
+import ../rules/design { feature_run, is_lopsided }
 import ../rules/fold { Fold, max_rows }
 import ../rules/plan { Gauge, PerSwatch, Plan, Start }
 import ../rules/yarn { Cell }
@@ -72,7 +72,7 @@ view LopsidedNote() {
   if not is_lopsided(@plan.yarn, @plan.fold) { return }
   <p id="lopsided" class="note">
     "At this width the left and right edges cut the diamonds differently, wherever you start. "
-    if nearest_mirrored_diamonds(@plan.yarn, @plan.fold) is some(width) {
+    if @plan.nearest_matching_width() is some(width) {
       <button class="link" on.click={project.set_fold(Fold { ..@plan.fold, width })}>
         "Try {width} stitches"
       </button>

@@ -3,7 +3,7 @@ import icons { Icon }
 import extra/data_table/pagination { Pagination }
 import widgets/tabs
 import ../project
-import ../rules/design { Look, is_mirrored, widths_that_make }
+import ../rules/design { Look, edges_match, widths_that_make }
 import ../rules/fold { Fold, Turn, Width, max_turn, max_width, min_width }
 import ../rules/plan { Plan }
 import ./fabric { Stitches }
@@ -144,7 +144,7 @@ view Shelf(look: Look) {
 view Thumbnail(width: Width, shows_mirror: Bool) {
   live blanket = project.plan.blanket_for(Fold { ..@fold, width })
   live row_height = project.plan.gauge.row_height()
-  live mirrors = shows_mirror and is_mirrored(@yarn, @blanket.fold)
+  live mirrors = shows_mirror and edges_match(@blanket)
 
   <button
     class="plain thumbnail"
