@@ -92,7 +92,8 @@ fn stands_alone(blanket: Blanket, row: Int, edge: Int, other_edge: Int) -> Bool 
   [row - 1, row, row + 1].all(near => blanket.shade_at(near, other_edge) != shade)
 }
 
-// Whether to say that the left and right edges match.
+// Whether to say that the left and right edges match. Being mirrored isn't enough, since an edge
+// moves a step along the yarn every two rows, and can pass over a color that's shorter than that.
 pub fn edges_match(blanket: Blanket) -> Bool {
   spec rows = blanket.rows()
   spec last = blanket.fold.width - 1
@@ -101,7 +102,7 @@ pub fn edges_match(blanket: Blanket) -> Bool {
       not is_unmatched(rows, at, 0, last) and not is_unmatched(rows, at, last, 0)
     })
 
-  is_mirrored(blanket.yarn, blanket.fold)
+  is_mirrored(blanket.yarn, blanket.fold) and not edges_differ(blanket)
 }
 
 // Whether to warn that the edges cut the diamonds differently wherever the yarn is started. Half a
