@@ -98,7 +98,7 @@ test "fixes that end in the last row aren't said to come too late" {
     == "Every row keeps its 14 stitches. The colors come back in step during the last row."
 }
 
-test "going the long way round isn't said to come closer when it doesn't" {
+test "she isn't sent the long way round when the blanket would end on the way" {
   fold = Fold { width: 12, turn: 0, rows: 2 }
   speckled = Plan {
     ..Sample.sherbet.plan(),
@@ -115,9 +115,8 @@ test "going the long way round isn't said to come closer when it doesn't" {
 
   tab.click("Check my tension")
   expect text_of(tab, ".lede")
-    == "Your colors are coming 1 stitch late.|Work 6 colors a little tighter."
-  expect text_of(tab, "#promise")
-    .ends_with("The blanket ends before that brings the colors any closer.")
+    == "Your colors are coming 1 stitch late.|There's no room left in this blanket to make that up."
+  expect tab.count(css("#fixes")) == 0
 }
 
 test "a color that isn't in the yarn is pointed out" {
