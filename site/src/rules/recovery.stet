@@ -60,6 +60,10 @@ pub fn recover(blanket: Blanket, worked: [Int]) -> Recovery {
   claim colors_changed(result.positions, worked.size) + left_at_end.abs() == drift.abs()
   claim result.lead_at_end == lead_at(blanket, result.positions, fold.slots() - 1)
 
+  // If it asks anything of her, the colors end up closer to the plan than they are now.
+  claim colors_changed(result.positions, worked.size) == 0
+    or result.lead_at_end.abs() < lead_at(blanket, worked, worked.size - 1).abs()
+
   // Given room, it gets back.
   claim every row in 0..fold.rows {
     if is_due_back(yarn, result.positions, worked.size, drift, row * fold.stride()) {

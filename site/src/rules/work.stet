@@ -117,6 +117,7 @@ pub fn Work.review(self) -> Review {
   claim every fix in result.fixes { is_fix(yarn, recovered, hook, drift, fix) }
   claim every at in 1..result.fixes.size { result.fixes[at - 1].to <= result.fixes[at].from }
   claim result.fixes.size <= colors_changed(recovered, hook)
+  claim result.fixes.is_empty() or result.recovery.lead_at_end.abs() < result.lead().abs()
 
   // The slips are all the other colors that changed.
   claim are_the_changes(yarn, [@plan.blanket().start - 1] + recovered, result.slips + result.fixes)
