@@ -22,6 +22,7 @@ pub fn recover(blanket: Blanket, worked: [Int]) -> Recovery {
   spec yarn = blanket.yarn
   spec fold = blanket.fold
   spec drift = lead_to_give_back(blanket, worked)
+  spec aim = drift_to_make_up(blanket, worked)
   require 0 < worked.size <= blanket.fold.slots()
 
   // No row gains or loses a stitch, and nothing has to be unraveled.
@@ -53,7 +54,7 @@ pub fn recover(blanket: Blanket, worked: [Int]) -> Recovery {
   }
 
   // Each new color makes up a stitch of the drift if it can, until there's none left.
-  claim is_steered(yarn, result.positions, worked.size, drift)
+  claim is_steered(yarn, result.positions, worked.size, aim)
 
   // No change is wasted, and the recovery never overshoots.
   spec left_at_end = drift_left(result.positions, worked.size, drift, fold.slots() - 1)
@@ -71,14 +72,24 @@ pub fn recover(blanket: Blanket, worked: [Int]) -> Recovery {
     }
   }
 
-  positions = steer(blanket.yarn, worked, lead_to_give_back(blanket, worked), blanket.fold.slots())
+  positions = steer(blanket.yarn, worked, drift_to_make_up(blanket, worked), blanket.fold.slots())
   rows = rows_at(blanket, positions)
-  proof each_change_makes_up_a_stitch(yarn, positions, worked.size, drift, positions.size)
+  proof each_change_makes_up_a_stitch(yarn, positions, worked.size, aim, positions.size)
+  proof drift_shrinks(yarn, positions, worked.size, aim, worked.size - 1, positions.size - 1)
+  proof ends_closer(blanket, worked, positions)
   prove every row in 0..fold.rows {
     if is_due_back(yarn, positions, worked.size, drift, row * fold.stride()) {
       every later in row..fold.rows { rows[later] == blanket.rows()[later] }
     }
   } by {
+    drift_shrinks(
+      yarn,
+      positions,
+      worked.size,
+      aim,
+      worked.size - 1,
+      max(row * fold.stride(), worked.size - 1),
+    )
     gets_back(blanket, positions, worked.size, drift, row)
   }
 
@@ -184,6 +195,23 @@ pub fn lead_to_give_back(blanket: Blanket, worked: [Int]) -> Int {
   lead = lead_at(blanket, worked, worked.size - 1)
   can_shorten = blanket.yarn.runs().any(run => run.length > 1)
   if lead < 0 and not can_shorten { lead + blanket.yarn.period() } else { lead }
+}
+
+// The long way round takes the colors further out before it brings them back, so it's only taken if
+// it arrives by the last row. It needs two slots for each stitch, which are a color and its
+// stretch.
+pub fn drift_to_make_up(blanket: Blanket, worked: [Int]) -> Int {
+  spec lead = lead_at(blanket, worked, worked.size - 1)
+  spec room = (blanket.fold.rows - 1) * blanket.fold.stride() - worked.size
+  require worked.size > 0
+  claim if lead >= 0 or blanket.yarn.has_long_run() { result == lead }
+  claim result == lead_to_give_back(blanket, worked)
+    or (result == 0 and room < 2 * lead_to_give_back(blanket, worked))
+
+  drift = lead_to_give_back(blanket, worked)
+  is_long_way = drift != lead_at(blanket, worked, worked.size - 1)
+  last_row = blanket.fold.slots() - blanket.fold.stride()
+  if is_long_way and worked.size + 2 * drift > last_row { 0 } else { drift }
 }
 
 // Carries on from the worked slots, giving back a stitch of the lead at each new color.

@@ -33,6 +33,11 @@ test "it doesn't promise a recovery that there's no room for" {
   expect recovered("aaabbbccc", 1, rows: 1).1 is none
 }
 
+test "colors of one stitch go the long way round if that leaves a whole row as planned" {
+  expect recovered("abcdefg", -1, rows: 3) == (["ffggaabbccdde", "fgabcdefgabcd"], 2)
+  expect recovered("abcdefgh", -1, rows: 3) == (["efghabcdefgha", "bcdefghabcdef"], none)
+}
+
 test "given room, it always gets back, and no color changes by more than a stitch" (
   yarn: Yarn,
   start: Cell,

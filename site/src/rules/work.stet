@@ -7,8 +7,8 @@ import ./changes {
 import ./fold { Blanket, Fold, Row, RowCount }
 import ./plan { Plan }
 import ./recovery {
-  Recovery, carry_on, colors_changed, lead_at, lead_to_give_back, recover, rows_at,
-  same_colors_make_same_row,
+  Recovery, carry_on, colors_changed, drift_to_make_up, lead_at, lead_to_give_back, recover,
+  rows_at, same_colors_make_same_row,
 }
 import ./tension { Marks, follow_marks, goes_against, is_best_reading }
 import ./yarn { Cell, Shade, Yarn, runs_of, whole_periods_change_nothing }
@@ -97,7 +97,7 @@ pub fn Work.review(self) -> Review {
   spec hook = @slots_done()
   spec recovered = result.recovery.positions
   spec worked = recovered[..hook]
-  spec drift = lead_to_give_back(@plan.blanket(), worked)
+  spec drift = drift_to_make_up(@plan.blanket(), worked)
 
   // The recovery sets out from the best reading of the finished rows.
   claim recovered.size == fold.slots() and is_best_reading(@plan.blanket(), @marks, worked)
@@ -140,7 +140,7 @@ pub fn Work.review(self) -> Review {
     blanket,
     recovery,
     @rows_done,
-    lead_to_give_back(blanket, positions),
+    drift_to_make_up(blanket, positions),
     changes,
   )
 

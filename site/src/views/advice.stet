@@ -67,12 +67,9 @@ fn describe(fix: Change) -> Text {
 }
 
 fn promise(review: Review) -> Text {
-  left = review.recovery.lead_at_end.abs()
   "Every row keeps its {@plan.fold.width} stitches. " + match review.recovery.back_on_plan {
     some(row) => "From row {row + 1} on, the blanket is just as you planned it."
-    none if left == 0 => "The colors come back in step during the last row."
-    none if left < review.lead().abs() =>
-      "This brings the colors closer, but the blanket ends before they're back in step."
-    none => "The blanket ends before that brings the colors any closer."
+    none if review.recovery.lead_at_end == 0 => "The colors come back in step during the last row."
+    none => "This brings the colors closer, but the blanket ends before they're back in step."
   }
 }

@@ -92,6 +92,62 @@ proof fn drift_runs_out(yarn: Yarn, positions: [Int], done: Int, drift: Int, fro
   }
 }
 
+// Where every color is one stitch, each pair of slots is a color that's stretched.
+proof fn single_stitches_go_round(yarn: Yarn, positions: [Int], done: Int, drift: Int, count: Int) {
+  spec slot = done - 1 + 2 * count
+
+  require is_steered(yarn, positions, done, drift) and 0 <= count <= drift and slot < positions.size
+  require not yarn.has_one_color() and not yarn.has_long_run()
+
+  claim drift_left(positions, done, drift, slot) == drift - count
+  claim count == 0 or positions[slot] == positions[slot - 1]
+
+  if count > 0 {
+    single_stitches_go_round(yarn, positions, done, drift, count - 1)
+    prove is_steered_at(yarn, positions, done, drift, slot - 1)
+    prove is_steered_at(yarn, positions, done, drift, slot)
+    if yarn.dyed(positions[slot - 2] + 1) == yarn.dyed(positions[slot - 2]) {
+      two_alike_make_a_long_run(yarn, positions[slot - 2])
+    }
+  }
+}
+
+proof fn nearest_is_smallest(shift: Int, nearest: Int, other: Int, period: Int) {
+  require period > 0 and 2 * nearest.abs() <= period
+  require (shift - nearest).floor_mod(period) == 0 and (shift - other).floor_mod(period) == 0
+  claim nearest.abs() <= other.abs()
+
+  prove (nearest - other).floor_mod(period) == 0
+}
+
+// The lead at the end is no more than what's left of the drift, and the long way leaves none.
+proof fn ends_closer(blanket: Blanket, worked: [Int], positions: [Int]) {
+  spec (yarn, done, last) = (blanket.yarn, worked.size, positions.size - 1)
+
+  require 0 < done <= positions.size and positions.size == blanket.fold.slots()
+  require positions[..done] == worked
+  require is_steered(yarn, positions, done, drift_to_make_up(blanket, worked))
+
+  claim colors_changed(positions, done) == 0
+    or lead_at(blanket, positions, last).abs() < lead_at(blanket, worked, done - 1).abs()
+
+  spec aim = drift_to_make_up(blanket, worked)
+  each_change_makes_up_a_stitch(yarn, positions, done, aim, positions.size)
+  if aim != 0 {
+    if aim != lead_at(blanket, worked, done - 1) {
+      single_stitches_go_round(yarn, positions, done, aim, aim)
+      drift_shrinks(yarn, positions, done, aim, done - 1 + 2 * aim, last)
+    }
+
+    nearest_is_smallest(
+      positions[last] - blanket.start - last,
+      lead_at(blanket, positions, last),
+      drift_left(positions, done, aim, last),
+      yarn.period(),
+    )
+  }
+}
+
 proof fn gets_back(blanket: Blanket, positions: [Int], done: Int, drift: Int, row: Int) {
   spec (yarn, slot) = (blanket.yarn, row * blanket.fold.stride())
 
