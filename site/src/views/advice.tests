@@ -119,6 +119,17 @@ test "she isn't sent the long way round when the blanket would end on the way" {
   expect tab.count(css("#fixes")) == 0
 }
 
+test "she isn't asked to change a color that outlasts the blanket" {
+  yarn = yarn_of("a".repeat(4) + "b".repeat(10) + "c".repeat(14))
+  fold = Fold { width: 12, turn: 0, rows: 2 }
+  long_colors = Plan { ..Sample.sherbet.plan(), yarn, fold, start: :at(0) }
+  tab = open_work(Work { ..Work.begin(long_colors), rows_done: 1 }.brushed(4, 4, 0))
+  tab.click("Check my tension")
+  expect text_of(tab, "#promise") == ""
+  expect text_of(tab, ".lede")
+    == "Your colors are coming 1 stitch late.|There's no room left in this blanket to make that up."
+}
+
 test "a color that isn't in the yarn is pointed out" {
   tab = open_small_chart()
   tab.press_in(css(".scroller"), "right")
