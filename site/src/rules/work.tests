@@ -108,6 +108,8 @@ test "a recovery that's been worked is read back, for any short yarn" (
   before = work.review()
   after = work.after_recovery().review()
   expect after.carried_on == before.recovery.rows and after.fixes.is_empty()
+  expect after.lead() == before.recovery.lead_at_end
+  expect before.fixes.is_empty() == (before.carried_on == before.recovery.rows)
   if before.recovery.back_on_plan is not none and not before.fixes.is_empty() {
     expect after.lead() == 0
   }
