@@ -137,7 +137,8 @@ pub spec fn is_worked_by_the_fixes(
 }
 
 // A fix names a whole color that hasn't been begun, with its painted length. It asks for one stitch
-// more if the colors are early and one fewer if they're late, and never for none at all.
+// more if the colors are early and one fewer if they're late, and never for none at all. The
+// difference shows before the blanket ends.
 pub spec fn is_fix(yarn: Yarn, positions: [Int], done: Int, drift: Int, fix: Change) -> Bool {
   0 < done <= fix.from < positions.size - 1
     and yarn.dyed(positions[fix.from - 1]) != fix.shade
@@ -145,6 +146,7 @@ pub spec fn is_fix(yarn: Yarn, positions: [Int], done: Int, drift: Int, fix: Cha
     and yarn.dyed(positions[fix.from] - 1) != fix.shade
     and yarn.lasts_until(positions[fix.from], positions[fix.from] + fix.painted)
     and fix.extra == (if drift > 0 { 1 } else { -1 })
+    and fix.from + fix.painted + min(fix.extra, 0) < positions.size
     and fix.from < fix.to
     and fix.to == min(fix.from + fix.painted + fix.extra, positions.size)
 }

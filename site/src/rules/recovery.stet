@@ -143,7 +143,8 @@ pub spec fn drift_left(positions: [Int], done: Int, drift: Int, slot: Int) -> In
 }
 
 // Every color that begins after the hook is stretched while the colors are early, and cut while
-// they're late unless it has just one stitch. Nothing else is changed.
+// they're late unless it has just one stitch. A color is left alone if the blanket would end before
+// the change showed. Nothing else is changed.
 pub spec fn is_steered(yarn: Yarn, positions: [Int], done: Int, drift: Int) -> Bool {
   0 < done <= positions.size
     and every slot in done..positions.size { is_steered_at(yarn, positions, done, drift, slot) }
@@ -153,11 +154,10 @@ pub spec fn is_steered_at(yarn: Yarn, positions: [Int], done: Int, drift: Int, s
   last = positions[slot - 1]
   left = drift_left(positions, done, drift, slot - 1)
   has_begun = slot > done and yarn.dyed(last) != yarn.dyed(positions[slot - 2])
-  if has_begun and left > 0 { return positions[slot] == last }
-  if has_begun and left < 0 and yarn.dyed(last + 1) == yarn.dyed(last) {
-    return positions[slot] == last + 2
-  }
-
+  length = yarn.stitches_left(last)
+  room = positions.size - (slot - 1)
+  if has_begun and left > 0 and length < room { return positions[slot] == last }
+  if has_begun and left < 0 and 1 < length <= room { return positions[slot] == last + 2 }
   positions[slot] == last + 1
 }
 
@@ -221,8 +221,10 @@ fn steer(yarn: Yarn, worked: [Int], lead: Int, slots: Int) -> List<Int> {
   claim every slot in worked.size..slots { is_gentle(yarn, result, slot) }
   claim is_steered(yarn, result, worked.size, lead)
 
-  var positions: List<Int> = worked, left = lead
+  var positions = carry_on(worked, slots), left = lead
   for slot in worked.size..slots {
+    invariant positions.size == slots and positions[..worked.size] == worked
+    invariant every earlier in worked.size..slot { is_gentle(yarn, positions, earlier) }
     invariant left == drift_left(positions, worked.size, lead, slot - 1)
     invariant every earlier in worked.size..slot {
       is_steered_at(yarn, positions, worked.size, lead, earlier)
@@ -230,28 +232,28 @@ fn steer(yarn: Yarn, worked: [Int], lead: Int, slots: Int) -> List<Int> {
 
     last = positions[slot - 1]
     is_new_color = slot > worked.size and yarn.shade_at(last) != yarn.shade_at(positions[slot - 2])
-    move = if is_new_color { move_in_new_color(yarn, last, left) } else { 1 }
+    move = if is_new_color { move_in_new_color(yarn, last, left, slots - (slot - 1)) } else { 1 }
     left += move - 1
-    positions.push(last + move)
+    positions[slot] = last + move
   }
 
   positions
 }
 
-// A change only ever brings the lead nearer to nothing.
-fn move_in_new_color(yarn: Yarn, position: Int, lead: Int) -> Int {
+// A change only ever brings the lead nearer to nothing. `room` counts the slots from the color's
+// first stitch to the end of the blanket.
+fn move_in_new_color(yarn: Yarn, position: Int, lead: Int, room: Int) -> Int {
+  spec length = yarn.stitches_left(position)
+  proved require not yarn.has_one_color()
   claim result == 1 or (lead + result - 1).abs() == lead.abs() - 1
   claim result
-    == if lead > 0 {
-      0
-    } else if lead < 0 and yarn.dyed(position + 1) == yarn.dyed(position) {
-      2
-    } else {
-      1
-    }
+    == if lead > 0 and length < room { 0 } else if lead < 0 and 1 < length <= room { 2 } else { 1 }
 
-  if lead > 0 { return 0 }
-  if lead < 0 and yarn.shade_at(position + 1) == yarn.shade_at(position) { 2 } else { 1 }
+  if lead == 0 { return 1 }
+  run = yarn.run_at(position)
+  stitches = run.from + run.length - position
+  if lead > 0 and stitches < room { return 0 }
+  if lead < 0 and 1 < stitches <= room { 2 } else { 1 }
 }
 
 pub fn rows_at(blanket: Blanket, positions: [Int]) -> List<Row> {

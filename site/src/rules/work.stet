@@ -115,7 +115,6 @@ pub fn Work.review(self) -> Review {
   }
 
   claim every fix in result.fixes { is_fix(yarn, recovered, hook, drift, fix) }
-  claim every fix in result.fixes { fix.from + fix.painted + min(fix.extra, 0) < fold.slots() }
   claim every at in 1..result.fixes.size { result.fixes[at - 1].to <= result.fixes[at].from }
   claim result.fixes.size <= colors_changed(recovered, hook)
   claim result.fixes.is_empty() or result.recovery.lead_at_end.abs() < result.lead().abs()

@@ -39,7 +39,36 @@ pub proof fn drift_shrinks(
   if to > from { drift_shrinks(yarn, positions, done, drift, from, to - 1) }
 }
 
-// Every repeat has a color that can be changed.
+// Whether a slot has the color that it would have with no drift.
+spec fn looks_in_step(yarn: Yarn, positions: [Int], done: Int, drift: Int, slot: Int) -> Bool {
+  yarn.dyed(positions[slot])
+    == yarn.dyed(positions[slot] - drift_left(positions, done, drift, slot))
+}
+
+// A color that's left alone for lack of room is worked evenly to the end.
+proof fn last_color_goes_on(
+  yarn: Yarn,
+  positions: [Int],
+  done: Int,
+  drift: Int,
+  first: Int,
+  to: Int,
+) {
+  require is_steered(yarn, positions, done, drift) and done <= first < to < positions.size
+  require positions[first + 1] == positions[first] + 1
+  require yarn.is_plain(positions[first], positions[first] + positions.size - first)
+  claim positions[to] == positions[first] + to - first
+  claim positions[to - 1] == positions[to] - 1
+  decreases to - first
+
+  if to > first + 1 {
+    last_color_goes_on(yarn, positions, done, drift, first, to - 1)
+    prove is_steered_at(yarn, positions, done, drift, to)
+  }
+}
+
+// Every repeat has a color that can be changed, unless the blanket ends in it. Then a stitch of
+// drift can't be seen.
 proof fn a_repeat_makes_up_a_stitch(
   yarn: Yarn,
   positions: [Int],
@@ -47,22 +76,38 @@ proof fn a_repeat_makes_up_a_stitch(
   drift: Int,
   from: Int,
   run: Run,
+  slot: Int,
 ) {
   spec to = from + yarn.size() + 1
+  spec left = drift_left(positions, done, drift, from)
 
-  require is_steered(yarn, positions, done, drift) and done - 1 <= from and to < positions.size
+  require is_steered(yarn, positions, done, drift)
+    and done - 1 <= from
+    and to <= slot < positions.size
   require yarn.has_run(run) and (drift > 0 or run.length > 1)
-  require drift_left(positions, done, drift, from) != 0
+  require left != 0
 
-  claim drift_left(positions, done, drift, to).abs()
-    < drift_left(positions, done, drift, from).abs()
+  claim drift_left(positions, done, drift, to).abs() < left.abs()
+    or (to + yarn.size() >= positions.size
+      and (left.abs() > 1 or looks_in_step(yarn, positions, done, drift, slot)))
 
   spec wait = (run.from - positions[from] - 1).floor_mod(yarn.size())
   spec first = from + wait + 1
   run_comes_again(yarn, run, positions[from] + wait + 1)
   drift_shrinks(yarn, positions, done, drift, done - 1, from)
   drift_shrinks(yarn, positions, done, drift, from, first - 1)
+  drift_shrinks(yarn, positions, done, drift, first - 1, first)
+  drift_shrinks(yarn, positions, done, drift, first, first + 1)
   drift_shrinks(yarn, positions, done, drift, first + 1, to)
+  if drift_left(positions, done, drift, to) == left {
+    prove positions[first] == positions[from] + wait + 1
+      and positions[first - 1] == positions[first] - 1
+    prove not yarn.has_one_color()
+    prove yarn.stitches_left(positions[first]) == run.length
+    prove is_steered_at(yarn, positions, done, drift, first + 1)
+    if run.length > yarn.size() { long_color_is_solid(yarn, positions[first]) }
+    last_color_goes_on(yarn, positions, done, drift, first, slot)
+  }
 }
 
 proof fn drift_runs_out(yarn: Yarn, positions: [Int], done: Int, drift: Int, from: Int, to: Int) {
@@ -72,7 +117,7 @@ proof fn drift_runs_out(yarn: Yarn, positions: [Int], done: Int, drift: Int, fro
   require drift == 0 or any run: Run { yarn.has_run(run) and (drift > 0 or run.length > 1) }
   require from + left.abs() * (yarn.size() + 1) <= to
 
-  claim drift_left(positions, done, drift, to) == 0
+  claim looks_in_step(yarn, positions, done, drift, to)
 
   decreases to - from
 
@@ -80,15 +125,19 @@ proof fn drift_runs_out(yarn: Yarn, positions: [Int], done: Int, drift: Int, fro
   drift_shrinks(yarn, positions, done, drift, from, to)
   if left != 0 {
     spec next = from + yarn.size() + 1
+    prove left.abs() == 1 or next + yarn.size() < to
     prove every run: Run {
       if yarn.has_run(run) and (drift > 0 or run.length > 1) {
         drift_left(positions, done, drift, next).abs() < left.abs()
+          or looks_in_step(yarn, positions, done, drift, to)
       }
     } by {
-      a_repeat_makes_up_a_stitch(yarn, positions, done, drift, from, run)
+      a_repeat_makes_up_a_stitch(yarn, positions, done, drift, from, run, to)
     }
 
-    drift_runs_out(yarn, positions, done, drift, next, to)
+    if drift_left(positions, done, drift, next).abs() < left.abs() {
+      drift_runs_out(yarn, positions, done, drift, next, to)
+    }
   }
 }
 
@@ -108,6 +157,10 @@ proof fn single_stitches_go_round(yarn: Yarn, positions: [Int], done: Int, drift
     prove is_steered_at(yarn, positions, done, drift, slot)
     if yarn.dyed(positions[slot - 2] + 1) == yarn.dyed(positions[slot - 2]) {
       two_alike_make_a_long_run(yarn, positions[slot - 2])
+    }
+
+    if yarn.stitches_left(positions[slot - 1]) > 1 {
+      two_alike_make_a_long_run(yarn, positions[slot - 1])
     }
   }
 }
@@ -160,10 +213,6 @@ proof fn gets_back(blanket: Blanket, positions: [Int], done: Int, drift: Int, ro
   claim every later in row..blanket.fold.rows {
     rows_at(blanket, positions)[later] == blanket.rows()[later]
   } by {
-    if drift_left(positions, done, drift, slot) != 0 {
-      drift_runs_out(yarn, positions, done, drift, done - 1, slot)
-    }
-
     stays_on_plan(blanket, positions, done, drift, slot)
     same_colors_make_same_row(blanket, positions, later)
   }
@@ -174,13 +223,22 @@ proof fn stays_on_plan(blanket: Blanket, positions: [Int], done: Int, drift: Int
 
   require is_steered(yarn, positions, done, drift) and done <= from < positions.size
   require (positions[done - 1] - blanket.start - (done - 1) - drift).floor_mod(yarn.period()) == 0
-  require drift_left(positions, done, drift, from) == 0
+  require is_due_back(yarn, positions, done, drift, from)
+  require drift == 0 or any run: Run { yarn.has_run(run) and (drift > 0 or run.length > 1) }
 
   claim every slot in from..positions.size {
     yarn.dyed(positions[slot]) == yarn.dyed(blanket.start + slot)
   } by {
     drift_shrinks(yarn, positions, done, drift, from, slot)
-    whole_periods_change_nothing(yarn, blanket.start + slot, positions[slot])
+    if drift_left(positions, done, drift, from) != 0 {
+      drift_runs_out(yarn, positions, done, drift, done - 1, slot)
+    }
+
+    whole_periods_change_nothing(
+      yarn,
+      blanket.start + slot,
+      positions[slot] - drift_left(positions, done, drift, slot),
+    )
   }
 }
 
