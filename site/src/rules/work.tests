@@ -141,3 +141,11 @@ test "a corrected yarn starts in the same color, with as many stitches of it lef
   expect after.yarn.cells[after.start] == color
   expect after.yarn.cells[after.start..].count(cell => cell == color) == min(left, corrected[color])
 }
+
+test "working a recovery leaves a stitch that no tension explains as she brushed it" {
+  fold = Fold { width: 13, turn: 1, rows: 4 }
+  plan = Plan { ..small_plan(), yarn: yarn_of("aaaababb"), fold, start: :at(1) }
+  work = Work { plan, rows_done: 3, marks: Map.of([0, 23], slot => (slot, Shade(1))) }
+  after = work.brushed(30, 30, 7).after_recovery()
+  expect after.marks.get(30) == 7 and after.review().strays == [30]
+}
