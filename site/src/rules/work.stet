@@ -212,6 +212,10 @@ pub fn Review.rows_after_fixes(self, fold: Fold) -> Int? {
 
 // Records that the recovery was worked just as it was written.
 pub fn Work.after_recovery(self) -> Work {
+  // Whatever she brushed in her finished rows stays as she brushed it.
+  claim every slot, shade in @marks { slot >= @slots_done() or result.marks.get(slot) == shade }
+  claim result.plan == @plan
+
   review = @review()
   rows_done = review.rows_after_fixes(@plan.fold) else return self
   shades = review.recovery.positions.map(position => @plan.yarn.shade_at(position))
