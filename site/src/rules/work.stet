@@ -212,34 +212,68 @@ pub fn Review.rows_after_fixes(self, fold: Fold) -> Int? {
 
 // Records that the recovery was worked just as it was written.
 pub fn Work.after_recovery(self) -> Work {
-  // Whatever she brushed in her finished rows stays as she brushed it.
-  claim every slot, shade in @marks { slot >= @slots_done() or result.marks.get(slot) == shade }
+  spec before = @review()
   claim result.plan == @plan
 
+  // What she brushed in her finished rows stays, unless it's a stray that would get them misread.
+  claim every slot, shade in @marks {
+    slot >= @slots_done()
+      or result.marks.get(slot) == shade
+      or (before.strays.has(slot) and not @marked_up(before).shows(before.recovery))
+  }
+
   review = @review()
+  var work = @marked_up(review)
+  if work.shows(review.recovery) { return work }
+  for slot in review.strays {
+    work.marks[slot] = @plan.yarn.shade_at(review.recovery.positions[slot])
+  }
+
+  work
+}
+
+fn Work.shows(self, recovery: Recovery) -> Bool { @review().carried_on == recovery.rows }
+
+// Counts the recovery's rows as finished, and adds marks so that they're read back.
+fn Work.marked_up(self, review: Review) -> Work {
+  claim result.plan == @plan
+  claim every slot, shade in @marks { slot >= @slots_done() or result.marks.get(slot) == shade }
+
   rows_done = review.rows_after_fixes(@plan.fold) else return self
   shades = review.recovery.positions.map(position => @plan.yarn.shade_at(position))
   var work = Work { ..self, rows_done }
   work.marks.retain((slot, _) => slot < @slots_done())
   work.mark_edges(shades, @slots_done(), work.slots_done())
-  if work.review().carried_on == review.recovery.rows { return work }
+  if work.shows(review.recovery) { return work }
 
   // The new marks can make another reading of the old rows cheaper, and then those are marked too.
   work.mark_edges(shades, 0, @slots_done())
-  if work.review().carried_on == review.recovery.rows { return work }
+  if work.shows(review.recovery) { return work }
 
   // A short color can even be read in between the two ends of a stretched one.
-  for slot in 0..work.slots_done() { work.marks[slot] = shades[slot] }
+  for slot in 0..work.slots_done() {
+    invariant every old_slot, shade in @marks {
+      old_slot >= @slots_done() or work.marks.get(old_slot) == shade
+    }
+
+    work.mark_if_bare(slot, shades[slot])
+  }
 
   work
 }
 
 // Marks the first and last slot of each color.
 fn Work.mark_edges(edit self, shades: [Shade], from: Int, to: Int) {
+  claim every slot, shade in old @marks { @marks.get(slot) == shade }
+
   for slot in from..to {
     is_edge = shades.get(slot - 1) != shades[slot] or shades.get(slot + 1) != shades[slot]
-    if is_edge { @marks[slot] = shades[slot] }
+    if is_edge { @mark_if_bare(slot, shades[slot]) }
   }
+}
+
+fn Work.mark_if_bare(edit self, slot: Int, shade: Shade) {
+  if not @marks.has(slot) { @marks[slot] = shade }
 }
 
 // Some tight crochet to look at: at three places in the newest rows, a color lasts a stitch too

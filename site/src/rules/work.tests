@@ -149,3 +149,13 @@ test "working a recovery leaves a stitch that no tension explains as she brushed
   after = work.brushed(30, 30, 7).after_recovery()
   expect after.marks.get(30) == 7 and after.review().strays == [30]
 }
+
+test "strays are only painted over where they'd get a worked recovery misread" {
+  fold = Fold { width: 14, turn: 0, rows: 2 }
+  plan = Plan { ..small_plan(), yarn: yarn_of("bbcbbbbcb"), fold }
+  marks = [(0, 1), (4, 2), (6, 1), (7, 0), (9, 1), (10, 0), (11, 2), (12, 1), (13, 0)]
+  work = Work { plan, rows_done: 1, marks: Map.of(marks, ((slot, pot)) => (slot, Shade(pot))) }
+  review = work.review()
+  expect work.marked_up(review).review().lead() != review.recovery.lead_at_end
+  expect work.after_recovery().review().carried_on == review.recovery.rows
+}
