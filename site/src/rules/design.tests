@@ -134,3 +134,12 @@ test "mirrored edges match at every start, if no color is shorter than the step"
     for start in 0..yarn.size() { expect not edges_differ(Blanket { yarn, fold, start }) }
   }
 }
+
+// It's how she would paint colors that come round every ten and a half stitches.
+test "diamonds are found in a repeat whose halves are nearly alike" {
+  (yarn, fold) = (yarn_of("aaaaabbbbbaaaaabbbbbb"), fold_at(87, turn: 2))
+  rows = Blanket { yarn, fold, start: 0 }.rows()
+  expect spell(rows[0].stitches[..26]) == "aaaaabbbbbaaaaabbbbbbaaaaa"
+  expect spell(rows[2].stitches[..26]) == "aaaaabbbbbbaaaaabbbbbaaaaa"
+  expect look_of(yarn, fold) == :diamonds
+}
