@@ -143,3 +143,39 @@ test "diamonds are found in a repeat whose halves are nearly alike" {
   expect spell(rows[2].stitches[..26]) == "aaaaabbbbbbaaaaabbbbbaaaaa"
   expect look_of(yarn, fold) == :diamonds
 }
+
+// Whether every color that's in one row is within a stitch of that place in the row two above it.
+fn nearly_stacks(rows: [Row]) -> Bool {
+  for at in 2..rows.size {
+    (below, above) = (rows[at - 2].stitches, rows[at].stitches)
+    for stitch in 1..below.size - 1 {
+      if not above[stitch - 1..stitch + 2].has(below[stitch]) { return false }
+    }
+  }
+
+  true
+}
+
+type Laps = Int where 1 <= it <= 3
+type Tenths = Int where 40 <= it <= 100
+
+test "colors that nearly stack never scatter, though they aren't dyed in whole stitches" (
+  dyed: [Tenths; 3],
+  laps: Laps,
+) {
+  var letters = "", tenths = 0
+  for at in 0..3 * laps {
+    tenths += dyed[at % 3]
+    letters.add(["a", "b", "c"][at % 3].repeat(tenths / 10 - letters.size))
+  }
+
+  yarn = yarn_of(letters)
+  for width in 100..100 + yarn.size() {
+    fold = fold_at(width, rows: 3)
+    if nearly_stacks(Blanket { yarn, fold, start: 0 }.rows()) {
+      expect look_of(yarn, fold) != :scatter
+    } else {
+      expect look_of(yarn, fold) != :stripes
+    }
+  }
+}
