@@ -22,19 +22,53 @@ pub fn makes_bands(yarn: Yarn, fold: Fold) -> Bool {
   yarn.runs().size * fold.stride() <= yarn.size()
 }
 
+// How many times the colors come round in the painted repeat, give or take a stitch. Colors that
+// come round every ten and a half stitches have to be painted twice, but the eye sees each lap.
+fn laps_of(yarn: Yarn) -> Int {
+  runs = yarn.runs()
+  for laps in reverse 2..=runs.size {
+    if runs.size % laps == 0 and are_laps_alike(runs, yarn.size(), laps) { return laps }
+  }
+
+  1
+}
+
+// Whether each color comes again in every later lap, less than a stitch and a half from where it's
+// due. Painting in whole stitches can put it that far out.
+fn are_laps_alike(runs: [Run], cells: Int, laps: Int) -> Bool {
+  runs_a_lap = runs.size / laps
+  for at, run in runs {
+    for later in 1..laps - at / runs_a_lap {
+      again = runs[at + later * runs_a_lap]
+      is_on_time = 2 * (laps * (again.from - run.from) - later * cells).abs() < 3 * laps
+      if again.shade != run.shade or not is_on_time { return false }
+    }
+  }
+
+  true
+}
+
+// How far the colors seem to move every two rows, as the fraction `stitches / laps`.
+pub data SeenStep { stitches: Int, laps: Int }
+
+pub fn seen_step(yarn: Yarn, fold: Fold) -> SeenStep {
+  laps = laps_of(yarn)
+  SeenStep { stitches: nearest_shift(2 * fold.stride() * laps, yarn.size()).abs(), laps }
+}
+
 pub fn look_of(yarn: Yarn, fold: Fold) -> Look {
-  step = step_of(yarn, fold)
-  if step == 0 or makes_bands(yarn, fold) { return :stripes }
-  if joins_up(yarn, step.abs()) { :diamonds } else { :scatter }
+  step = seen_step(yarn, fold)
+  if yarn.is_solid() or step.stitches == 0 or makes_bands(yarn, fold) { return :stripes }
+  if joins_up(yarn, step) { :diamonds } else { :scatter }
 }
 
 // Whether the eye joins steps of this size into diamonds. The limits were chosen by looking.
-fn joins_up(yarn: Yarn, step: Int) -> Bool {
-  colors_touch = step * yarn.runs().size <= yarn.size()
+fn joins_up(yarn: Yarn, step: SeenStep) -> Bool {
+  colors_touch = step.stitches * yarn.runs().size <= step.laps * yarn.size()
 
-  // Steps of up to two stitches climb steeply, and wider ones need more of them to read as a line.
-  fewest_steps = if step <= 2 { 4 } else { 7 }
-  colors_touch and step * fewest_steps <= yarn.period()
+  // Steps of up to two stitches climb steeply, and wider ones need more to a lap to read as a line.
+  fewest_steps = if step.stitches <= 2 * step.laps { 4 } else { 7 }
+  colors_touch and step.stitches * fewest_steps <= yarn.size()
 }
 
 // Whether the design is its own mirror image, give or take a row. That takes rows of about a whole

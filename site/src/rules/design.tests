@@ -47,7 +47,8 @@ test "each look is true of the rows themselves" (yarn: Yarn, width: Width, turn:
   rows = Blanket { yarn, fold, start: 0 }.rows()
   repeats_every_second_row = rows[2] == rows[0] and rows[3] == rows[1]
   if look_of(yarn, fold) == :stripes and not makes_bands(yarn, fold) {
-    expect repeats_every_second_row
+    has_uneven_laps = laps_of(yarn) * yarn.period() != yarn.size()
+    expect repeats_every_second_row or (has_uneven_laps and nearly_stacks(rows))
   }
 
   if look_of(yarn, fold) == :diamonds {
@@ -142,6 +143,12 @@ test "diamonds are found in a repeat whose halves are nearly alike" {
   expect spell(rows[0].stitches[..26]) == "aaaaabbbbbaaaaabbbbbbaaaaa"
   expect spell(rows[2].stitches[..26]) == "aaaaabbbbbbaaaaabbbbbaaaaa"
   expect look_of(yarn, fold) == :diamonds
+}
+
+test "three laps are found though rounding puts a color over a stitch from where it's due" {
+  lengths = [9, 7, 10, 10, 7, 10, 9, 8, 9]
+  letters = List.filled_by(9, at => ["a", "b", "c"][at % 3].repeat(lengths[at])).join("")
+  expect laps_of(yarn_of(letters)) == 3
 }
 
 // Whether every color that's in one row is within a stitch of that place in the row two above it.

@@ -1,7 +1,7 @@
 // The whole blanket, and the figures that describe it.
 import extra/zoomable { Zoomable }
 import ../project
-import ../rules/design { look_of, makes_bands, step_of }
+import ../rules/design { SeenStep, look_of, makes_bands, seen_step, step_of }
 import ../rules/fold { Fold }
 import ../rules/repeat { repeat_height }
 import ../rules/yarn { Yarn }
@@ -73,11 +73,19 @@ fn reason(yarn: Yarn, fold: Fold) -> Text {
     return "This yarn is all one color. Paint a second to see it pool."
   }
 
-  step = step_of(yarn, fold).abs().with_noun("stitch", "stitches")
+  step = in_words(seen_step(yarn, fold))
   match look_of(yarn, fold) {
     :stripes if makes_bands(yarn, fold) => "The colors are long enough to fill whole rows."
+    :stripes if step_of(yarn, fold) != 0 =>
+      "Every second row is nearly the same, so the colors stack in columns."
     :stripes => "Every second row is the same, so the colors stack in columns."
     :diamonds => "The colors step {step} every two rows, and cross as the rows turn."
     :scatter => "The colors jump {step} every two rows, too far to join up."
   }
+}
+
+fn in_words(step: SeenStep) -> Text {
+  if step.stitches < step.laps { return "less than a stitch" }
+  whole = (step.stitches / step.laps).with_noun("stitch", "stitches")
+  if step.stitches % step.laps == 0 { whole } else { "more than {whole}" }
 }

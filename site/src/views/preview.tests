@@ -1,5 +1,9 @@
 import test_tabs { css, open_tab }
-import ../helpers { crochet, picture, rose_garden, starting_at, text_of }
+import ../helpers { crochet, open_work, picture, rose_garden, starting_at, text_of }
+import ../rules/helpers as letters { yarn_of }
+import ../rules/plan { Plan }
+import ../rules/samples { Sample }
+import ../rules/work { Work }
 
 with test_tabs
 
@@ -30,4 +34,17 @@ test "the arrowheads point at the middle stitch" {
   expect tab.attribute(css(".middle"), "d")
     == "M9.5 -0.4l-1 -1.4h2zM9.5 8.4l-1 1.4h2zM-2.4 3.5l-1.4 -1v2zM22.4 3.5l1.4 -1v2z"
   expect picture(tab, "#blanket")[4][8..15] == "bcccccb"
+}
+
+test "the reason goes by the half of a repeat whose halves are nearly alike" {
+  (painted, width, opening) = each(
+    ("aaaaabbbbbaaaaabbbbbb", 87, "The colors step less than a stitch every two rows"),
+    ("aaaaabbbbbaaaaabbbbbb", 88, "The colors step more than 1 stitch every two rows"),
+    ("aaaaabbbbbaaaaabbbbbb", 89, "The colors jump more than 3 stitches every two rows"),
+    ("aaaaabbbbbaaaabbbbbb", 83, "Every second row is nearly the same"),
+    ("aaaaabbbbbaaaabbbbbb", 88, "Every second row is the same"),
+  )
+  fold = Fold { width, turn: 2, rows: 9 }
+  tab = open_work(Work.begin(Plan { ..Sample.sherbet.plan(), yarn: yarn_of(painted), fold }))
+  expect text_of(tab, "#reason").starts_with(opening)
 }
