@@ -1,5 +1,7 @@
 import test_tabs { BrowserTab, css }
-import ../helpers { brush_second_row, open_small_chart, picture, text_of }
+import ../helpers { brush_second_row, open_small_chart, open_work, picture, text_of }
+import ../rules/plan { Plan }
+import ../rules/samples { Sample }
 
 with test_tabs
 
@@ -76,4 +78,20 @@ test "the key to the chart comes back when the pointer leaves" {
   expect text_of(tab, "#readout") == "Row 2, stitch 1: Cream, as planned."
   tab.hover("Eraser")
   expect text_of(tab, "#readout").starts_with("A dot is a stitch that you brushed")
+}
+
+fn shows_the_cursor(tab: BrowserTab) -> Bool {
+  (frame, spot) = (tab.bounding_box(css(".scroller")), tab.bounding_box(css("#cursor")))
+  frame.x <= spot.x + spot.width / 2.0 <= frame.x + frame.width
+    and frame.y <= spot.y + spot.height / 2.0 <= frame.y + frame.height
+}
+
+test "the chart scrolls to wherever the arrow keys go" {
+  wide = Plan { ..Sample.sherbet.plan(), fold: Fold { width: 200, turn: 2, rows: 50 } }
+  tab = open_work(Work { ..Work.begin(wide), rows_done: 25 })
+  tab.click("Check my tension")
+  tab.press_in(css(".scroller"), "left")
+  expect shows_the_cursor(tab)
+  for _ in 0..24 { tab.press("down") }
+  expect text_of(tab, "#readout").starts_with("Row 1, stitch 1:") and shows_the_cursor(tab)
 }
