@@ -74,6 +74,7 @@ pub view Chart(review: Review) {
     }
 
     event.prevent_default()
+    if @shown_cursor is not none { Window.scroll_into_view("cursor") }
   }
 
   <div
