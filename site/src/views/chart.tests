@@ -1,4 +1,4 @@
-import test_tabs { BrowserTab, css }
+import test_tabs { BrowserTab, css, open_tab }
 import ../helpers { brush_second_row, open_small_chart, open_work, picture, text_of }
 import ../rules/plan { Plan }
 import ../rules/samples { Sample }
@@ -94,4 +94,18 @@ test "the chart scrolls to wherever the arrow keys go" {
   expect shows_the_cursor(tab)
   for _ in 0..24 { tab.press("down") }
   expect text_of(tab, "#readout").starts_with("Row 1, stitch 1:") and shows_the_cursor(tab)
+}
+
+test "her first press brushes one stitch, though the mouse wobbles, in a narrow window" {
+  tab = open_tab("/")
+  tab.resize(370, 900)
+  tab.click("Check my tension")
+  tab.point_at(css("#chart"), 5.5, 7.6)
+  before = tab.bounding_box(css("#chart"))
+  tab.pointer_down()
+
+  // This is a pixel to the right on the screen, wherever the chart is now. A stitch is 11 pixels.
+  tab.point_at(css("#chart"), 5.6, 7.6 + (before.y - tab.bounding_box(css("#chart")).y) / 11.0)
+  tab.pointer_up()
+  expect tab.attribute(css(".marks"), "d") == "M5.5 7.65h0"
 }
