@@ -2,6 +2,7 @@ import test_tabs { BrowserTab, css, open_tab }
 import ../helpers { brush_second_row, open_small_chart, open_work, picture, text_of }
 import ../rules/plan { Plan }
 import ../rules/samples { Sample }
+import ../rules/yarn { Shade, Yarn }
 
 with test_tabs
 
@@ -108,4 +109,21 @@ test "her first press brushes one stitch, though the mouse wobbles, in a narrow 
   tab.point_at(css("#chart"), 5.6, 7.6 + (before.y - tab.bounding_box(css("#chart")).y) / 11.0)
   tab.pointer_up()
   expect tab.attribute(css(".marks"), "d") == "M5.5 7.65h0"
+}
+
+test "the chart stays put while it's brushed, whatever the window and the number of colors" {
+  set_time_limit(120s)
+  yarn = Yarn { cells: List.filled_by(each(8, 24, 32), cell => Shade(cell / 4)) }
+  small = Plan { ..Sample.sherbet.plan(), yarn, fold: Fold { width: 14, turn: 2, rows: 9 } }
+  tab = open_work(Work { ..Work.begin(small), rows_done: 2 })
+  tab.click("Check my tension")
+  for width in 320..640 by 50 {
+    tab.resize(width, 900)
+    point(tab, 2, 3)
+    before = tab.bounding_box(css("#chart"))
+    tab.pointer_down()
+    expect tab.bounding_box(css("#chart")) == before and tab.is_visible("Start over")
+    tab.pointer_up()
+    tab.click("Undo")
+  }
 }
