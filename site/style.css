@@ -8,6 +8,8 @@
   --paper: light-dark(#fbf7f1, #1c1918);
   /* Yarn is shown on the same dark cloth in both themes, so that pale colors have an edge. */
   --bed: #3a3236;
+  /* A stroke can lengthen the page, and a scroll bar mustn't then move what's being painted. */
+  scrollbar-gutter: stable;
 }
 
 :root,

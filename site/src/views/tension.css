@@ -14,6 +14,11 @@
   align-items: center;
 }
 
+/* The first mark changes this button's label, which mustn't move the chart from under the brush. */
+.tools .end {
+  width: 12.5em;
+}
+
 @media (width >= 56rem) {
   .tension {
     grid-template-columns: minmax(0, 1fr) minmax(0, 1fr);
