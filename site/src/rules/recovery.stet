@@ -191,7 +191,6 @@ pub fn lead_to_give_back(blanket: Blanket, worked: [Int]) -> Int {
 
   claim if yarn.has_one_color() { result == 0 }
 
-  prove if yarn.has_one_color() { yarn.period() == 1 }
   lead = lead_at(blanket, worked, worked.size - 1)
   can_shorten = blanket.yarn.runs().any(run => run.length > 1)
   if lead < 0 and not can_shorten { lead + blanket.yarn.period() } else { lead }
@@ -223,7 +222,6 @@ fn steer(yarn: Yarn, worked: [Int], lead: Int, slots: Int) -> List<Int> {
 
   var positions = carry_on(worked, slots), left = lead
   for slot in worked.size..slots {
-    invariant positions.size == slots and positions[..worked.size] == worked
     invariant every earlier in worked.size..slot { is_gentle(yarn, positions, earlier) }
     invariant left == drift_left(positions, worked.size, lead, slot - 1)
     invariant every earlier in worked.size..slot {

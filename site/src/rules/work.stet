@@ -168,7 +168,6 @@ pub proof fn nothing_to_fix_means_on_plan(work: Work, row: Int) {
   spec worked = review.recovery.positions[..work.slots_done()]
   spec positions = carry_on(worked, blanket.fold.slots())
   prove lead_at(blanket, worked, worked.size - 1) == 0
-  prove lead_to_give_back(blanket, worked) == 0
   prove every slot in row * blanket.fold.stride()..positions.size {
     blanket.yarn.dyed(positions[slot]) == blanket.yarn.dyed(blanket.start + slot)
   } by {
@@ -187,12 +186,6 @@ fn strays_in(yarn: Yarn, marks: Marks, positions: [Int]) -> List<Int> {
   strays = marks.keys().filter(slot => {
     0 <= slot < positions.size and marks.get(slot) != yarn.shade_at(positions[slot])
   })
-
-  prove every slot, position in positions {
-    strays.has(slot) == goes_against(marks, slot, yarn.dyed(position))
-  } by {
-    prove marks.has(slot) == marks.keys().has(slot)
-  }
 
   strays.sorted()
 }

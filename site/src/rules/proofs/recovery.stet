@@ -63,7 +63,6 @@ proof fn last_color_goes_on(
 
   if to > first + 1 {
     last_color_goes_on(yarn, positions, done, drift, first, to - 1)
-    prove is_steered_at(yarn, positions, done, drift, to)
   }
 }
 
@@ -100,12 +99,7 @@ proof fn a_repeat_makes_up_a_stitch(
   drift_shrinks(yarn, positions, done, drift, first, first + 1)
   drift_shrinks(yarn, positions, done, drift, first + 1, to)
   if drift_left(positions, done, drift, to) == left {
-    prove positions[first] == positions[from] + wait + 1
-      and positions[first - 1] == positions[first] - 1
-    prove not yarn.has_one_color()
     prove yarn.stitches_left(positions[first]) == run.length
-    prove is_steered_at(yarn, positions, done, drift, first + 1)
-    if run.length > yarn.size() { long_color_is_solid(yarn, positions[first]) }
     last_color_goes_on(yarn, positions, done, drift, first, slot)
   }
 }
@@ -125,7 +119,6 @@ proof fn drift_runs_out(yarn: Yarn, positions: [Int], done: Int, drift: Int, fro
   drift_shrinks(yarn, positions, done, drift, from, to)
   if left != 0 {
     spec next = from + yarn.size() + 1
-    prove left.abs() == 1 or next + yarn.size() < to
     prove every run: Run {
       if yarn.has_run(run) and (drift > 0 or run.length > 1) {
         drift_left(positions, done, drift, next).abs() < left.abs()
@@ -153,8 +146,6 @@ proof fn single_stitches_go_round(yarn: Yarn, positions: [Int], done: Int, drift
 
   if count > 0 {
     single_stitches_go_round(yarn, positions, done, drift, count - 1)
-    prove is_steered_at(yarn, positions, done, drift, slot - 1)
-    prove is_steered_at(yarn, positions, done, drift, slot)
     if yarn.dyed(positions[slot - 2] + 1) == yarn.dyed(positions[slot - 2]) {
       two_alike_make_a_long_run(yarn, positions[slot - 2])
     }
@@ -163,14 +154,6 @@ proof fn single_stitches_go_round(yarn: Yarn, positions: [Int], done: Int, drift
       two_alike_make_a_long_run(yarn, positions[slot - 1])
     }
   }
-}
-
-proof fn nearest_is_smallest(shift: Int, nearest: Int, other: Int, period: Int) {
-  require period > 0 and 2 * nearest.abs() <= period
-  require (shift - nearest).floor_mod(period) == 0 and (shift - other).floor_mod(period) == 0
-  claim nearest.abs() <= other.abs()
-
-  prove (nearest - other).floor_mod(period) == 0
 }
 
 // The lead at the end is no more than what's left of the drift, and the long way leaves none.
@@ -191,13 +174,6 @@ proof fn ends_closer(blanket: Blanket, worked: [Int], positions: [Int]) {
       single_stitches_go_round(yarn, positions, done, aim, aim)
       drift_shrinks(yarn, positions, done, aim, done - 1 + 2 * aim, last)
     }
-
-    nearest_is_smallest(
-      positions[last] - blanket.start - last,
-      lead_at(blanket, positions, last),
-      drift_left(positions, done, aim, last),
-      yarn.period(),
-    )
   }
 }
 
