@@ -20,6 +20,19 @@ Ctrl+Z undoes a change, and Ctrl+Shift+Z redoes it.
     stet prove          # proves the claims
     stet release        # writes the site to site/dist
 
+## Questions for the owner
+
+- **Should a painted yarn outlast a look at a sample?** Loading one replaces the plan, gauge and all.
+  Undo brings it back, but not after a reload, and there's no other copy until a row has been counted
+  or a stitch brushed. The alternative is a "My yarn" entry in the menu.
+- **Must saves outlast a browser that's killed?** It can lose the last minute of them. Stet's
+  `:unsent` storage wouldn't, but what people have saved would have to be moved there.
+- **Should a recovery go the longer way round when that's quicker?** It changes the fewest colors. If
+  most of them are one stitch long and can't be cut, it can run out of rows where stretching more
+  colors would have got back.
+- **What should become of marks above "Rows finished"?** They're hidden and kept, but "I've worked
+  rows 3 to 4" takes those rows to have been unraveled, and drops them all.
+
 ## The rules that it keeps
 
 **The preview follows the yarn stitch for stitch, including the yarn that's used in turning.**
@@ -38,9 +51,13 @@ All of these are proved ([recovery.stet](site/src/rules/recovery.stet)):
 
 - Every row keeps its width, and the worked stitches stay as they are. The colors keep their order
   with none dropped, and the recovery changes none by more than a stitch.
-- Each new color makes up a stitch of the drift until there's none left, except that a color of one
-  stitch is never cut. So it gets back if there's room, which at worst takes a repeat of yarn and a
-  stitch for each stitch of drift.
+- Each new color makes up a stitch of the drift until there's none left. A color of one stitch is
+  never cut, and no color is changed unless that shows before the blanket ends. If every color is one
+  stitch long, late ones are stretched all the way round the repeat, or left alone if that wouldn't
+  be over by the last row.
+- Each stitch to be made up takes at worst a repeat of yarn and a stitch, and every row that begins
+  after that is as it was planned.
+- If it changes anything, the colors end up closer to the plan than they are now.
 - No other way of giving colors a stitch more or less gets back by changing fewer of them.
 
 "From row 10 on, the blanket is just as you planned it" is checked on every call, by comparing the
@@ -52,7 +69,13 @@ color as it comes. So is that each fix names a color that she hasn't begun, with
 and that after "There's nothing to fix", even work gives the rest of the plan
 ([work.stet](site/src/rules/work.stet), [changes.stet](site/src/rules/changes.stet)). Putting the
 fixes into words is only tested, by following the sentences on the page. So is that "I've worked
-rows 3 to 4" records the recovery.
+rows 3 to 4" records the recovery. It's proved that this keeps what she brushed in her finished rows.
+The exception is a stitch that no tension explains, if keeping it would get the rows misread.
+
+**Changing the plan doesn't move the rows that she has worked.**
+"Check it against the new plan" keeps her marks, and the start that she used unless she has chosen
+another. The plan takes that start, and so may be off center. That's proved for the same yarn. It's
+only tested that a yarn whose lengths are corrected starts at the same place in the same color.
 
 **Brushed stitches are read as well as any tension could explain them.**
 It's proved that the reading keeps the yarn's order of colors, and that no other reading agrees with
@@ -69,12 +92,12 @@ It's also proved that "Start row 1 at cell 13, with 2 stitches of Berry left bef
 blanket's own cell, count and colors ([plan.stet](site/src/rules/plan.stet)). Looking up a color's
 name is only tested.
 
-**What it says about the edges is true of every start.**
-"Left and right edges match" is proved to mean that each row is the one below it, reflected and
-moved by half the colors' step. An edge can still miss a color that's shorter than the step. "The
-edges cut the diamonds differently, wherever you start" is checked on every call, by trying each
-start. It's proved that this finds, in the rows themselves, a color on one edge that the other
-doesn't have within a row of it.
+**What it says about the edges is true of the rows.**
+Two edges differ if one has a color that the other doesn't have within a row of it, leaving out the
+first and last rows. "Left and right edges match" is checked on every call, at the start that the
+width would get, and "The edges cut the diamonds differently, wherever you start" by trying each
+start. Both checks are proved to give that answer. A match is also proved to mean that each row is
+the one below it, reflected and moved by half the colors' step.
 
 It's also proved that each width is listed under the one look that the page gives it. Which look
 that should be is a judgment, and is only tested. So are painting, saving, Undo, and that the screen
@@ -90,14 +113,16 @@ mostly only tested.
 - A row only counts as repeated if it's worked in the same direction, so a repeat height is even.
 - A start can move diamonds up and down, but not sideways. At some widths the two edges cut them
   differently wherever you start, and the page says so and offers a width where they match. It
-  says nothing if some start makes them look alike, as when a repeat's halves are nearly the same.
+  says nothing if some start makes them look alike, as when a repeat's halves are nearly the same,
+  or if a mirrored design's edge just passes over a short color.
+- If the colors come round more than once in the painted repeat, give or take a stitch, the look
+  goes by one lap of them. So 5, 5, 5 and 6 stitches of two colors pool like a repeat of 10½.
 - Where a width or a length is even, the middle is the later of the two middle stitches or rows.
-- If every color is one stitch long, none can be cut, so late colors are stretched all the way round
-  the repeat.
 - Stitches that you don't brush are taken to be even. The page finds the least slipping that fits
   your marks, and puts it as late as they allow, so brush from the bottom up to see where it began.
 - The work on the hook keeps its own copy of the plan, so trying other yarns or widths doesn't
-  disturb it.
+  disturb it. "Start over" only rubs out the marks.
+- A tab that has missed another's changes catches up at its next change, and asks for that again.
 
 ## The code
 

@@ -196,9 +196,9 @@ pub fn lead_to_give_back(blanket: Blanket, worked: [Int]) -> Int {
   if lead < 0 and not can_shorten { lead + blanket.yarn.period() } else { lead }
 }
 
-// The long way round takes the colors further out before it brings them back, so it's only taken if
-// it arrives by the last row. It needs two slots for each stitch, which are a color and its
-// stretch.
+// What the recovery aims to give back, which is all of that or nothing. The long way round takes
+// the colors further out before it brings them back, so it's only taken if it arrives by the last
+// row. It needs two slots for each stitch, which are a color and its stretch.
 pub fn drift_to_make_up(blanket: Blanket, worked: [Int]) -> Int {
   spec lead = lead_at(blanket, worked, worked.size - 1)
   spec room = (blanket.fold.rows - 1) * blanket.fold.stride() - worked.size
