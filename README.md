@@ -27,11 +27,6 @@ Ctrl+Z undoes a change, and Ctrl+Shift+Z redoes it.
   or a stitch brushed. The alternative is a "My yarn" entry in the menu.
 - **Must saves outlast a browser that's killed?** It can lose the last minute of them. Stet's
   `:unsent` storage wouldn't, but what people have saved would have to be moved there.
-- **Should a recovery go the longer way round when that's quicker?** It changes the fewest colors. If
-  most of them are one stitch long and can't be cut, it can run out of rows where stretching more
-  colors would have got back.
-- **What should become of marks above "Rows finished"?** They're hidden and kept, but "I've worked
-  rows 3 to 4" takes those rows to have been unraveled, and drops them all.
 
 ## The rules that it keeps
 
@@ -120,6 +115,12 @@ mostly only tested.
 - Where a width or a length is even, the middle is the later of the two middle stitches or rows.
 - Stitches that you don't brush are taken to be even. The page finds the least slipping that fits
   your marks, and puts it as late as they allow, so brush from the bottom up to see where it began.
+- A recovery changes the fewest colors, even where changing more would be quicker. So if most colors
+  are one stitch long and can't be cut, it can run out of rows where stretching them would get back.
+- Marks above "Rows finished" are hidden and kept. But "I've worked rows 3 to 4" takes those rows to
+  have been unraveled, and drops their marks.
+- That button may paint over a stitch that no tension explains, where keeping it would get the rows
+  misread.
 - The work on the hook keeps its own copy of the plan, so trying other yarns or widths doesn't
   disturb it. "Start over" only rubs out the marks.
 - A tab that has missed another's changes catches up at its next change, and asks for that again.
