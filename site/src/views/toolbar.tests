@@ -45,3 +45,35 @@ test "her yarn outlasts a look at a sample, and a reload" {
   expect text_of(tab, "#start") == start and saved_in(tab).plan == hers
   expect menu(tab) == entries([33]) + sample_items
 }
+
+test "however she paints a yarn and leaves it, she can pick it again, whole" {
+  set_time_limit(120s)
+  tab = open_tab("/")
+  tab.click("Check my tension")
+  enter(tab, "Rows finished", 2)
+  tab.click("Plan")
+  match each("cell", "length", "name", "color") {
+    "cell" => tab.press_in("Cell 1, Cream", "enter")
+    "length" => tab.click("Shorten Sage at cell 24")
+    "name" => tab.type("Name of this color", "Plum")
+    else => tab.type("Color of this pot", "#102030")
+  }
+
+  enter(tab, "stitches wide", 14)
+  enter(tab, "rows long", 20)
+  enter(tab, "rows", 9)
+  tab.type("Turning uses", "1 stitch")
+  tab.click("Start a stitch later")
+  hers = saved_in(tab).plan
+  way_out = each(
+    "Yarns|Rose garden",
+    "Yarns|Start from a blank yarn",
+    "Check my tension|Go back to its plan",
+  )
+  for target in way_out.split('|') { tab.click(target) }
+  expect saved_in(tab).plan != hers
+  tab.reload()
+  expect menu(tab) == entries([hers.yarn.size()]) + sample_items
+  pick(tab, menu(tab)[0])
+  expect saved_in(tab).plan == hers
+}
