@@ -11,6 +11,8 @@ server, and keeps your work there. It's written in Stet, whose pages are experim
 - **Check my tension.** Say how many rows you've finished, and brush any stitch that came out a
   different color. The page shows where you slipped, and which colors to make a stitch longer or
   shorter to get back in step. "Show me an example" tries it without any crochet.
+- **Yarns** lists the last eight yarns that you painted, above the samples. Picking one brings back
+  its whole plan, and leaves your marks and your count of rows alone.
 
 The keys 1 to 8 pick a paint pot, the arrows move along the yarn or the chart, and Enter paints.
 Ctrl+Z undoes a change, and Ctrl+Shift+Z redoes it.
@@ -22,13 +24,17 @@ Ctrl+Z undoes a change, and Ctrl+Shift+Z redoes it.
 
 ## Questions for the owner
 
-- **Should a painted yarn outlast a look at a sample?** Loading one replaces the plan, gauge and all.
-  Undo brings it back, but not after a reload, and there's no other copy until a row has been counted
-  or a stitch brushed. The alternative is a "My yarn" entry in the menu.
 - **Must saves outlast a browser that's killed?** It can lose the last minute of them. Stet's
   `:unsent` storage wouldn't, but what people have saved would have to be moved there.
 
 ## The rules that it keeps
+
+**Picking a yarn never loses one that she painted, except the oldest of nine, and then she's told.**
+A plan is kept when she leaves it by picking from "Yarns", or by "Go back to its plan", unless its
+cells and pots are a sample's or its cells are all one color. It's proved that keeping a plan puts
+it first, in place of any with the same cells and pots, and that the others stay in their order but
+for the oldest of nine ([stash.stet](site/src/rules/stash.stet)). That those buttons keep it, the
+message, and that Undo puts the list back are only tested.
 
 **The preview follows the yarn stitch for stitch, including the yarn that's used in turning.**
 It's proved that every stitch and turn has the color of the next cell of the yarn, and that the rows
@@ -123,6 +129,9 @@ mostly only tested.
   misread.
 - The work on the hook keeps its own copy of the plan, so trying other yarns or widths doesn't
   disturb it. "Start over" only rubs out the marks.
+- Picking the entry for the yarn that you're on does nothing, even if you've changed its width since.
+- If you pick the oldest of eight entries while you're on a ninth yarn, it's the one that's pushed
+  out. You have it as your plan, and it's listed again when you leave it.
 - A tab that has missed another's changes catches up at its next change, and asks for that again.
 
 ## The code

@@ -3,6 +3,7 @@
 import json { Json }
 import test_tabs { BrowserTab, css, open_blank_tab, open_tab }
 import ./rules/plan { Plan }
+import ./rules/stash { Stash }
 import ./rules/work { Work }
 
 pub fn open_with(saved: Str) -> BrowserTab {
@@ -18,7 +19,7 @@ pub fn project_text(plan: Plan, work: Work) -> Text {
 
 pub fn open_work(work: Work) -> BrowserTab { open_with(project_text(work.plan, work)) }
 
-pub data Saved { plan: Plan, work: Work? = none }
+pub data Saved { plan: Plan, work: Work? = none, stash: Stash = Stash {} }
 pub Saved is Json
 
 pub fn saved_in(tab: BrowserTab) -> Saved {

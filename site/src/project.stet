@@ -6,10 +6,11 @@ import widgets/toasts
 import ./rules/fold { Fold }
 import ./rules/plan { Plan }
 import ./rules/samples { Sample }
+import ./rules/stash { Stash }
 import ./rules/work { Work }
 
 // There's no work until a row has been counted or a stitch brushed.
-data Project { plan: Plan, work: Work? = none }
+data Project { plan: Plan, work: Work? = none, stash: Stash = Stash {} }
 Project is Json
 
 live saved = storage.slot(
@@ -26,6 +27,7 @@ var before_gesture: Project? = none
 pub live plan = @saved.value.plan
 pub live blanket = @plan.blanket()
 pub live work = @saved.value.work else Work.begin(@plan)
+pub live stash = @saved.value.stash
 
 live has_open_step = @before_gesture is some(before) and before != @saved.value
 pub live can_undo = @history.can_undo() or @has_open_step
@@ -33,6 +35,20 @@ pub live can_redo = @history.can_redo() and not @has_open_step
 
 // Changes the plan as a step of its own.
 pub fn set_plan(next: Plan) { change(Project { ..@saved.value, plan: next }) }
+
+// Leaves the plan for another, and keeps it in the stash if it's of her own yarn.
+pub fn switch_plan(next: Plan) {
+  var project = Project { ..@saved.value, plan: next }
+  dropped = project.stash.keep(@plan)
+  change(project)
+  if dropped is some(oldest) and project == @saved.value {
+    toasts.show(
+      "Yarns keeps eight of your own, so the oldest, of {oldest.yarn.size()} stitches, was dropped.",
+      kind: :warning,
+      duration: 15s,
+    )
+  }
+}
 
 pub fn set_fold(fold: Fold) { set_plan(Plan { ..@plan, fold }) }
 
@@ -50,7 +66,7 @@ pub fn adjust_work(next: Work) {
 // The plan takes the work's start, so that the written rows are the ones that she's stitching.
 pub fn move_work_to_plan() {
   moved = @work.moved_to(@plan)
-  change(Project { plan: moved.plan, work: moved })
+  change(Project { ..@saved.value, plan: moved.plan, work: moved })
 }
 
 // If nothing of hers is left, as after trying the example, the work follows the plan again.

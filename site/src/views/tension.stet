@@ -66,7 +66,7 @@ view OtherPlanNote() {
         " If you check it against the new plan, that will start where you did, and may be off center."
       }
     </p>
-    <button class="small" on.click={project.set_plan(@work.plan)}>"Go back to its plan"</button>
+    <button class="small" on.click={project.switch_plan(@work.plan)}>"Go back to its plan"</button>
     if @work.fits(project.plan) {
       <button class="small" on.click={project.move_work_to_plan()}>
         "Check it against the new plan"

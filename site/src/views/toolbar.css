@@ -2,11 +2,12 @@
   --gap: 0.25rem;
 }
 
-.sample {
-  display: flex;
-  width: 4.5rem;
-}
-
-.sample :global(.swatch) {
-  margin-inline-end: -0.3rem;
+/* The swatches overlap, and more so where a yarn has many, to stay clear of its name. */
+.swatches {
+  display: grid;
+  grid-auto-flow: column;
+  grid-auto-columns: minmax(0, calc(0.9em - 0.3rem));
+  flex: none;
+  width: 5rem;
+  padding-inline-end: 0.9em;
 }

@@ -1,10 +1,11 @@
-// The sample yarns, Undo and Redo.
+// Her own yarns, the samples, Undo and Redo.
 import icons { Icon }
 import widgets/menus
 import widgets/toasts
 import ../project
 import ../rules/plan { Plan }
 import ../rules/samples { Sample }
+import ../rules/stash { is_same_yarn }
 import ../rules/yarn { Shade, Yarn }
 import ./pots { Swatch }
 
@@ -12,12 +13,18 @@ pub view Toolbar() {
   <div class="row toolbar screen-only">
     <menus.Menu>
       view label() { "Yarns" <Icon name={icons.chevron_down}/> }
+      for at, plan in project.stash.plans key at {
+        <menus.MenuItem
+          on.click={if not is_same_yarn(plan, project.plan) { load(plan, "Your yarn") }}
+        >
+          <Swatches plan={plan}/>
+          "My yarn, {plan.yarn.size()} stitches"
+        </menus.MenuItem>
+      }
       for sample in Sample.all {
         plan = sample.plan()
         <menus.MenuItem on.click={load(plan, sample.label)}>
-          <span class="sample">
-            for at, run in plan.yarn.runs() key at { <Swatch dye={plan.palette.dyes[run.shade]}/> }
-          </span>
+          <Swatches plan={plan}/>
           {sample.label}
         </menus.MenuItem>
       }
@@ -46,9 +53,15 @@ pub view Toolbar() {
   </div>
 }
 
+view Swatches(plan: Plan) {
+  <span class="swatches">
+    for at, run in plan.yarn.runs() key at { <Swatch dye={plan.palette.dyes[run.shade]}/> }
+  </span>
+}
+
 fn load(plan: Plan, name: Str) {
   if plan == project.plan { return }
-  project.set_plan(plan)
+  project.switch_plan(plan)
   if plan == project.plan {
     toasts.show("{name} is ready. Undo brings back the yarn that you had.")
   }
