@@ -1,10 +1,10 @@
 import json
 import test_tabs { BrowserTab, css, open_tab }
 import ../helpers { Saved, open_with, open_work, saved_in, text_of }
+import ../rules/fold { Fold }
 import ../rules/painting { RepeatSize, resized }
 import ../rules/plan { Gauge }
 import ../rules/stash { Stash }
-import ../rules/fold { Fold }
 import ../rules/work { Work }
 
 with test_tabs
