@@ -13,6 +13,7 @@ const { SITE, PORT, SKIP_FILE, CHROME, CHROME_PATH } = process.env
 const chromium = CHROME_PATH || CHROME || "chromium"
 const profile = mkdtempSync(join(tmpdir(), "killed-browser-"))
 const types = { ".html": "text/html", ".js": "text/javascript", ".css": "text/css" }
+const earlierProject = readFileSync("site/src/earlier_project.json", "utf8")
 const repeatField = `document.querySelector('input[max="96"]')`
 
 const server = createServer((request, response) => {
@@ -35,11 +36,13 @@ async function visit(steps) {
     const call = connect(browser)
     const { targetId } = await call("Target.createTarget", { url: `http://127.0.0.1:${PORT}/` })
     const { sessionId } = await call("Target.attachToTarget", { targetId, flatten: true })
-    await steps(async expression => {
+    const run = async expression => {
       return (await call("Runtime.evaluate", { expression }, sessionId))?.result.value
-    })
+    }
+
+    await steps(run, () => Promise.race([call("Browser.close").then(() => exited), exited]))
   } finally {
-    process.kill(-browser.pid, "SIGKILL")
+    if (browser.exitCode === null) process.kill(-browser.pid, "SIGKILL")
     await exited
   }
 }
@@ -79,16 +82,32 @@ async function lengthenRepeat(run, stitches) {
   await sleep(2000)
 }
 
+// Leaves a repeat of 33 stitches in local storage, and closes the browser so that it's on the disk.
+function saveAsEarlierPageDid() {
+  return visit(async (run, close) => {
+    await expectRepeat(run, 30)
+    await run(`localStorage.setItem("project", ${JSON.stringify(earlierProject)})`)
+    await close()
+  })
+}
+
 try {
   if (spawnSync(chromium, ["--version"]).error) {
     writeFileSync(SKIP_FILE, "Chromium wasn't found.")
   } else {
     await once(server.listen(PORT, "127.0.0.1"), "listening")
-    await visit(async run => {
-      await expectRepeat(run, 30)
-      await lengthenRepeat(run, 31)
-    })
-    await visit(run => expectRepeat(run, 31))
+    await saveAsEarlierPageDid()
+
+    // The first kill comes when there's only the earlier copy to fall back on.
+    for (const stitches of [33, 34, 35]) {
+      await visit(async run => {
+        await expectRepeat(run, stitches)
+        await lengthenRepeat(run, stitches + 1)
+      })
+    }
+
+    // A visit that changes nothing mustn't lose anything either.
+    for (let visits = 0; visits < 2; visits++) await visit(run => expectRepeat(run, 36))
   }
 } finally {
   server.close()

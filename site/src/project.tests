@@ -52,3 +52,21 @@ test "she can go on working while the browser's storage is full" {
   tab.reload()
   expect text_of(tab, ".lengths li").starts_with("9 Cream|")
 }
+
+test "every kind of change is saved only where it outlasts a killed browser" {
+  tab = open_tab("/")
+  for target in [
+    "Shorten Sage at cell 24",
+    "Yarns",
+    "Sherbet",
+    "Check my tension",
+    "Show me an example",
+    "I've worked row 9",
+    "Undo",
+    "Redo",
+  ] {
+    tab.click(target)
+    expect tab.stored_keys(:local) == [] and tab.stored_keys(:session) == []
+    expect tab.stored_keys(:unsent) == ["project"]
+  }
+}
