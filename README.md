@@ -18,14 +18,9 @@ The keys 1 to 8 pick a paint pot, the arrows move along the yarn or the chart, a
 Ctrl+Z undoes a change, and Ctrl+Shift+Z redoes it.
 
     stet run --watch    # serves it at http://127.0.0.1:8080, with Node 22.15 or later
-    stet test           # runs the tests, some of them in Chromium
+    stet test           # runs the tests, some of them in Chromium, and with --scripts kills one
     stet prove          # proves the claims
     stet release        # writes the site to site/dist
-
-## Questions for the owner
-
-- **Must saves outlast a browser that's killed?** It can lose the last minute of them. Stet's
-  `:unsent` storage wouldn't, but what people have saved would have to be moved there.
 
 ## The rules that it keeps
 
@@ -35,6 +30,13 @@ cells and pots are a sample's or its cells are all one color. It's proved that k
 it first, in place of any with the same cells and pots, and that the others stay in their order but
 for the oldest of nine ([stash.stet](site/src/rules/stash.stet)). That those buttons keep it, the
 message, and that Undo puts the list back are only tested.
+
+**Saves outlast a killed browser, and an older copy never replaces newer work.**
+The project is saved in Stet's `:unsent` storage. What earlier versions saved in `:local` is never
+changed, and opens only while nothing newer has been saved. This is only tested, with a script that
+kills a real Chromium two seconds after each change ([killed_browser.mjs](test/killed_browser.mjs)).
+Other browsers and a power cut aren't tested. After a kill, the page may show an older state for a
+moment before the newest comes back.
 
 **The preview follows the yarn stitch for stitch, including the yarn that's used in turning.**
 It's proved that every stitch and turn has the color of the next cell of the yarn, and that the rows

@@ -9,7 +9,7 @@ import { tmpdir } from "node:os"
 import { extname, join } from "node:path"
 import { setTimeout as sleep } from "node:timers/promises"
 
-const { SITE, PORT, SKIP_FILE, CHROME, CHROME_PATH } = process.env
+const { SITE, SKIP_FILE, CHROME, CHROME_PATH } = process.env
 const chromium = CHROME_PATH || CHROME || "chromium"
 const profile = mkdtempSync(join(tmpdir(), "killed-browser-"))
 const types = { ".html": "text/html", ".js": "text/javascript", ".css": "text/css" }
@@ -34,7 +34,8 @@ async function visit(steps) {
   const exited = once(browser, "exit")
   try {
     const call = connect(browser)
-    const { targetId } = await call("Target.createTarget", { url: `http://127.0.0.1:${PORT}/` })
+    const url = `http://127.0.0.1:${server.address().port}/`
+    const { targetId } = await call("Target.createTarget", { url })
     const { sessionId } = await call("Target.attachToTarget", { targetId, flatten: true })
     const run = async expression => {
       return (await call("Runtime.evaluate", { expression }, sessionId))?.result.value
@@ -95,7 +96,7 @@ try {
   if (spawnSync(chromium, ["--version"]).error) {
     writeFileSync(SKIP_FILE, "Chromium wasn't found.")
   } else {
-    await once(server.listen(PORT, "127.0.0.1"), "listening")
+    await once(server.listen(0, "127.0.0.1"), "listening")
     await saveAsEarlierPageDid()
 
     // The first kill comes when there's only the earlier copy to fall back on.

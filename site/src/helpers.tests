@@ -1,15 +1,16 @@
 // Reads drawings back from the page. A picture is a list of rows from the bottom up, each spelled
 // from left to right, where "a" is the first paint pot.
 import json { Json }
-import test_tabs { BrowserTab, css, open_blank_tab, open_tab }
+import test_tabs { BrowserTab, css, open_tab }
 import ./rules/plan { Plan }
 import ./rules/stash { Stash }
 import ./rules/work { Work }
 
+// Only a tab that has the page open can reach :unsent.
 pub fn open_with(saved: Str) -> BrowserTab {
-  tab = open_blank_tab()
-  tab.store(:local, "project", saved)
-  tab.visit("/")
+  tab = open_tab("/")
+  tab.store(:unsent, "project", saved, is_heard: false)
+  tab.reload()
   tab
 }
 
@@ -23,7 +24,7 @@ pub data Saved { plan: Plan, work: Work? = none, stash: Stash = Stash {} }
 pub Saved is Json
 
 pub fn saved_in(tab: BrowserTab) -> Saved {
-  json.try_decode<Saved>(tab.stored(:local, "project") else "") else panic("a project is saved")
+  json.try_decode<Saved>(tab.stored(:unsent, "project") else "") else panic("a project is saved")
 }
 
 pub fn text_of(tab: BrowserTab, selector: Str) -> Text { tab.texts(css(selector)).join("|") }

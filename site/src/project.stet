@@ -13,9 +13,20 @@ import ./rules/work { Work }
 data Project { plan: Plan, work: Work? = none, stash: Stash = Stash {} }
 Project is Json
 
+const first_project = Project { plan: Sample.rose_garden.plan() }
+
+// Earlier versions of the page saved in :local, which a killed browser can set back. That copy is
+// only read, and only stands in while nothing newer has been saved. It isn't copied over as the
+// page opens, since after a crash the newer work is missing for a moment.
+live earlier = storage.slot("project", first_project)
+
+// Newer work counts even if it can't be read.
+var has_newer = Storage.get(:unsent, "project") is not none
+
 live saved = storage.slot(
   "project",
-  Project { plan: Sample.rose_garden.plan() },
+  if @has_newer { first_project } else { @earlier.value },
+  area: :unsent,
   on.outside_change: forget_history(),
 )
 
@@ -113,6 +124,7 @@ fn adjust(next: Project) {
 // the project, and saving it would erase them.
 fn save(next: Project) {
   seen = copy @saved.value
+  @earlier.read_again()  // The other tab may be of an earlier version.
   was_current = @saved.change(newest => {
     is_current = newest == seen
     if is_current { newest = copy next }

@@ -1,12 +1,16 @@
-import test_tabs { BrowserTab, css, open_tab }
+import json
+import test_tabs { BrowserTab, TabStorageArea, css, open_blank_tab, open_tab }
 import ./helpers { Saved, project_text, saved_in, text_of }
 
 with test_tabs
 
+// What an earlier version saved: a repeat of 33, with 40 rows finished and three marks.
+const earlier_project: Str = embed "earlier_project.json"
+
 // A tab that's frozen in the background doesn't hear of what another one saves.
-fn save_unheard(tab: BrowserTab) -> Work {
+fn save_unheard(tab: BrowserTab, area: TabStorageArea = :unsent) -> Work {
   theirs = Work { ..Work.begin(Sample.tide_pool.plan()), rows_done: 40 }.brushed(5, 5, 0)
-  tab.store(:local, "project", project_text(theirs.plan, theirs), is_heard: false)
+  tab.store(area, "project", project_text(theirs.plan, theirs), is_heard: false)
   theirs
 }
 
@@ -69,4 +73,69 @@ test "every kind of change is saved only where it outlasts a killed browser" {
     expect tab.stored_keys(:local) == [] and tab.stored_keys(:session) == []
     expect tab.stored_keys(:unsent) == ["project"]
   }
+}
+
+fn open_earlier_project() -> BrowserTab {
+  tab = open_blank_tab()
+  tab.store(:local, "project", earlier_project)
+  tab.visit("/")
+  tab
+}
+
+fn rows_finished(tab: BrowserTab) -> Text {
+  tab.click("Check my tension")
+  tab.value("Rows finished")
+}
+
+fn finish_rows(tab: BrowserTab, rows: Int) {
+  tab.click("Check my tension")
+  tab.type("Rows finished", "{rows}")
+  tab.press("enter")
+}
+
+test "what an earlier version saved opens whole, and gives way to newer work" {
+  tab = open_earlier_project()
+  expect tab.value("Stitches in the repeat") == "33" and rows_finished(tab) == "40"
+  expect tab.texts(css("#slips li")) == [
+    "Row 35, stitch 26: Berry ran 1 stitch long, so it was worked tight.",
+    "Row 37, stitch 47: Blush ran 1 stitch long, so it was worked tight.",
+    "Row 38, stitch 28: Cream ran 1 stitch long, so it was worked tight.",
+  ]
+  expect tab.stored(:unsent, "project") is none
+  finish_rows(tab, 41)
+  for _ in 0..2 { tab.reload() }
+  expect rows_finished(tab) == "41"
+  expect saved_in(tab)
+    == json.decode<Saved>(earlier_project.replace(`"rows_done":40`, `"rows_done":41`))
+}
+
+test "a tab of the earlier version that's still open can't replace newer work" {
+  tab = open_earlier_project()
+  finish_rows(tab, 41)
+  tab.store(
+    :local,
+    "project",
+    earlier_project.replace("Cream", "Ivory"),
+    is_heard: each(true, false),
+  )
+  finish_rows(tab, 42)
+  tab.reload()
+  expect rows_finished(tab) == "42" and tab.is_visible("Paint with Cream")
+}
+
+test "until there's newer work, what a tab of the earlier version saves isn't passed over" {
+  tab = open_earlier_project()
+  theirs = save_unheard(tab, area: :local)
+  tab.click("Start a stitch later")
+  expect text_of(tab, "#verdict") == "Diamonds at 83 stitches"
+  expect tab.has_text(css("body"), "changed in another tab")
+  tab.click("Start a stitch later")
+  expect saved_in(tab).work == theirs
+}
+
+test "newer work that can't be read doesn't bring back the earlier copy" {
+  tab = open_earlier_project()
+  tab.store(:unsent, "project", "damaged")
+  tab.reload()
+  expect tab.value("Stitches in the repeat") == "30"
 }
