@@ -130,3 +130,18 @@ test "making the blanket longer doesn't change the rows that she has worked" {
   expect text_of(tab, "#directions").starts_with("Start row 1 at cell 5, with 1 stitch of Cream")
   expect text_of(tab, ".pattern h2") == "14 stitches by 101 rows"
 }
+
+test "a count above the blanket's length is refused with a message that names the length" {
+  tab = open_tab("/")
+  tab.click("Check my tension")
+  for rows in ["92", "100"] {
+    tab.type("Rows finished", rows)
+    tab.press("enter")
+    expect text_of(tab, ".toast").contains("91") and picture(tab, "#chart").size == 8
+    tab.click("Dismiss")
+  }
+
+  tab.type("Rows finished", "91")
+  tab.press("enter")
+  expect text_of(tab, ".toast") == "" and picture(tab, "#chart").size == 91
+}
