@@ -1,6 +1,6 @@
 import json
 import test_tabs { css, open_tab }
-import ./helpers { open_with, open_work, text_of }
+import ./helpers { open_with, open_work, project_text, text_of }
 import ./rules/fold { Fold }
 import ./rules/plan { Plan }
 import ./rules/samples { Sample }
@@ -59,4 +59,35 @@ test "nothing that's done at random breaks the page" {
   tab = open_tab("/")
   tab.click(each("Plan", "Check my tension"))
   tab.run_random_steps(40)
+}
+
+test "a number that's too large for any field changes nothing, and she's told the limit" {
+  set_time_limit(120s)
+  (stage, field, limit) = each(
+    ("Plan", "Stitches in the repeat", 96),
+    ("Plan", "stitches wide", 200),
+    ("Plan", "rows long", 240),
+    ("Plan", "stitches", 40),
+    ("Plan", "rows", 40),
+    ("Check my tension", "Rows finished", 17),
+  )
+
+  // The work has its own length, which isn't the plan's.
+  plan = Plan { ..Sample.sherbet.plan(), fold: Fold { width: 12, turn: 0, rows: 23 } }
+  work = Work.begin(Plan { ..plan, fold: Fold { ..plan.fold, rows: 17 } })
+  tab = open_with(project_text(plan, work))
+  tab.click(stage)
+  for number in [
+    "{limit + 1}",
+    "{limit}.5",
+    "{max(240, limit + 2)}",
+    "300",
+    "1e3",
+    "9".repeat(25),
+  ] {
+    tab.type(field, number)
+    tab.press("enter")
+    expect text_of(tab, ".toast, [role=alert]").contains(" {limit}") and tab.is_disabled("Undo")
+    tab.click("Dismiss")
+  }
 }
