@@ -125,6 +125,7 @@ mostly only tested.
   your marks, and puts it as late as they allow, so brush from the bottom up to see where it began.
 - A recovery changes the fewest colors, even where changing more would be quicker. So if most colors
   are one stitch long and can't be cut, it can run out of rows where stretching them would get back.
+- A "Rows finished" above the blanket's length is refused, with a message that gives the length.
 - Marks above "Rows finished" are hidden and kept. But "I've worked rows 3 to 4" takes those rows to
   have been unraveled, and drops their marks.
 - That button may paint over a stitch that no tension explains, where keeping it would get the rows

@@ -1,4 +1,5 @@
 // Compares the blanket on the hook with its plan.
+import widgets/toasts
 import ../project
 import ../rules/fold { RowCount }
 import ../rules/work { Work }
@@ -78,6 +79,15 @@ view OtherPlanNote() {
   </div>
 }
 
+// The field itself explains a number that's too large for any blanket.
 fn set_rows_done(rows_done: RowCount) {
-  if rows_done <= @work.plan.fold.rows { project.set_work(Work { ..@work, rows_done }) }
+  length = @work.plan.fold.rows
+  if rows_done <= length {
+    project.set_work(Work { ..@work, rows_done })
+  } else {
+    toasts.show(
+      "This blanket is only {length.with_noun("row", "rows")} long, so “Rows finished” stays at {@work.rows_done}.",
+      kind: :warning,
+    )
+  }
 }
