@@ -191,3 +191,41 @@ test "doing just what the list says turns the drifting blanket into the recovere
   expect fixes.is_empty()
   expect crochet(made, 14, 2, 48) == picture(tab, "#recovered")[..48]
 }
+
+const example_slips: List<Text> = [
+  "Row 3, stitch 22: Cream ran 1 stitch long, so it was worked tight.",
+  "Row 5, stitch 46: Sage ran 1 stitch long, so it was worked tight.",
+  "Row 6, stitch 30: Berry ran 1 stitch long, so it was worked tight.",
+]
+
+const example_fixes: List<Text> = [
+  "Row 9, stitch 6: Cream was made 1 stitch shorter, to recover.",
+  "Row 9, stitch 12: Sage was made 1 stitch shorter, to recover.",
+  "Row 9, stitch 16: Cream was made 1 stitch shorter, to recover.",
+]
+
+fn open_recovered_example() -> BrowserTab {
+  tab = open_tab("/")
+  for target in ["Check my tension", "Show me an example", "I've worked row 9"] {
+    tab.click(target)
+  }
+
+  tab
+}
+
+// The rows of a chart of nine that have a slip's ring, in order.
+fn ringed_rows(tab: BrowserTab) -> List<Int> {
+  List.filled_by(tab.count(css(".slip")), at => {
+    y = tab.attribute(css("#chart circle:nth-of-type({at + 1})"), "cy")?.to_float()
+    9 - ((y else panic("a ring has a place")) / 1.7).floor().to_int_clamped(0, 8)
+  })
+}
+
+test "the fixes that she worked are listed as a recovery, and only her slips are ringed" {
+  tab = open_recovered_example()
+  tab.reload()
+  tab.click("Check my tension")
+  expect text_of(tab, "#drift") == "Your tension slipped, but you're back in step."
+  expect tab.texts(css("#slips li")) == example_slips + example_fixes
+  expect ringed_rows(tab) == [3, 5, 6]
+}
