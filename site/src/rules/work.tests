@@ -159,3 +159,25 @@ test "strays are only painted over where they'd get a worked recovery misread" {
   expect work.marked_up(review).review().lead() != review.recovery.lead_at_end
   expect work.after_recovery().review().carried_on == review.recovery.rows
 }
+
+// Three rows of a short yarn, brushed anyhow.
+fn brushed_anyhow(cells: Letters, marks: [(Near, Pot)], start: Near, rows: Near) -> Work {
+  plan = Plan {
+    ..small_plan(),
+    yarn: Yarn { cells: cells.map(pot => Shade(pot)) },
+    fold: Fold { width: 13, turn: 1, rows: 3 + rows / 4 },
+    start: :at(start),
+  }
+
+  Work { plan, rows_done: 3, marks: Map.of(marks, ((slot, pot)) => (Int(slot), Shade(pot))) }
+}
+
+test "working a recovery neither adds a slip nor takes one away" (
+  cells: Letters,
+  marks: List<(Near, Pot)>,
+  start: Near,
+  rows: Near,
+) {
+  work = brushed_anyhow(cells, marks, start, rows)
+  expect work.after_recovery().review().slips == work.review().slips
+}
