@@ -75,6 +75,14 @@ fixes into words is only tested, by following the sentences on the page. So is t
 rows 3 to 4" records the recovery. It's proved that this keeps what she brushed in her finished rows.
 The exception is a stitch that no tension explains, if keeping it would get the rows misread.
 
+**Only a fix that she recorded is called a recovery. Every other change of length is a slip.**
+"I've worked rows 3 to 4" records its fixes. A change of the same run of color, by the same amount,
+is then listed as made "to recover", and gets no ring. It's proved that just those changes are left
+out of the slips ([recorded.stet](site/src/rules/recorded.stet)), and that the button records the
+fixes that she was given, adds no others, and keeps those in her finished rows. That it notes the
+right run for each, so that working a recovery adds no slip, is only tested. So are the words, the
+rings, and that "Start over" forgets the fixes.
+
 **Changing the plan doesn't move the rows that she has worked.**
 "Check it against the new plan" keeps her marks, and the start that she used unless she has chosen
 another. The plan takes that start, and so may be off center. That's proved for the same yarn. It's
@@ -127,11 +135,14 @@ mostly only tested.
   are one stitch long and can't be cut, it can run out of rows where stretching them would get back.
 - A "Rows finished" above the blanket's length is refused, with a message that gives the length.
 - Marks above "Rows finished" are hidden and kept. But "I've worked rows 3 to 4" takes those rows to
-  have been unraveled, and drops their marks.
+  have been unraveled, and drops their marks and their recorded fixes.
 - That button may paint over a stitch that no tension explains, where keeping it would get the rows
   misread.
+- A recorded fix belongs to its run of color, even if brushing moves that run by less than half a
+  repeat. It's kept by "Check it against the new plan". Fixes that were worked before the page
+  recorded them read as slips.
 - The work on the hook keeps its own copy of the plan, so trying other yarns or widths doesn't
-  disturb it. "Start over" only rubs out the marks.
+  disturb it. "Start over" only rubs out the marks and forgets the recorded fixes.
 - Picking the entry for the yarn that you're on does nothing, even if you've changed its width since.
 - If you pick the oldest of eight entries while you're on a ninth yarn, it's the one that's pushed
   out. You have it as your plan, and it's listed again when you leave it.

@@ -82,7 +82,7 @@ pub fn move_work_to_plan() {
 
 // If nothing of hers is left, as after trying the example, the work follows the plan again.
 pub fn rub_out_marks() {
-  bare = Work { ..@work, marks: Map() }
+  bare = Work { ..@work, marks: Map(), recorded: [] }
   change(Project { ..@saved.value, work: if bare == Work.begin(@plan) { none } else { bare } })
 }
 

@@ -1,4 +1,5 @@
 // The colors that last longer or shorter than they were painted: past slips, and coming fixes.
+import json { Json }
 import ./fold { Blanket, Row }
 import ./recovery { Recovery, drift_left, drift_shrinks, is_steered, is_steered_at }
 import ./yarn { Run, Shade, Yarn, is_stretch, runs_of }
@@ -7,6 +8,7 @@ part proofs/changes
 
 // A color that fills the slots `from..to`, which is `extra` more than the yarn's painted length.
 pub data Change { shade: Shade, from: Int, to: Int, painted: Int, extra: Int }
+pub Change is Json
 
 // In these, a strand has the position of each slot, after that of the slot before the first.
 pub spec fn cells_used(strand: [Int], from: Int, to: Int) -> Int {

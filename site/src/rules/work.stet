@@ -6,6 +6,7 @@ import ./changes {
 }
 import ./fold { Blanket, Fold, Row, RowCount }
 import ./plan { Plan }
+import ./recorded { Recorded, slips_among }
 import ./recovery {
   Recovery, carry_on, colors_changed, drift_to_make_up, lead_at, lead_to_give_back, recover,
   rows_at, same_colors_make_same_row,
@@ -14,7 +15,9 @@ import ./tension { Marks, follow_marks, goes_against, is_best_reading }
 import ./yarn { Cell, Shade, Yarn, runs_of, whole_periods_change_nothing }
 
 // It has its own copy of the plan, so that trying other widths doesn't disturb it.
-pub data Work { plan: Plan, rows_done: RowCount, marks: Marks } where rows_done <= plan.fold.rows
+pub data Work { plan: Plan, rows_done: RowCount, marks: Marks, recorded: List<Recorded> = [] }
+  where rows_done <= plan.fold.rows
+
 pub Work is Json
 
 pub data Review {
@@ -23,6 +26,8 @@ pub data Review {
   recovery: Recovery,
   // How early the colors are at the end of each finished row.
   leads: List<Int>,
+  // The colors that changed in the finished rows, and those of them that aren't recorded fixes.
+  changes: List<Change>,
   slips: List<Change>,
   fixes: List<Change>,
   // The slots whose marks couldn't be explained.
@@ -47,6 +52,10 @@ pub fn Work.fits(self, plan: Plan) -> Bool {
 pub fn Work.moved_to(self, plan: Plan) -> Work {
   claim result.plan == Plan { ..plan, start: result.plan.start }
   claim if @fits(plan) { result.marks == @marks }
+  claim if @fits(plan) {
+    result.recorded.map(it => it.fix) == @recorded.map(it => it.fix)
+  }
+
   claim if plan.start != @plan.start { result.plan == plan }
 
   // With the same yarn, the first stitch is where it was, unless she has asked for another start.
@@ -55,8 +64,12 @@ pub fn Work.moved_to(self, plan: Plan) -> Work {
   }
 
   if not @fits(plan) { return Work.begin(plan) }
-  var moved = Work { plan, rows_done: min(@rows_done, plan.fold.rows), marks: @marks }
-  begun_at = same_place_in(plan.yarn, @plan.blanket())
+  recorded = @recorded.map(record => {
+    Recorded { ..record, cell: same_place_in(plan.yarn, @plan.yarn, record.cell) }
+  })
+
+  var moved = Work { plan, rows_done: min(@rows_done, plan.fold.rows), marks: @marks, recorded }
+  begun_at = same_place_in(plan.yarn, @plan.yarn, @plan.blanket().start)
   if plan.start == @plan.start and plan.blanket().start != begun_at {
     moved.plan.start = :at(begun_at)
   }
@@ -64,20 +77,17 @@ pub fn Work.moved_to(self, plan: Plan) -> Work {
   moved
 }
 
-// Where a blanket's first stitch comes in a repainted yarn. If only the lengths have changed,
+// Where a cell of the earlier yarn comes in a repainted one. If only the lengths have changed,
 // that's in the same color with as many stitches of it left. Otherwise it's the cell with the same
 // number.
-fn same_place_in(yarn: Yarn, begun: Blanket) -> Cell {
+fn same_place_in(yarn: Yarn, earlier: Yarn, cell: Cell) -> Cell {
   claim result < yarn.size()
 
-  (before, after) = (runs_of(begun.yarn.cells), runs_of(yarn.cells))
-  if before.map(run => run.shade) != after.map(run => run.shade) {
-    return begun.start % yarn.size()
-  }
+  (before, after) = (runs_of(earlier.cells), runs_of(yarn.cells))
+  if before.map(run => run.shade) != after.map(run => run.shade) { return cell % yarn.size() }
 
-  at = before.find_where(run => begun.start < run.from + run.length)
-    else panic("a cell is in a run")
-  left = before[at].from + before[at].length - begun.start
+  at = before.find_where(run => cell < run.from + run.length) else panic("a cell is in a run")
+  left = before[at].from + before[at].length - cell
   after[at].from + max(after[at].length - left, 0)
 }
 
@@ -119,9 +129,20 @@ pub fn Work.review(self) -> Review {
   claim result.fixes.size <= colors_changed(recovered, hook)
   claim result.fixes.is_empty() or result.recovery.lead_at_end.abs() < result.lead().abs()
 
-  // The slips are all the other colors that changed.
-  claim are_the_changes(yarn, [@plan.blanket().start - 1] + recovered, result.slips + result.fixes)
-  claim every slip in result.slips { slip.from < hook }
+  // All the other colors that changed are listed.
+  claim are_the_changes(
+    yarn,
+    [@plan.blanket().start - 1] + recovered,
+    result.changes + result.fixes,
+  )
+  claim every change in result.changes { change.from < hook }
+
+  // Each of those is a slip, unless it's a fix that she recorded.
+  claim every slip in result.slips { result.changes.has(slip) }
+  claim every change in result.changes {
+    result.slips.has(change)
+      == not any record in @recorded { record.is_for(yarn, recovered, change) }
+  }
 
   claim result.carried_on == rows_at(@plan.blanket(), carry_on(worked, fold.slots()))
   claim result.leads.size == @rows_done
@@ -146,10 +167,12 @@ pub fn Work.review(self) -> Review {
 
   proof changes_split_at(changes, done)
   stride = blanket.fold.stride()
+  finished = changes.filter(change => change.from < done)
   Review {
     carried_on: rows_at(blanket, carry_on(positions, blanket.fold.slots())),
     leads: List.filled_by(@rows_done, row => lead_at(blanket, positions, (row + 1) * stride - 1)),
-    slips: changes.filter(change => change.from < done),
+    slips: slips_among(finished, @recorded, blanket.yarn, recovery.positions),
+    changes: finished,
     fixes: changes.filter(change => change.from >= done),
     strays,
     recovery,
@@ -208,6 +231,18 @@ pub fn Work.after_recovery(self) -> Work {
   spec before = @review()
   claim result.plan == @plan
 
+  // The fixes that she was given are recorded, and no others are added.
+  claim every fix in before.fixes {
+    any record in result.recorded { record.fix == fix }
+  }
+
+  claim every record in result.recorded { @recorded.has(record) or before.fixes.has(record.fix) }
+
+  // Those in her finished rows stay recorded.
+  claim every record in @recorded {
+    record.fix.shows_at() >= @slots_done() or result.recorded.has(record)
+  }
+
   // What she brushed in her finished rows stays, unless it's a stray that would get them misread.
   claim every slot, shade in @marks {
     slot >= @slots_done()
@@ -216,13 +251,20 @@ pub fn Work.after_recovery(self) -> Work {
   }
 
   review = @review()
-  var work = @marked_up(review)
+  var work = Work { ..@marked_up(review), recorded: @recorded_with(review) }
   if work.shows(review.recovery) { return work }
   for slot in review.strays {
     work.marks[slot] = @plan.yarn.shade_at(review.recovery.positions[slot])
   }
 
   work
+}
+
+// The rows above the finished ones are taken to have been unraveled, along with their fixes.
+fn Work.recorded_with(self, review: Review) -> List<Recorded> {
+  @recorded.filter(record => record.fix.shows_at() < @slots_done()) + review.fixes.map(fix => {
+    Recorded { fix, cell: review.recovery.positions[fix.from].floor_mod(@plan.yarn.size()) }
+  })
 }
 
 fn Work.shows(self, recovery: Recovery) -> Bool { @review().carried_on == recovery.rows }

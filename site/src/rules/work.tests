@@ -90,21 +90,25 @@ type Pot = Int where 0 <= it <= 2
 type Letters = List<Pot> where 1 <= it.size <= 14
 type Near = Int where 0 <= it < 60
 
+// Three rows of a short yarn, brushed anyhow.
+fn brushed_anyhow(cells: Letters, marks: [(Near, Pot)], start: Near, rows: Near) -> Work {
+  plan = Plan {
+    ..small_plan(),
+    yarn: Yarn { cells: cells.map(pot => Shade(pot)) },
+    fold: Fold { width: 13, turn: 1, rows: 3 + rows / 4 },
+    start: :at(start),
+  }
+
+  Work { plan, rows_done: 3, marks: Map.of(marks, ((slot, pot)) => (Int(slot), Shade(pot))) }
+}
+
 test "a recovery that's been worked is read back, for any short yarn" (
   cells: Letters,
   marks: List<(Near, Pot)>,
   start: Near,
   rows: Near,
 ) {
-  fold = Fold { width: 13, turn: 1, rows: 3 + rows / 4 }
-  plan = Plan {
-    ..small_plan(),
-    yarn: Yarn { cells: cells.map(pot => Shade(pot)) },
-    fold,
-    start: :at(start),
-  }
-
-  work = Work { plan, rows_done: 3, marks: Map.of(marks, ((slot, pot)) => (Int(slot), Shade(pot))) }
+  work = brushed_anyhow(cells, marks, start, rows)
   before = work.review()
   after = work.after_recovery().review()
   expect after.carried_on == before.recovery.rows and after.fixes.is_empty()
@@ -160,18 +164,6 @@ test "strays are only painted over where they'd get a worked recovery misread" {
   expect work.after_recovery().review().carried_on == review.recovery.rows
 }
 
-// Three rows of a short yarn, brushed anyhow.
-fn brushed_anyhow(cells: Letters, marks: [(Near, Pot)], start: Near, rows: Near) -> Work {
-  plan = Plan {
-    ..small_plan(),
-    yarn: Yarn { cells: cells.map(pot => Shade(pot)) },
-    fold: Fold { width: 13, turn: 1, rows: 3 + rows / 4 },
-    start: :at(start),
-  }
-
-  Work { plan, rows_done: 3, marks: Map.of(marks, ((slot, pot)) => (Int(slot), Shade(pot))) }
-}
-
 test "working a recovery neither adds a slip nor takes one away" (
   cells: Letters,
   marks: List<(Near, Pot)>,
@@ -179,5 +171,79 @@ test "working a recovery neither adds a slip nor takes one away" (
   rows: Near,
 ) {
   work = brushed_anyhow(cells, marks, start, rows)
-  expect work.after_recovery().review().slips == work.review().slips
+  (before, after) = (work.review(), work.after_recovery().review())
+  expect after.slips == before.slips and after.changes == before.changes + before.fixes
+}
+
+// Where each change that's called a recovery begins.
+fn recoveries(work: Work) -> List<Int> {
+  review = work.review()
+  review.changes.filter(change => not review.slips.has(change)).map(change => change.from)
+}
+
+test "however she brushes afterwards, no fix is found twice, and one that's untouched stays found" (
+  cells: Letters,
+  marks: List<(Near, Pot)>,
+  start: Near,
+  later: List<(Near, Pot?)>,
+) {
+  before = brushed_anyhow(cells, marks, start, 20)
+  fixes = before.review().fixes
+  var work = before.after_recovery()
+  for (slot, pot) in later { work = work.brushed(slot, slot, pot.map(it => Shade(it))) }
+  review = work.review()
+  found = review.changes.filter(change => not review.slips.has(change))
+  for change in found {
+    is_alike = fixes.count(fix => fix.shade == change.shade and fix.extra == change.extra)
+    expect found.count(other => other.shade == change.shade) <= is_alike
+  }
+
+  // A color that comes twice in the repeat may have been read as its twin.
+  yarn = work.plan.yarn
+  for fix in fixes {
+    if review.changes.has(fix) and yarn.runs().count(run => run.shade == fix.shade) == 1 {
+      expect found.has(fix)
+    }
+  }
+}
+
+// The third color ran long in row 2, and the first was then cut to the slots 28 and 29.
+fn recovered_work() -> Work { work_with([(18, 2)]).after_recovery() }
+
+test "a fix is known by its run of color, though that has moved" {
+  expect recoveries(recovered_work()) == [28]
+  bare = Work { ..recovered_work(), marks: Map() }
+  expect recoveries(bare.brushed(29, 29, 1)) == [27]
+
+  // These cut the same color a repeat sooner and later, cut it by two, and stretch it.
+  (slot, shade) = each((20, 1), (38, 1), (28, 1), (30, 0))
+  other = bare.brushed(slot, slot, Shade(shade))
+  expect other.review().slips.size == 1 and recoveries(other) == []
+}
+
+test "a fix stays a recovery when the rows below it are read as a whole repeat longer" {
+  work = recovered_work().brushed(0, 11, 0)
+  expect work.review().recovery.positions[28]
+    == recovered_work().review().recovery.positions[28] - 9
+  expect recoveries(work) == [28]
+}
+
+test "a fix stays a recovery when the plan is made longer, or another color is corrected" {
+  work = work_with([(15, 1)]).after_recovery()
+  expect recoveries(work) == [28]
+  expect recoveries(work.moved_to(small_plan(rows: 9))) == [28]
+
+  cut_second = work_with([(3, 0), (13, 1)], rows_done: 1).brushed(12, 12, 0).after_recovery()
+  expect recoveries(cut_second) == [13]
+  expect recoveries(cut_second.moved_to(Plan { ..small_plan(), yarn: yarn_of("aaaabbbcc") }))
+    == [13]
+}
+
+test "a later recovery keeps the fixes in her finished rows, and drops those that were unraveled" {
+  slipped_again = Work { ..recovered_work(), rows_done: 4 }.brushed(45, 45, 2)
+  expect recoveries(slipped_again.after_recovery()) == [28, 52]
+
+  unraveled = Work { ..recovered_work(), rows_done: 1 }.brushed(3, 3, 0).after_recovery()
+  recut = Work { ..unraveled, rows_done: 3 }.brushed(29, 29, 1)
+  expect recut.review().slips.last()?.from == 27 and recoveries(recut) == [13]
 }

@@ -229,3 +229,50 @@ test "the fixes that she worked are listed as a recovery, and only her slips are
   expect tab.texts(css("#slips li")) == example_slips + example_fixes
   expect ringed_rows(tab) == [3, 5, 6]
 }
+
+// The first press of an arrow goes to the first stitch of row 9, which is worked leftward.
+fn brush_ninth_row(tab: BrowserTab, stitch: Int, color: Str) {
+  tab.click("Paint with {color}")
+  tab.focus(css(".scroller"))
+  for _ in 0..stitch { tab.press("left") }
+  tab.press("enter")
+}
+
+test "a fix that she brushes to another length is a slip again" {
+  tab = open_recovered_example()
+  brush_ninth_row(tab, 15, "Blush")
+  expect tab.texts(css("#slips li"))[..6]
+    == example_slips
+      + example_fixes[..2]
+      + ["Row 9, stitch 15: Cream ran 2 stitches short, so it was worked loose."]
+  expect tab.count(css(".slip")) == tab.count(css("#slips li")) - 2
+}
+
+test "starting over forgets the recorded fixes" {
+  tab = open_recovered_example()
+  tab.click("Start over")
+  expect tab.value("Rows finished") == "9"
+  brush_ninth_row(tab, 3, "Sage")
+  expect text_of(tab, "#slips li")
+    == "Row 9, stitch 3: Cream ran 1 stitch short, so it was worked loose."
+  expect ringed_rows(tab) == [9]
+}
+
+test "a color that she stretched to recover is said to be longer" {
+  tab = open_small_chart()
+  brush_second_row(tab, 10, "Cream")
+  tab.click("I've worked row 3")
+  expect tab.texts(css("#slips li")) == [
+    "Row 2, stitch 10: Sage ran 1 stitch short, so it was worked loose.",
+    "Row 3, stitch 8: Berry was made 1 stitch longer, to recover.",
+  ]
+}
+
+test "fixes that were worked before they could be recorded are still slips" {
+  worked = Work.begin(Sample.rose_garden.plan()).with_example().after_recovery()
+  tab = open_work(Work { ..worked, recorded: [] })
+  tab.click("Check my tension")
+  expect tab.texts(css("#slips li"))[3]
+    == "Row 9, stitch 6: Cream ran 1 stitch short, so it was worked loose."
+  expect ringed_rows(tab) == [3, 5, 6, 9, 9, 9]
+}

@@ -13,15 +13,20 @@ const rows_ahead = 50
 live plan = project.work.plan
 
 pub view Findings(review: Review) {
+  live slips = Set.of(review.slips)
+
   <section class="card stack step">
     <h2>"Where it drifted"</h2>
     <p id="drift" class="lede" role="status">{summary(review)}</p>
-    if not review.slips.is_empty() {
+    if not review.changes.is_empty() {
       <ol id="slips" class="changes">
-        for slip in review.slips key slip.from {
+        for change in review.changes key change.from {
           <li>
-            <Swatch dye={@plan.palette.dyes[slip.shade]}/>
-            <span><b>"{@plan.fold.place_of(slip.shows_at())}: "</b> {describe(slip)}</span>
+            <Swatch dye={@plan.palette.dyes[change.shade]}/>
+            <span>
+              <b>"{@plan.fold.place_of(change.shows_at())}: "</b>
+              {describe(change, is_slip: @slips.has(change))}
+            </span>
           </li>
         }
       </ol>
@@ -67,17 +72,19 @@ fn summary(review: Review) -> Text {
   stitches = review.lead().abs().with_noun("stitch", "stitches")
   if review.lead() < 0 { return "Your colors are coming {stitches} late." }
   if review.lead() > 0 { return "Your colors are coming {stitches} early." }
-  if review.slips.is_empty() {
+  if review.changes.is_empty() {
     "No drift so far."
   } else {
     "Your tension slipped, but you're back in step."
   }
 }
 
-fn describe(slip: Change) -> Text {
-  name = @plan.palette.name(slip.shade)
-  stitches = slip.extra.abs().with_noun("stitch", "stitches")
-  if slip.extra > 0 {
+fn describe(change: Change, is_slip: Bool) -> Text {
+  name = @plan.palette.name(change.shade)
+  stitches = change.extra.abs().with_noun("stitch", "stitches")
+  if not is_slip {
+    "{name} was made {stitches} {if change.extra > 0 { "longer" } else { "shorter" }}, to recover."
+  } else if change.extra > 0 {
     "{name} ran {stitches} long, so it was worked tight."
   } else {
     "{name} ran {stitches} short, so it was worked loose."
