@@ -11,8 +11,8 @@ server, and keeps your work there. It's written in Stet, whose pages are experim
 - **Check my tension.** Say how many rows you've finished, and brush any stitch that came out a
   different color. The page shows where you slipped, and which colors to make a stitch longer or
   shorter to get back in step. "Show me an example" tries it without any crochet.
-- **Yarns** lists the last eight yarns that you painted, above the samples. Picking one brings back
-  its whole plan, and leaves your marks and your count of rows alone.
+- **Yarns** lists the last eight yarns that you painted and left, above the samples. Picking one
+  brings back its whole plan, and leaves your marks and your count of rows alone.
 
 The keys 1 to 8 pick a paint pot, the arrows move along the yarn or the chart, and Enter paints.
 Ctrl+Z undoes a change, and Ctrl+Shift+Z redoes it.
@@ -139,8 +139,8 @@ mostly only tested.
 - That button may paint over a stitch that no tension explains, where keeping it would get the rows
   misread.
 - A recorded fix belongs to its run of color, even if brushing moves that run by less than half a
-  repeat. It's kept by "Check it against the new plan". Fixes that were worked before the page
-  recorded them read as slips.
+  repeat. "Check it against the new plan" keeps it, though it reads as a slip if that run has been
+  repainted. So do fixes that were worked before the page recorded them.
 - The work on the hook keeps its own copy of the plan, so trying other yarns or widths doesn't
   disturb it. "Start over" only rubs out the marks and forgets the recorded fixes.
 - Picking the entry for the yarn that you're on does nothing, even if you've changed its width since.
@@ -152,7 +152,7 @@ mostly only tested.
 
 site/src/rules has the rules and their claims, with no state or markup, and its proofs/ folder has
 the longer lemmas. site/src/project.stet has what's saved and Undo, and site/src/views has the
-screens.
+screens. site/src/earlier_project.json is a save from before the move to `:unsent`, for the tests.
 
 It uses Stet's look, tabs, menus, tooltips, toasts, shortcuts, icons, undo, zoomable and pagination.
 It leaves these parts out:
