@@ -6,11 +6,13 @@ server, and keeps your work there. It's written in Stet, whose pages are experim
 
 - **Plan.** Paint a cell for each stitch that a color makes, and say how much yarn a turn uses. Pick
   a width from the shelves of diamonds, stripes and scatter, and a color for the middle. The page
-  tells you where in the yarn to start.
-- **Row by row** writes the pattern out, to follow or to print.
+  tells you where in the yarn to start. Give it the length of a repeat and of a skein, and it says
+  how many skeins to buy, where to join each one, and how many rows would take fewer.
+- **Row by row** writes the pattern out with its joins, to follow or to print.
 - **Check my tension.** Say how many rows you've finished, and brush any stitch that came out a
   different color. The page shows where you slipped, and which colors to make a stitch longer or
-  shorter to get back in step. "Show me an example" tries it without any crochet.
+  shorter to get back in step. "Show me an example" tries it without any crochet. It also counts
+  the skeins for the blanket as you've worked it, and counts again if you joined one early.
 - **Yarns** lists the last eight yarns that you painted and left, above the samples. Picking one
   brings back its whole plan, and leaves your marks and your count of rows alone.
 
@@ -23,6 +25,17 @@ Ctrl+Z undoes a change, and Ctrl+Shift+Z redoes it.
     stet release        # writes the site to site/dist
 
 ## The rules that it keeps
+
+**No skein is asked for more yarn than it's good for, and no fewer skeins would do.**
+A skein loses one repeat and 12 inches, and is good for the whole cells that remain. Each but the
+last ends at the last change of color that it can reach, or where it runs out if the yarn has one
+color. On the hook, a color uses its painted length of yarn, however many stitches it made.
+
+**Each skein takes up at the very cell where the last left off.**
+So joining as told changes no stitch, repeat height or recovery.
+
+**"Make it 76 rows, for 3 skeins" is the longest shorter blanket that needs fewer skeins,**
+at the start that this length would get.
 
 **Picking a yarn never loses one that she painted, except the oldest of nine, and then she's told.**
 A plan is kept when she leaves it by picking from "Yarns", or by "Go back to its plan", unless its
@@ -146,6 +159,19 @@ mostly only tested.
 - Picking the entry for the yarn that you're on does nothing, even if you've changed its width since.
 - If you pick the oldest of eight entries while you're on a ninth yarn, it's the one that's pushed
   out. You have it as your plan, and it's listed again when you leave it.
+- A yarn that you repainted, and that only your work still has, isn't kept in "Yarns".
+- A repeat measures 6 to 600 inches, and a skein holds 40 to 2,000 yards. Nothing is counted until
+  both are filled, or above 99 skeins. They belong to the plan, and repainting leaves them.
+- Typing either measure gives both to the work on the hook, if it has the same cells and pots.
+  Otherwise the work keeps its own, until it takes the new plan. Measures alone never bring up "The
+  plan has changed".
+- With "I'm on skein" and "joined in row", that skein is counted from where the color on that row's
+  first stitch began, but never from before the blanket's start. They don't affect the plan.
+- While that row isn't finished, both fields are empty and what they had is kept. Typing in either
+  replaces it, and "I've worked rows" drops it. "Start over" and "Check it against the new plan" keep
+  the two, and "Start over with the new plan" empties them.
+- If the very first stitch is read as the color before the start, the first skein begins a cell
+  earlier.
 - A tab that has missed another's changes catches up at its next change, and asks for that again.
 
 ## The code
