@@ -54,7 +54,7 @@ h3 {
 
 @media (width >= 56rem) {
   .planner {
-    grid-template: auto auto auto 1fr / minmax(0, 1fr) minmax(0, 1fr);
+    grid-template: auto auto auto auto 1fr / minmax(0, 1fr) minmax(0, 1fr);
   }
 }
 
@@ -112,6 +112,14 @@ label.inline {
 
 label.inline input[type="number"] {
   width: 4.5rem;
+}
+
+.fields {
+  gap: 0.5rem 1.5rem;
+}
+
+.fields label.inline input[type="number"] {
+  width: 5.25rem;
 }
 
 .swatch {

@@ -5,6 +5,7 @@ import widgets/tooltips
 import ./project
 import ./rules/yarn { Shade, shade_count }
 import ./views/centering { Centering }
+import ./views/counting { Counting }
 import ./views/fabric { CrochetTexture }
 import ./views/painter { Painter }
 import ./views/pattern { Pattern }
@@ -68,6 +69,7 @@ view Planner() {
     <Painter/>
     <Widths/>
     <Centering/>
+    <Counting/>
   </div>
 }
 

@@ -29,6 +29,27 @@ pub fn saved_in(tab: BrowserTab) -> Saved {
 
 pub fn text_of(tab: BrowserTab, selector: Str) -> Text { tab.texts(css(selector)).join("|") }
 
+pub fn enter(tab: BrowserTab, field: Str, number: Int?) {
+  tab.type(field, if number is some(typed) { "{typed}" } else { "" })
+  tab.press("enter")
+}
+
+pub fn pick(tab: BrowserTab, yarn: Str) {
+  tab.click("Yarns")
+  tab.click(yarn)
+}
+
+pub fn measure(tab: BrowserTab, inches: Int = 108, yards: Int = 236) {
+  enter(tab, "One repeat measures", inches)
+  enter(tab, "A skein holds", yards)
+}
+
+pub fn open_measured(inches: Int = 108, yards: Int = 236) -> BrowserTab {
+  tab = open_tab("/")
+  measure(tab, inches, yards)
+  tab
+}
+
 // Reads the stitches of the drawing that `selector` finds, with its turns on either side of them.
 pub fn picture(tab: BrowserTab, selector: Str) -> List<Text> {
   var marks = List<(Int, Int, u8)>()

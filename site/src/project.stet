@@ -4,9 +4,10 @@ import storage
 import extra/undo
 import widgets/toasts
 import ./rules/fold { Fold }
+import ./rules/measures { Measures }
 import ./rules/plan { Plan }
 import ./rules/samples { Sample }
-import ./rules/stash { Stash }
+import ./rules/stash { Stash, is_same_yarn }
 import ./rules/work { Work }
 
 // There's no work until a row has been counted or a stitch brushed.
@@ -63,6 +64,16 @@ pub fn switch_plan(next: Plan) {
 
 pub fn set_fold(fold: Fold) { set_plan(Plan { ..@plan, fold }) }
 
+// The measures are of the yarn, so the work takes them too if it's of the same one.
+pub fn set_measures(measures: Measures) {
+  var project = Project { ..@saved.value, plan: Plan { ..@plan, measures } }
+  if edit project.work is some(work) and is_same_yarn(work.plan, @plan) {
+    work.plan.measures = measures
+  }
+
+  change(project)
+}
+
 // Changes the plan as part of a gesture.
 pub fn adjust_plan(next: Plan) { adjust(Project { ..@saved.value, plan: next }) }
 
@@ -83,7 +94,8 @@ pub fn move_work_to_plan() {
 // If nothing of hers is left, as after trying the example, the work follows the plan again.
 pub fn rub_out_marks() {
   bare = Work { ..@work, marks: Map(), recorded: [] }
-  change(Project { ..@saved.value, work: if bare == Work.begin(@plan) { none } else { bare } })
+  is_unbegun = bare == Work.begin(@plan) or bare == Work.begin(@plan.without_measures())
+  change(Project { ..@saved.value, work: if is_unbegun { none } else { bare } })
 }
 
 pub fn end_gesture() {

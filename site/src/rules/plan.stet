@@ -2,6 +2,7 @@
 import json { Json }
 import ./design { edges_match, is_centered, look_of, start_to_center, step_of, widths_that_make }
 import ./fold { Blanket, Fold, Width }
+import ./measures { Measures }
 import ./palette { Palette }
 import ./yarn { Cell, Shade, Yarn }
 
@@ -14,8 +15,19 @@ pub type PerSwatch = Int where 4 <= it <= 40, "Choose from 4 to 40."
 pub data Gauge { stitches: PerSwatch, rows: PerSwatch }
 pub Gauge is Json
 
-pub data Plan { palette: Palette, yarn: Yarn, fold: Fold, start: Start, gauge: Gauge }
+pub data Plan {
+  palette: Palette,
+  yarn: Yarn,
+  fold: Fold,
+  start: Start,
+  gauge: Gauge,
+  measures: Measures = Measures {},
+}
+
 pub Plan is Json
+
+// The measures change no stitch, so plans that differ only in those are of the same blanket.
+pub fn Plan.without_measures(self) -> Plan { Plan { ..self, measures: Measures {} } }
 
 // Whether a blanket is of this plan's yarn, and starts where the plan asks.
 pub spec fn Plan.asks_for(self, blanket: Blanket) -> Bool {

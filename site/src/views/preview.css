@@ -69,7 +69,7 @@ dd {
   .preview {
     position: sticky;
     top: 1rem;
-    grid-area: 1 / 2 / span 4;
+    grid-area: 1 / 2 / span 5;
     height: calc(100dvh - 7rem);
     min-height: 30rem;
   }

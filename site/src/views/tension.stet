@@ -22,7 +22,7 @@ pub view Tension() {
   }
 
   <div class="tension">
-    if @work.plan != project.plan { <OtherPlanNote/> }
+    if @work.plan.without_measures() != project.plan.without_measures() { <OtherPlanNote/> }
     <section class="card stack step brushing">
       <header>
         <h2>"Brush in what you stitched"</h2>

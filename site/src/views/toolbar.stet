@@ -68,5 +68,5 @@ fn load(plan: Plan, name: Str) {
 }
 
 fn undyed() -> Plan {
-  Plan { ..project.plan, yarn: Yarn { cells: List.filled(30, Shade(0)) } }
+  Plan { ..project.plan.without_measures(), yarn: Yarn { cells: List.filled(30, Shade(0)) } }
 }

@@ -1,6 +1,6 @@
 import json
 import test_tabs { BrowserTab, css, open_tab }
-import ../helpers { Saved, open_with, open_work, saved_in, text_of }
+import ../helpers { Saved, enter, open_with, open_work, pick, saved_in, text_of }
 import ../rules/fold { Fold }
 import ../rules/painting { RepeatSize, resized }
 import ../rules/plan { Gauge }
@@ -16,16 +16,6 @@ const sample_items: List<Text> = [
   "Woodland",
   "Start from a blank yarn",
 ]
-
-fn enter(tab: BrowserTab, field: Str, number: Int) {
-  tab.type(field, "{number}")
-  tab.press("enter")
-}
-
-fn pick(tab: BrowserTab, yarn: Str) {
-  tab.click("Yarns")
-  tab.click(yarn)
-}
 
 fn menu(tab: BrowserTab) -> List<Text> {
   tab.click("Yarns")

@@ -1,0 +1,39 @@
+// How long the yarn is, and how many skeins of it to buy.
+import ../project
+import ../rules/measures { Measures }
+
+live measures = project.plan.measures
+
+pub view Counting() {
+  <section class="card stack step">
+    <h2>"Count the skeins"</h2>
+    <div class="row fields">
+      <label class="inline">
+        "One repeat measures"
+        <input
+          type="number"
+          aria-label="One repeat measures"
+          aria-describedby="inches"
+          min="6"
+          max="600"
+          value={@measures.repeat_inches}
+          on.change={project.set_measures(Measures { ..@measures, repeat_inches: value })}
+        />
+        <span id="inches">"inches"</span>
+      </label>
+      <label class="inline">
+        "A skein holds"
+        <input
+          type="number"
+          aria-label="A skein holds"
+          aria-describedby="yards"
+          min="40"
+          max="2000"
+          value={@measures.skein_yards}
+          on.change={project.set_measures(Measures { ..@measures, skein_yards: value })}
+        />
+        <span id="yards">"yards"</span>
+      </label>
+    </div>
+  </section>
+}
