@@ -50,6 +50,18 @@ pub fn open_measured(inches: Int = 108, yards: Int = 236) -> BrowserTab {
   tab
 }
 
+// Where each listed join is, as in "Row 26, stitch 47".
+pub fn join_places(tab: BrowserTab) -> List<Text> {
+  tab.texts(css("#joins li")).map(line => "{line.cut(':').0}")
+}
+
+// What the page lists for its first yarn, with the usual measures.
+pub const rose_garden_joins: List<Text> = [
+  "Row 26, stitch 47: join skein 2 where Cream turns to Sage, at cell 24.",
+  "Row 52, stitch 7: join skein 3 where Blush turns to Berry, at cell 10.",
+  "Row 77, stitch 56: join skein 4 where Cream turns to Sage, at cell 24.",
+]
+
 // Reads the stitches of the drawing that `selector` finds, with its turns on either side of them.
 pub fn picture(tab: BrowserTab, selector: Str) -> List<Text> {
   var marks = List<(Int, Int, u8)>()

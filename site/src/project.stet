@@ -7,6 +7,7 @@ import ./rules/fold { Fold }
 import ./rules/measures { Measures }
 import ./rules/plan { Plan }
 import ./rules/samples { Sample }
+import ./rules/skeins { count_for_plan }
 import ./rules/stash { Stash, is_same_yarn }
 import ./rules/work { Work }
 
@@ -38,6 +39,7 @@ var before_gesture: Project? = none
 
 pub live plan = @saved.value.plan
 pub live blanket = @plan.blanket()
+pub live skein_count = count_for_plan(@plan)
 pub live work = @saved.value.work else Work.begin(@plan)
 pub live stash = @saved.value.stash
 

@@ -1,12 +1,16 @@
 // How long the yarn is, and how many skeins of it to buy.
 import ../project
 import ../rules/measures { Measures }
+import ./joins { Joins }
 
 live measures = project.plan.measures
 
 pub view Counting() {
   <section class="card stack step">
     <h2>"Count the skeins"</h2>
+    <p class="hint">
+      "Lay one repeat along a tape, and read the yards from the label. Buy them all from one dye lot."
+    </p>
     <div class="row fields">
       <label class="inline">
         "One repeat measures"
@@ -35,5 +39,6 @@ pub view Counting() {
         <span id="yards">"yards"</span>
       </label>
     </div>
+    <Joins plan={project.plan} count={project.skein_count} verb="Buy"/>
   </section>
 }

@@ -1,5 +1,7 @@
 import test_tabs { BrowserTab, css, open_tab }
-import ../helpers { enter, measure, open_measured, open_with, pick, saved_in, text_of }
+import ../helpers {
+  enter, join_places, measure, open_measured, open_with, pick, rose_garden_joins, saved_in, text_of,
+}
 
 with test_tabs
 
@@ -107,4 +109,53 @@ test "after starting over, work that only lacked the measures follows the plan a
   expect not tab.is_visible(css("#other-plan"))
   tab.click("Start over")
   expect saved_in(tab).work is none
+}
+
+test "once both measures are filled, it says what to buy and where to join" {
+  tab = open_tab("/")
+  enter(tab, "One repeat measures", 108)
+  expect text_of(tab, "#skeins, #joins, #too-many") == ""
+  enter(tab, "A skein holds", 236)
+  for _ in 0..2 {
+    expect text_of(tab, "#skeins") == "Buy 4 skeins, with about 101 yards to spare."
+    expect tab.texts(css("#joins li")) == rose_garden_joins
+    tab.reload()
+  }
+
+  enter(tab, "One repeat measures", none)
+  expect text_of(tab, "#skeins, #joins, #too-many") == ""
+}
+
+test "a join can be in a turn" {
+  expect open_measured(yards: 231).texts(css("#joins li"))[0]
+    == "Row 25, in the turn: join skein 2 where Cream turns to Blush, at cell 6."
+}
+
+test "a skein that just lasts needs no join, and one a yard shorter does" {
+  tab = open_measured(yards: 832)
+  expect text_of(tab, "#skeins") == "Buy 1 skein, with about 0 yards to spare."
+  expect join_places(tab) == []
+  enter(tab, "A skein holds", 831)
+  expect text_of(tab, "#skeins") == "Buy 2 skeins, with about 826 yards to spare."
+  expect join_places(tab) == ["Row 91, stitch 84"]
+}
+
+test "above 99 skeins, she's asked to check the measures" {
+  tab = open_measured(600, 40)
+  expect text_of(tab, "#too-many").ends_with("check the measures.")
+  expect text_of(tab, "#skeins, #joins") == ""
+}
+
+test "the count follows a repainted yarn, and one color joins where it runs out" {
+  tab = open_measured()
+  enter(tab, "Stitches in the repeat", 33)
+  expect text_of(tab, "#skeins") == "Buy 4 skeins, with about 176 yards to spare."
+  expect join_places(tab)[0] == "Row 29, stitch 11"
+  pick(tab, "Start from a blank yarn")
+  measure(tab)
+  expect tab.texts(css("#joins li")) == [
+    "Row 26, stitch 52: join skein 2.",
+    "Row 52, stitch 12: join skein 3.",
+    "Row 77, stitch 63: join skein 4.",
+  ]
 }

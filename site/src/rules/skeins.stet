@@ -1,0 +1,52 @@
+// How many skeins a blanket takes, and where each one is joined.
+//
+// Yarn is counted by positions and not by slots, so a color uses its painted length however many
+// stitches it made.
+import ./measures { Skein }
+import ./plan { Plan }
+import ./yarn { Yarn }
+
+pub const max_skeins = 99
+
+// The new skein's number, its first slot, and the position along the yarn at which it takes up.
+pub data Join { skein: Int, slot: Int, position: Int }
+pub data Tally { skeins: Int, spare_yards: Int, joins: List<Join> }
+pub type SkeinCount = unmeasured | too_many | counted(Tally)
+
+// The last position, up to this one, at which two strands can be matched.
+fn last_match(yarn: Yarn, position: Int) -> Int {
+  if yarn.is_solid() { position } else { yarn.run_at(position).from }
+}
+
+// The position at which each skein begins, to cover the positions `from..to`.
+fn skein_starts(yarn: Yarn, skein: Skein, from: Int, to: Int) -> List<Int> {
+  good_for = skein.good_for(yarn)
+  var starts: List<Int> = [from], start = from
+  while to - start > good_for {
+    start = last_match(yarn, start + good_for)
+    starts.push(start)
+  }
+
+  starts
+}
+
+// `positions` has the position of each slot, and the skein numbered `first` begins at `from`.
+fn count_along(yarn: Yarn, skein: Skein, positions: [Int], first: Int, from: Int) -> SkeinCount {
+  to = positions[positions.size - 1] + 1
+  starts = skein_starts(yarn, skein, from, to)
+  skeins = first + starts.size - 1
+  if skeins > max_skeins { return :too_many }
+  joins = List.filled_by(starts.size - 1, at => {
+    position = starts[at + 1]
+    Join { skein: first + at + 1, slot: positions.partition_point(it => it < position), position }
+  })
+
+  spare_yards = skein.yards_left(yarn, to - starts[starts.size - 1])
+  :counted(Tally { skeins, spare_yards, joins })
+}
+
+pub fn count_for_plan(plan: Plan) -> SkeinCount {
+  skein = plan.measures.skein() else return :unmeasured
+  start = plan.blanket().start
+  count_along(plan.yarn, skein, List.filled_by(plan.fold.slots(), slot => start + slot), 1, start)
+}
