@@ -184,4 +184,10 @@ ol.rows {
   .page .screen-only {
     display: none;
   }
+
+  /* Paper can't scroll. */
+  ol#joins {
+    max-height: none;
+    overflow-y: visible;
+  }
 }

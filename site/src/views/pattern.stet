@@ -3,6 +3,7 @@ import icons { Icon }
 import ../project
 import ../rules/repeat { repeat_height }
 import ./fabric { Fabric }
+import ./joins { Joins }
 import ./written { WrittenRow }
 
 pub view Pattern() {
@@ -22,6 +23,7 @@ pub view Pattern() {
       "{@plan.how_to_start()} Each row's colors are in the order that you work them. "
       {how_to_go_on(@height, @fold.rows)}
     </p>
+    <Joins plan={@plan} count={project.skein_count} verb="Buy"/>
     <svg
       id="one-repeat"
       role="img"

@@ -1,5 +1,8 @@
 import test_tabs { css, open_tab }
-import ../helpers { crochet, picture, rose_garden, starting_at, text_of }
+import ../helpers {
+  crochet, join_places, open_measured, picture, rose_garden, rose_garden_joins, starting_at,
+  text_of,
+}
 
 with test_tabs
 
@@ -30,4 +33,21 @@ test "the directions add up to the blanket's length" {
   tab.click("Row by row")
   expect text_of(tab, "#directions").ends_with(ending)
   expect tab.count(css(".written")) == written
+}
+
+test "the pattern has the count and the joins, by the blanket's own rows" {
+  tab = open_measured()
+  tab.click("Row by row")
+  expect text_of(tab, "#skeins") == "Buy 4 skeins, with about 101 yards to spare."
+  expect tab.texts(css("#joins li")) == rose_garden_joins
+  expect text_of(tab, "#directions").contains("Work these 30 rows 3 times")
+}
+
+test "every join is printed, however many there are" {
+  tab = open_measured(inches: 400, yards: 45)
+  tab.click("Row by row")
+  tab.set_printing(true)
+  (list, lines) = (tab.bounding_box(css("#joins")), tab.bounding_boxes(css("#joins li")))
+  expect tab.is_visible(css("#skeins")) and join_places(tab).size > 90
+  expect lines.all(line => line.height > 0.0 and line.y + line.height <= list.y + list.height)
 }

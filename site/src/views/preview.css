@@ -32,6 +32,13 @@ h2 {
   fill: #fff9;
 }
 
+.join {
+  fill: transparent;
+  filter: drop-shadow(0 0 0.15px black) drop-shadow(0 0 0.15px black);
+  stroke: white;
+  stroke-width: 0.5;
+}
+
 .figures {
   display: flex;
   flex-wrap: wrap;

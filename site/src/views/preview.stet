@@ -54,6 +54,13 @@ view Picture() {
       <Fabric rows={project.blanket.rows()} palette={project.plan.palette}/>
       <path class="middle" d={middle_marks(@fold)}/>
     </g>
+    if project.skein_count is :counted(tally) {
+      for join in tally.joins key join.skein {
+        x = F64(@fold.column_of(join.slot)) + 0.5
+        y = (F64(@fold.rows - @fold.row_of(join.slot)) - 0.5) * @row_height
+        <circle class="join" cx={x} cy={y} r="1.3"><title>"Join skein {join.skein}"</title></circle>
+      }
+    }
   </svg>
 }
 

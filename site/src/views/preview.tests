@@ -1,5 +1,7 @@
-import test_tabs { css, open_tab }
-import ../helpers { crochet, open_work, picture, rose_garden, starting_at, text_of }
+import test_tabs { BrowserTab, css, open_tab }
+import ../helpers {
+  crochet, enter, measure, open_measured, open_work, picture, rose_garden, starting_at, text_of,
+}
 import ../rules/helpers as letters { yarn_of }
 import ../rules/plan { Plan }
 import ../rules/samples { Sample }
@@ -47,4 +49,26 @@ test "the reason goes by the half of a repeat whose halves are nearly alike" {
   fold = Fold { width, turn: 2, rows: 9 }
   tab = open_work(Work.begin(Plan { ..Sample.sherbet.plan(), yarn: yarn_of(painted), fold }))
   expect text_of(tab, "#reason").starts_with(opening)
+}
+
+// The middle of each join's mark, in stitches from the left edge and from the top.
+fn marks(tab: BrowserTab) -> List<Text> {
+  List.filled_by(tab.count(css("#blanket .join")), at => {
+    mark = css("#blanket circle:nth-of-type({at + 1})")
+    "{tab.attribute(mark, "cx") else ""} {tab.attribute(mark, "cy") else ""}"
+  })
+}
+
+test "each join is marked at its new skein's first stitch" {
+  tab = open_measured()
+  enter(tab, "rows", 24)  // So that a row is half a stitch high.
+
+  // Rows 26 and 52 are worked from the left, and row 77 from the right.
+  expect marks(tab) == ["46.5 32.75", "6.5 19.75", "33.5 7.25"]
+
+  // Row 25 turns at the left edge.
+  enter(tab, "A skein holds", 231)
+  expect marks(tab)[0] == "-0.5 33.25"
+  measure(tab, 600, 40)
+  expect marks(tab) == []
 }
