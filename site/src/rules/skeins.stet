@@ -2,6 +2,7 @@
 //
 // Yarn is counted by positions and not by slots, so a color uses its painted length however many
 // stitches it made.
+import ./fold { Blanket, Fold, RowCount }
 import ./measures { Skein }
 import ./plan { Plan }
 import ./yarn { Yarn }
@@ -49,4 +50,23 @@ pub fn count_for_plan(plan: Plan) -> SkeinCount {
   skein = plan.measures.skein() else return :unmeasured
   start = plan.blanket().start
   count_along(plan.yarn, skein, List.filled_by(plan.fold.slots(), slot => start + slot), 1, start)
+}
+
+fn skeins_for(blanket: Blanket, skein: Skein) -> Int {
+  skein_starts(blanket.yarn, skein, blanket.start, blanket.start + blanket.fold.slots()).size
+}
+
+pub data Shorter { rows: RowCount, skeins: Int }
+
+// The longest blanket that needs fewer skeins. Each length is centered afresh, so all are tried.
+pub fn with_fewer_skeins(plan: Plan) -> Shorter? {
+  skein = try plan.measures.skein()
+  planned = skeins_for(plan.blanket(), skein)
+  if planned > max_skeins { return none }
+  for rows in reverse 1..plan.fold.rows {
+    skeins = skeins_for(plan.blanket_for(Fold { ..plan.fold, rows }), skein)
+    if skeins < planned { return Shorter { rows, skeins } }
+  }
+
+  none
 }

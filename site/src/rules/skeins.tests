@@ -78,3 +78,15 @@ test "99 skeins are counted, and 100 aren't" {
   expect count is :counted(Tally { skeins: 99, .. })
   expect count_along(nine_rows.yarn, skein, List.filled_by(100, slot => slot), 1, 0) == :too_many
 }
+
+test "the offer is the longest shorter plan that unwinds fewer skeins" (small: Small) {
+  counts = List.filled_by(small.rows, at => {
+    unwind_plan(Small { ..small, rows: at + 1 }.plan()).0.size + 1
+  })
+
+  planned = counts[small.rows - 1]
+  expect with_fewer_skeins(small.plan()) == match counts.find_last_where(it => it < planned) {
+    some(at) if planned <= 99 => some(Shorter { rows: at + 1, skeins: counts[at] })
+    else => none
+  }
+}

@@ -1,6 +1,8 @@
 // How long the yarn is, and how many skeins of it to buy.
 import ../project
+import ../rules/fold { Fold }
 import ../rules/measures { Measures }
+import ../rules/skeins { Shorter, with_fewer_skeins }
 import ./joins { Joins }
 
 live measures = project.plan.measures
@@ -40,5 +42,16 @@ pub view Counting() {
       </label>
     </div>
     <Joins plan={project.plan} count={project.skein_count} verb="Buy"/>
+    <Offer/>
   </section>
+}
+
+view Offer() {
+  Shorter { rows, skeins } = with_fewer_skeins(project.plan) else return
+
+  <div>
+    <button id="offer" on.click={project.set_fold(Fold { ..project.plan.fold, rows })}>
+      "Make it {rows.with_noun("row")}, for {skeins.with_noun("skein")}"
+    </button>
+  </div>
 }

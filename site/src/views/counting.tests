@@ -134,7 +134,7 @@ test "a join can be in a turn" {
 test "a skein that just lasts needs no join, and one a yard shorter does" {
   tab = open_measured(yards: 832)
   expect text_of(tab, "#skeins") == "Buy 1 skein, with about 0 yards to spare."
-  expect join_places(tab) == []
+  expect join_places(tab) == [] and text_of(tab, "#offer") == ""
   enter(tab, "A skein holds", 831)
   expect text_of(tab, "#skeins") == "Buy 2 skeins, with about 826 yards to spare."
   expect join_places(tab) == ["Row 91, stitch 84"]
@@ -143,7 +143,7 @@ test "a skein that just lasts needs no join, and one a yard shorter does" {
 test "above 99 skeins, she's asked to check the measures" {
   tab = open_measured(600, 40)
   expect text_of(tab, "#too-many").ends_with("check the measures.")
-  expect text_of(tab, "#skeins, #joins") == ""
+  expect text_of(tab, "#skeins, #joins, #offer") == ""
 }
 
 test "the count follows a repainted yarn, and one color joins where it runs out" {
@@ -158,4 +158,29 @@ test "the count follows a repainted yarn, and one color joins where it runs out"
     "Row 52, stitch 12: join skein 3.",
     "Row 77, stitch 63: join skein 4.",
   ]
+}
+
+test "the offer shortens the blanket and centers it afresh, as one step" {
+  tab = open_measured()
+  tab.click("Make it 76 rows, for 3 skeins")
+  expect tab.value("rows long") == "76"
+  expect text_of(tab, "#start").starts_with("Start row 1 at cell 20,")
+  expect text_of(tab, "#skeins") == "Buy 3 skeins, with about 5 yards to spare."
+  expect tab.texts(css("#joins li")) == [
+    "Row 26, stitch 52: join skein 2 where Cream turns to Blush, at cell 6.",
+    "Row 52, stitch 9: join skein 3 where Blush turns to Cream, at cell 19.",
+  ]
+  tab.click("Undo")
+  expect tab.value("rows long") == "91" and text_of(tab, "#skeins").starts_with("Buy 4 skeins,")
+}
+
+test "the offer goes by the start that the shorter blanket would get" {
+  tab = open_measured(yards: 231)
+  tab.click("Make it 75 rows, for 3 skeins")
+  expect text_of(tab, "#start").starts_with("Start row 1 at cell 21,")
+  expect text_of(tab, "#skeins") == "Buy 3 skeins, with about 0 yards to spare."
+
+  // This pins the old start.
+  for target in ["Undo", "Start a stitch later", "Start a stitch earlier"] { tab.click(target) }
+  expect text_of(tab, "#offer") == "Make it 74 rows, for 3 skeins"
 }
