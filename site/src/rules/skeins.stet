@@ -5,6 +5,7 @@
 import ./fold { Blanket, Fold, RowCount }
 import ./measures { Skein }
 import ./plan { Plan }
+import ./work { Work }
 import ./yarn { Yarn }
 
 pub const max_skeins = 99
@@ -69,4 +70,13 @@ pub fn with_fewer_skeins(plan: Plan) -> Shorter? {
   }
 
   none
+}
+
+// `positions` follows her stitches as they're read, and then the recovery.
+pub fn count_for_work(work: Work, positions: [Int]) -> SkeinCount {
+  skein = work.plan.measures.skein() else return :unmeasured
+
+  // Her very first stitch may be of the color before the start.
+  start = min(work.plan.blanket().start, positions[0])
+  count_along(work.plan.yarn, skein, positions, 1, start)
 }

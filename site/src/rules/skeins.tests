@@ -1,7 +1,7 @@
 import ./fold { Fold, Turn }
 import ./measures { Measures, RepeatInches }
 import ./samples { Sample }
-import ./yarn { Cell, Shade }
+import ./yarn { Cell, Shade, runs_of }
 
 // Unwinds skeins a cell at a time, sharing no code with the page. `cells` is all the yarn that's
 // used. Returns where in it each later skein begins, and the yards that are spare.
@@ -89,4 +89,69 @@ test "the offer is the longest shorter plan that unwinds fewer skeins" (small: S
     some(at) if planned <= 99 => some(Shorter { rows: at + 1, skeins: counts[at] })
     else => none
   }
+}
+
+type Near = Int where 0 <= it < 60
+
+fn Small.work(self, marks: [(Near, Pot)]) -> Work {
+  brushed = Map.of(marks, ((slot, pot)) => (Int(slot), Shade(pot)))
+  Work { plan: @plan(), rows_done: min(@rows, 4), marks: brushed }
+}
+
+fn count_of(work: Work) -> SkeinCount { count_for_work(work, work.review().recovery.positions) }
+
+test "work with no marks has its plan's count" (small: Small) {
+  expect count_of(small.work([])) == count_for_plan(small.plan())
+}
+
+// Gives each color of the rows its painted length of yarn. Returns that yarn from the blanket's
+// start, and for each cell of it the slot at which its color began.
+fn yarn_used(work: Work) -> (List<Shade>, List<Int>) {
+  (yarn, recovery) = (work.plan.yarn, work.review().recovery)
+  stitched = recovery.rows.flat_map(row => row.stitches + row.turn)
+  if yarn.is_solid() {
+    return (stitched, List.filled_by(stitched.size, slot => slot))
+  }
+
+  var position = Int(work.plan.blanket().start), cells = List<Shade>(), slots = List<Int>()
+  if yarn.shade_at(position) != stitched[0] and recovery.positions[0] < position { position -= 1 }
+  for run in runs_of(stitched) {
+    // The very first color may have made no stitch at all.
+    while yarn.shade_at(position) != run.shade {
+      cells.push(yarn.shade_at(position))
+      slots.push(0)
+      position += 1
+    }
+
+    while yarn.shade_at(position) == run.shade and position <= (recovery.positions.last() else 0) {
+      cells.push(run.shade)
+      slots.push(run.from)
+      position += 1
+    }
+  }
+
+  (cells, slots)
+}
+
+// The count, the yards to spare and each join's slot.
+fn outline(count: SkeinCount) -> (Int, Int, List<Int>)? {
+  :counted(tally) = count else return none
+  (tally.skeins, tally.spare_yards, tally.joins.map(join => join.slot))
+}
+
+test "on the hook, each color uses its painted length" (small: Small, marks: List<(Near, Pot)>) {
+  work = small.work(marks)
+  (cells, slots) = yarn_used(work)
+  (joins, spare_yards) = unwind(cells, work.plan.yarn.cells, small.inches, small.yards)
+  expect outline(count_of(work))
+    == if joins.size >= 99 {
+      none
+    } else {
+      some((joins.size + 1, spare_yards, joins.map(at => slots[at])))
+    }
+}
+
+test "working the recovery moves no join" (small: Small, marks: List<(Near, Pot)>) {
+  work = small.work(marks)
+  expect count_of(work.after_recovery()) == count_of(work)
 }

@@ -7,6 +7,7 @@ import ./advice { Advice }
 import ./chart { Chart }
 import ./findings { Findings }
 import ./pots { Pots }
+import ./supply { Supply }
 
 live work = project.work
 
@@ -55,6 +56,7 @@ pub view Tension() {
     </section>
     <Findings review={@review}/>
     <Advice review={@review}/>
+    <Supply review={@review}/>
   </div>
 }
 
