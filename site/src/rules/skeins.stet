@@ -5,7 +5,7 @@
 import ./fold { Blanket, Fold, RowCount }
 import ./measures { Skein }
 import ./plan { Plan }
-import ./work { Work }
+import ./work { Joined, Work }
 import ./yarn { Yarn }
 
 pub const max_skeins = 99
@@ -78,5 +78,17 @@ pub fn count_for_work(work: Work, positions: [Int]) -> SkeinCount {
 
   // Her very first stitch may be of the color before the start.
   start = min(work.plan.blanket().start, positions[0])
-  count_along(work.plan.yarn, skein, positions, 1, start)
+  Joined { skein: some(number), row: some(row) } =
+    work.shown_joined() else return count_along(work.plan.yarn, skein, positions, 1, start)
+
+  // A long color may reach back to before the blanket began.
+  began = last_match(work.plan.yarn, positions[(row - 1) * work.plan.fold.stride()])
+  count_along(work.plan.yarn, skein, positions, number, max(began, start))
+}
+
+// How many more skeins it takes because of the one that she says she's on.
+pub fn more_than_planned(work: Work, positions: [Int]) -> Int {
+  :counted(now) = count_for_work(work, positions) else return 0
+  :counted(planned) = count_for_work(Work { ..work, joined: Joined {} }, positions) else return 0
+  max(now.skeins - planned.skeins, 0)
 }

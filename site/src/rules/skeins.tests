@@ -1,6 +1,7 @@
 import ./fold { Fold, Turn }
 import ./measures { Measures, RepeatInches }
 import ./samples { Sample }
+import ./work { JoinRow, SkeinNumber }
 import ./yarn { Cell, Shade, runs_of }
 
 // Unwinds skeins a cell at a time, sharing no code with the page. `cells` is all the yarn that's
@@ -154,4 +155,42 @@ test "on the hook, each color uses its painted length" (small: Small, marks: Lis
 test "working the recovery moves no join" (small: Small, marks: List<(Near, Pot)>) {
   work = small.work(marks)
   expect count_of(work.after_recovery()) == count_of(work)
+}
+
+type FinishedRow = Int where 2 <= it <= 4
+
+test "the skein that she's on is unwound from where its row's first color began" (
+  small: Small,
+  marks: List<(Near, Pot)>,
+  skein: SkeinNumber,
+  row: FinishedRow,
+) {
+  bare = Small { ..small, rows: max(small.rows, 4) }.work(marks)
+  work = bare.with_joined(Joined { skein, row: JoinRow(row) })
+  (cells, slots) = yarn_used(work)
+  began =
+    slots.last_where(slot => slot <= (row - 1) * (13 + small.turn)) else panic("a color began")
+  from = slots.find(began) else panic("it has a first cell")
+  (joins, spare_yards) = unwind(cells[from..], work.plan.yarn.cells, small.inches, small.yards)
+  skeins = skein + joins.size
+  expect outline(count_of(work))
+    == if skeins > 99 {
+      none
+    } else {
+      some((skeins, spare_yards, joins.map(at => slots[from + at])))
+    }
+
+  planned = unwind(cells, work.plan.yarn.cells, small.inches, small.yards).0.size + 1
+  expect more_than_planned(work, work.review().recovery.positions)
+    == if planned < skeins <= 99 { skeins - planned } else { 0 }
+}
+
+test "a skein isn't counted from before the blanket began" {
+  // Row 1 starts 5 cells into a color of 20, which is still going as row 2 begins.
+  yarn = Yarn { cells: List.filled_by(40, cell => Shade(cell / 20)) }
+  measured = Small { cells: [0], turn: 0, rows: 4, start: 5, inches: 600, yards: 90 }.plan()
+  work = Work.begin(Plan { ..measured, yarn }).with_joined(Joined { skein: 2, row: 2 })
+
+  // It's good for 175 cells and 52 are used. The other 123 are 15 inches each.
+  expect count_of(work) == :counted(Tally { skeins: 2, spare_yards: 51, joins: [] })
 }

@@ -4,7 +4,7 @@ import ./changes {
   Change, are_the_changes, changes_in, changes_split_at, fixes_give_the_rows, is_fix,
   is_worked_by_the_fixes,
 }
-import ./fold { Blanket, Fold, Row, RowCount }
+import ./fold { Blanket, Fold, Row, RowCount, max_rows }
 import ./plan { Plan }
 import ./recorded { Recorded, slips_among }
 import ./recovery {
@@ -14,9 +14,21 @@ import ./recovery {
 import ./tension { Marks, follow_marks, goes_against, is_best_reading }
 import ./yarn { Cell, Shade, Yarn, runs_of, whole_periods_change_nothing }
 
+pub type SkeinNumber = Int where 2 <= it <= 99, "Choose from 2 to 99."
+pub type JoinRow = Int where 2 <= it <= max_rows, "Choose a finished row, from row 2 on."
+
+// The skein that she says she's on, and the row in which she joined it, which counts from 1.
+pub data Joined { skein: SkeinNumber? = none, row: JoinRow? = none }
+pub Joined is Json
+
 // It has its own copy of the plan, so that trying other widths doesn't disturb it.
-pub data Work { plan: Plan, rows_done: RowCount, marks: Marks, recorded: List<Recorded> = [] }
-  where rows_done <= plan.fold.rows
+pub data Work {
+  plan: Plan,
+  rows_done: RowCount,
+  marks: Marks,
+  recorded: List<Recorded> = [],
+  joined: Joined = Joined {},
+} where rows_done <= plan.fold.rows
 
 pub Work is Json
 
@@ -42,6 +54,16 @@ pub fn Work.begin(plan: Plan) -> Work {
 
 pub fn Work.slots_done(self) -> Int { @rows_done * @plan.fold.stride() }
 
+// Like a mark, a join is hidden while its row isn't finished.
+pub fn Work.shown_joined(self) -> Joined {
+  if @joined.row is some(row) and row > @rows_done { Joined {} } else { @joined }
+}
+
+// A hidden join stays until she fills in another.
+pub fn Work.with_joined(self, joined: Joined) -> Work {
+  if joined == @shown_joined() { self } else { Work { ..self, joined } }
+}
+
 // Whether the marks would fall on the same stitches under another plan.
 pub fn Work.fits(self, plan: Plan) -> Bool {
   plan.fold.width == @plan.fold.width and plan.fold.turn == @plan.fold.turn
@@ -51,7 +73,7 @@ pub fn Work.fits(self, plan: Plan) -> Bool {
 // result keeps the start that she used, unless she has chosen another.
 pub fn Work.moved_to(self, plan: Plan) -> Work {
   claim result.plan == Plan { ..plan, start: result.plan.start }
-  claim if @fits(plan) { result.marks == @marks }
+  claim if @fits(plan) { result.marks == @marks and result.joined == @joined }
   claim if @fits(plan) {
     result.recorded.map(it => it.fix) == @recorded.map(it => it.fix)
   }
@@ -68,7 +90,7 @@ pub fn Work.moved_to(self, plan: Plan) -> Work {
     Recorded { ..record, cell: same_place_in(plan.yarn, @plan.yarn, record.cell) }
   })
 
-  var moved = Work { plan, rows_done: min(@rows_done, plan.fold.rows), marks: @marks, recorded }
+  var moved = Work { ..self, plan, rows_done: min(@rows_done, plan.fold.rows), recorded }
   begun_at = same_place_in(plan.yarn, @plan.yarn, @plan.blanket().start)
   if plan.start == @plan.start and plan.blanket().start != begun_at {
     moved.plan.start = :at(begun_at)
@@ -229,7 +251,7 @@ pub fn Review.rows_after_fixes(self, fold: Fold) -> Int? {
 // Records that the recovery was worked just as it was written.
 pub fn Work.after_recovery(self) -> Work {
   spec before = @review()
-  claim result.plan == @plan
+  claim result.plan == @plan and result.joined == @shown_joined()
 
   // The fixes that she was given are recorded, and no others are added.
   claim every fix in before.fixes {
@@ -251,7 +273,12 @@ pub fn Work.after_recovery(self) -> Work {
   }
 
   review = @review()
-  var work = Work { ..@marked_up(review), recorded: @recorded_with(review) }
+  var work = Work {
+    ..@marked_up(review),
+    recorded: @recorded_with(review),
+    joined: @shown_joined(),
+  }
+
   if work.shows(review.recovery) { return work }
   for slot in review.strays {
     work.marks[slot] = @plan.yarn.shade_at(review.recovery.positions[slot])

@@ -3,8 +3,8 @@ import ../rules/plan { Plan }
 import ../rules/skeins { Join, SkeinCount, max_skeins }
 import ./pots { Swatch }
 
-// `verb` opens the sentence that gives the count.
-pub view Joins(plan: Plan, count: SkeinCount, verb: Str) {
+// `verb` opens the sentence that gives the count, and `extra` of its skeins weren't planned.
+pub view Joins(plan: Plan, count: SkeinCount, verb: Str, extra: Int = 0) {
   match count {
     :unmeasured => return
     :too_many => <p id="too-many" class="note" role="status">
@@ -14,6 +14,7 @@ pub view Joins(plan: Plan, count: SkeinCount, verb: Str) {
       <p id="skeins" class="lede" role="status">
         "{verb} {tally.skeins.with_noun("skein")}, "
         "with about {tally.spare_yards.with_noun("yard")} to spare."
+        if extra > 0 { " That's {extra} more than planned." }
       </p>
       if not tally.joins.is_empty() {
         <ol id="joins" class="changes">

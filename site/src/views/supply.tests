@@ -1,5 +1,7 @@
 import test_tabs { BrowserTab, css, open_tab }
-import ../helpers { join_places, measure, open_measured, pick, rose_garden_joins, text_of }
+import ../helpers {
+  enter, join_places, measure, open_measured, pick, rose_garden_joins, saved_in, text_of,
+}
 
 with test_tabs
 
@@ -38,4 +40,108 @@ test "the joins follow her slips, and then the recovery" {
   before = text_of(tab, "#skeins, #joins li")
   tab.click("I've worked row 9")
   expect text_of(tab, "#skeins, #joins li") == before
+}
+
+// She has finished 30 rows, and is on skein 2.
+fn open_joined(row: Int) -> BrowserTab {
+  tab = open_measured()
+  tab.click("Check my tension")
+  enter(tab, "Rows finished", 30)
+  enter(tab, "I'm on skein", 2)
+  expect is_as_planned(tab)
+  enter(tab, "joined in row", row)
+  tab
+}
+
+fn typed(tab: BrowserTab) -> List<Text> { [tab.value("I'm on skein"), tab.value("joined in row")] }
+
+const joined_in_row_24 = "This blanket takes 4 skeins, with about 78 yards to spare."
+
+test "a skein that was joined early is counted from there, and the plan's count stays" {
+  tab = open_joined(12)
+  tab.reload()
+  tab.click("Check my tension")
+  expect text_of(tab, "#skeins")
+    == "This blanket takes 5 skeins, with about 202 yards to spare. That's 1 more than planned."
+  expect tab.texts(css("#joins li")).map(line => "{line.cut_text(" where").0}") == [
+    "Row 37, stitch 52: join skein 3",
+    "Row 63, stitch 10: join skein 4",
+    "Row 88, stitch 61: join skein 5",
+  ]
+
+  for stage in ["Plan", "Row by row"] {
+    tab.click(stage)
+    expect text_of(tab, "#skeins") == "Buy 4 skeins, with about 101 yards to spare."
+    expect tab.texts(css("#joins li")) == rose_garden_joins
+  }
+
+  tab.click("Check my tension")
+  enter(tab, "joined in row", 24)
+  expect text_of(tab, "#skeins") == joined_in_row_24
+  expect join_places(tab) == ["Row 49, stitch 49", "Row 75, stitch 5"]
+  tab.click("Undo")
+  expect typed(tab) == ["2", "12"]
+  enter(tab, "I'm on skein", none)
+  expect typed(tab) == ["", "12"] and is_as_planned(tab)
+}
+
+test "a row that isn't finished, or a skein that can't be, is refused with its limit" {
+  set_time_limit(120s)
+  (field, entry, limit) = each(
+    ("joined in row", "31", " 30"),
+    ("joined in row", "300", " 30"),
+    ("joined in row", "1", " 2"),
+    ("I'm on skein", "1", " 2"),
+    ("I'm on skein", "100", " 99"),
+  )
+  tab = open_joined(30)
+  tab.type(field, entry)
+  tab.press("enter")
+  expect text_of(tab, ".toast, [role=alert]").contains(limit)
+  expect saved_in(tab).work?.joined == Joined { skein: 2, row: 30 }
+}
+
+test "a join is hidden and kept while its row isn't finished, and goes with a new plan" {
+  tab = open_joined(24)
+  enter(tab, "Rows finished", 20)
+  expect is_as_planned(tab) and typed(tab) == ["", ""]
+
+  // Taking back a refused entry isn't filling in another.
+  enter(tab, "joined in row", 300)
+  enter(tab, "joined in row", none)
+  enter(tab, "Rows finished", 30)
+  expect text_of(tab, "#skeins") == joined_in_row_24 and typed(tab) == ["2", "24"]
+  tab.click("Plan")
+  enter(tab, "rows long", 101)
+  tab.click("Check my tension")
+  tab.click("Start over with the new plan")
+  enter(tab, "Rows finished", 30)
+  expect typed(tab) == ["", ""]
+}
+
+test "filling in a field replaces a hidden join" {
+  tab = open_joined(24)
+  enter(tab, "Rows finished", 20)
+  enter(tab, "I'm on skein", 3)
+  enter(tab, "Rows finished", 30)
+  expect typed(tab) == ["3", ""]
+}
+
+test "starting over and checking against a new plan keep the join" {
+  tab = open_joined(8)
+  enter(tab, "Rows finished", 8)
+  for target in ["Show me an example", "Start over", "Plan"] { tab.click(target) }
+  enter(tab, "rows long", 101)
+  tab.click("Check my tension")
+  tab.click("Check it against the new plan")
+  expect typed(tab) == ["2", "8"]
+}
+
+test "working a recovery keeps a join in a finished row, and drops a hidden one" {
+  row = each(8, 9)
+  tab = open_joined(row)
+  enter(tab, "Rows finished", 8)
+  tab.click("Show me an example")
+  tab.click("I've worked row 9")
+  expect typed(tab).join(",") == if row == 8 { "2,8" } else { "," }
 }
