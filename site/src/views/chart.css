@@ -61,6 +61,10 @@ circle,
   stroke-width: 0.22;
 }
 
+#first-slip {
+  scroll-margin: 3rem;
+}
+
 #cursor {
   stroke: white;
 }

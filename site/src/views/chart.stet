@@ -138,7 +138,9 @@ view Annotations(review: Review) {
     }
   }
   <path class="marks" d={dots(@work.marks.keys().filter(slot => 0 <= slot < @work.slots_done()))}/>
-  for slip in review.slips key slip.from { <Ring slot={slip.shows_at()} class="slip"/> }
+  for at, slip in review.slips key slip.from {
+    <Ring slot={slip.shows_at()} id={if at == 0 { some("first-slip") } else { none }} class="slip"/>
+  }
   for slot in review.strays { <Ring slot={slot} class="stray"/> }
 }
 

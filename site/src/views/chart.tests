@@ -127,3 +127,19 @@ test "the chart stays put while it's brushed, whatever the window and the number
     tab.click("Undo")
   }
 }
+
+test "on a phone, the example scrolls the chart to its first ring" {
+  set_time_limit(120s)
+  (rows, height) = each((8, 800), (8, 420), (41, 800))
+  tab = open_work(Work { ..Work.begin(Sample.rose_garden.plan()), rows_done: rows })
+  tab.resize(390, height)
+  tab.click("Check my tension")
+  tab.scroll_by(css(".scroller"), 0, 2000)
+  tab.click("Show me an example")
+  expect rows > 8 or text_of(tab, "#slips li").starts_with("Row 3, stitch 22:")
+  (frame, ring) = (tab.bounding_box(css(".scroller")), tab.bounding_boxes(css(".slip"))[0])
+  expect 0.0 <= frame.x <= ring.x and ring.x + ring.width <= frame.x + frame.width <= 390.0
+  expect max(frame.y, 0.0) <= ring.y
+    and ring.y + ring.height <= min(frame.y + frame.height, F64(height))
+  expect not tab.overflows_horizontally(css("html"))
+}

@@ -45,9 +45,7 @@ pub view Tension() {
       <div class="row tools">
         <Pots palette={@work.plan.palette} shades={@shades} has_eraser={true}/>
         if @work.marks.is_empty() {
-          <button class="end" on.click={project.set_work(@work.with_example())}>
-            "Show me an example"
-          </button>
+          <button class="end" on.click={show_example()}>"Show me an example"</button>
         } else {
           <button class="end" on.click={project.rub_out_marks()}>"Start over"</button>
         }
@@ -79,6 +77,12 @@ view OtherPlanNote() {
       "Start over with the new plan"
     </button>
   </div>
+}
+
+// The chart is wider than a phone, and so the rings may all be out of sight.
+fn show_example() {
+  project.set_work(@work.with_example())
+  Window.scroll_into_view("first-slip")
 }
 
 // The field itself explains a number that's too large for any blanket.
