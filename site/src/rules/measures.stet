@@ -15,15 +15,39 @@ pub Measures is Json
 pub data Skein { repeat_inches: RepeatInches, yards: SkeinYards }
 
 pub fn Measures.skein(self) -> Skein? {
+  claim (result is none) == (@repeat_inches is none or @skein_yards is none)
+  claim if result is some(skein) {
+    @repeat_inches == skein.repeat_inches and @skein_yards == skein.yards
+  }
+
   Skein { repeat_inches: try @repeat_inches, yards: try @skein_yards }
+}
+
+// Whether some cells, a repeat and 12 inches come to no more than the skein holds. Both sides are
+// in inches, times the cells of a repeat.
+pub spec fn Skein.lasts_for(self, yarn: Yarn, cells: Int) -> Bool {
+  cells * @repeat_inches + (@repeat_inches + 12) * yarn.size() <= @yards * 36 * yarn.size()
+}
+
+// Whether that's what the skein is still good for after some cells, rounded down.
+pub spec fn Skein.has_left(self, yarn: Yarn, used: Int, yards: Int) -> Bool {
+  left = (@good_for(yarn) - used) * @repeat_inches
+  0 <= yards * 36 * yarn.size() <= left < (yards + 1) * 36 * yarn.size()
 }
 
 // How many whole cells are left, after the tails and the repeat that's wound off to find the place.
 pub fn Skein.good_for(self, yarn: Yarn) -> Int {
+  claim every cells: Int { @lasts_for(yarn, cells) == (cells <= result) }
+
+  // So it always reaches another change of color.
+  claim result >= yarn.size()
+
   (@yards * inches_a_yard - @repeat_inches - tail_inches) * yarn.size() / @repeat_inches
 }
 
 // The whole yards that it's still good for, once some cells have been used.
 pub fn Skein.yards_left(self, yarn: Yarn, used: Int) -> Int {
+  claim if @lasts_for(yarn, used) { @has_left(yarn, used, result) }
+
   (@good_for(yarn) - used) * @repeat_inches / (yarn.size() * inches_a_yard)
 }

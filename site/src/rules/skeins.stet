@@ -5,8 +5,12 @@
 import ./fold { Blanket, Fold, RowCount }
 import ./measures { Skein }
 import ./plan { Plan }
+import ./recovery { is_gentle, recover }
+import ./tension { can_move, is_reading }
 import ./work { Joined, Work }
-import ./yarn { Yarn }
+import ./yarn { Cell, Yarn }
+
+part proofs/skeins
 
 pub const max_skeins = 99
 
@@ -15,25 +19,134 @@ pub data Join { skein: Int, slot: Int, position: Int }
 pub data Tally { skeins: Int, spare_yards: Int, joins: List<Join> }
 pub type SkeinCount = unmeasured | too_many | counted(Tally)
 
-// The last position, up to this one, at which two strands can be matched.
+// Two strands can be matched where the color changes, or anywhere if it never does.
+pub spec fn can_match(yarn: Yarn, position: Int) -> Bool {
+  yarn.has_one_color() or yarn.dyed(position - 1) != yarn.dyed(position)
+}
+
+// Whether `found` is the last position, up to `limit`, at which they can.
+pub spec fn is_last_match(yarn: Yarn, found: Int, limit: Int) -> Bool {
+  found <= limit
+    and can_match(yarn, found)
+    and every later in found + 1..=limit { not can_match(yarn, later) }
+}
+
+// Whether skeins that begin at `starts` cover the positions `from..to`. Each takes up where the
+// last left off, at a match, and none is asked for more than it's good for.
+pub spec fn will_do(yarn: Yarn, skein: Skein, starts: [Int], from: Int, to: Int) -> Bool {
+  starts.size > 0
+    and starts[0] == from
+    and skein.lasts_for(yarn, to - starts[starts.size - 1])
+    and every at in 1..starts.size {
+      starts[at - 1] < starts[at] < to
+        and can_match(yarn, starts[at])
+        and skein.lasts_for(yarn, starts[at] - starts[at - 1])
+    }
+}
+
+// Whether each skein but the last can't finish the blanket, and goes as far as it can.
+pub spec fn go_furthest(yarn: Yarn, skein: Skein, starts: [Int], to: Int) -> Bool {
+  every at in 1..starts.size {
+    not skein.lasts_for(yarn, to - starts[at - 1])
+      and is_last_match(yarn, starts[at], starts[at - 1] + skein.good_for(yarn))
+  }
+}
+
+pub spec fn needs_at_least(yarn: Yarn, skein: Skein, skeins: Int, from: Int, to: Int) -> Bool {
+  every starts: List<Int> {
+    if will_do(yarn, skein, starts, from, to) { starts.size >= skeins }
+  }
+}
+
+// Whether slots at these positions never go back along the yarn, or pass over a match.
+pub spec fn follows(yarn: Yarn, positions: [Int], from: Int) -> Bool {
+  positions.size > 0
+    and (every passed in from + 1..positions[0] { not can_match(yarn, passed) })
+    and every slot in 1..positions.size { is_step(yarn, positions[slot - 1], positions[slot]) }
+}
+
+pub spec fn is_step(yarn: Yarn, from: Int, to: Int) -> Bool {
+  from <= to and every passed in from + 1..to { not can_match(yarn, passed) }
+}
+
+// Whether a join's slot is at its position, and parts the old skein's slots from the new one's.
+pub spec fn Join.is_placed(self, positions: [Int]) -> Bool {
+  0 <= @slot < positions.size
+    and positions[@slot] == @position
+    and every slot, position in positions { (slot < @slot) == (position < @position) }
+}
+
+// Whether this is the count for slots at `positions`, if the skein numbered `first` begins at
+// `from`.
+pub spec fn is_count(
+  count: SkeinCount,
+  yarn: Yarn,
+  skein: Skein,
+  positions: [Int],
+  first: Int,
+  from: Int,
+) -> Bool {
+  to = positions[positions.size - 1] + 1
+  match count {
+    :unmeasured => false
+    :too_many => needs_at_least(yarn, skein, 101 - first, from, to)
+    :counted(tally) => {
+      starts = [from] + tally.joins.map(join => join.position)
+      will_do(yarn, skein, starts, from, to)
+        and go_furthest(yarn, skein, starts, to)
+        and needs_at_least(yarn, skein, starts.size, from, to)
+        and tally.skeins == first + tally.joins.size
+        and tally.skeins <= 99
+        and skein.has_left(yarn, to - starts[starts.size - 1], tally.spare_yards)
+        and every at, join in tally.joins {
+          join.skein == first + at + 1 and join.is_placed(positions)
+        }
+    }
+  }
+}
+
+// The cell at which she's told to begin the new skein. From there it has the old one's colors.
+pub fn Join.cell(self, yarn: Yarn) -> Cell {
+  claim result < yarn.size() and (@position - result).floor_mod(yarn.size()) == 0
+  claim every ahead: Int { yarn.dyed(result + ahead) == yarn.dyed(@position + ahead) }
+
+  @position.floor_mod(yarn.size())
+}
+
 fn last_match(yarn: Yarn, position: Int) -> Int {
+  claim is_last_match(yarn, result, position) and position - result < yarn.size()
+
   if yarn.is_solid() { position } else { yarn.run_at(position).from }
 }
 
 // The position at which each skein begins, to cover the positions `from..to`.
 fn skein_starts(yarn: Yarn, skein: Skein, from: Int, to: Int) -> List<Int> {
+  claim will_do(yarn, skein, result, from, to) and go_furthest(yarn, skein, result, to)
+  claim needs_at_least(yarn, skein, result.size, from, to)
+
   good_for = skein.good_for(yarn)
   var starts: List<Int> = [from], start = from
   while to - start > good_for {
+    invariant starts.size > 0 and starts[0] == from and starts[starts.size - 1] == start
+    invariant every at in 1..starts.size {
+      starts[at - 1] < starts[at] < to
+        and to - starts[at - 1] > good_for
+        and is_last_match(yarn, starts[at], starts[at - 1] + good_for)
+    }
+
     start = last_match(yarn, start + good_for)
     starts.push(start)
   }
 
+  proof furthest_is_fewest(yarn, skein, starts, from, to)
   starts
 }
 
 // `positions` has the position of each slot, and the skein numbered `first` begins at `from`.
 fn count_along(yarn: Yarn, skein: Skein, positions: [Int], first: Int, from: Int) -> SkeinCount {
+  require positions.size > 0
+  claim if follows(yarn, positions, from) { is_count(result, yarn, skein, positions, first, from) }
+
   to = positions[positions.size - 1] + 1
   starts = skein_starts(yarn, skein, from, to)
   skeins = first + starts.size - 1
@@ -43,24 +156,94 @@ fn count_along(yarn: Yarn, skein: Skein, positions: [Int], first: Int, from: Int
     Join { skein: first + at + 1, slot: positions.partition_point(it => it < position), position }
   })
 
+  prove [from] + joins.map(join => join.position) == starts
+  prove every join in joins {
+    if follows(yarn, positions, from) { join.is_placed(positions) }
+  } by {
+    if follows(yarn, positions, from) { never_goes_back(yarn, positions, from, positions.size) }
+  }
+
   spare_yards = skein.yards_left(yarn, to - starts[starts.size - 1])
   :counted(Tally { skeins, spare_yards, joins })
 }
 
 pub fn count_for_plan(plan: Plan) -> SkeinCount {
+  spec first_cell = plan.blanket().start
+  spec even = range_list(first_cell, first_cell + plan.fold.slots())
+  claim match plan.measures.skein() {
+    some(skein) => is_count(result, plan.yarn, skein, even, 1, first_cell)
+    none => result == :unmeasured
+  }
+
   skein = plan.measures.skein() else return :unmeasured
   start = plan.blanket().start
   count_along(plan.yarn, skein, List.filled_by(plan.fold.slots(), slot => start + slot), 1, start)
 }
 
+// Someone who begins a new skein at the cell that she's told, and works on, gets the plan's
+// stitches.
+pub proof fn joining_changes_no_stitch(
+  plan: Plan,
+  tally: Tally,
+  join: Join,
+  row: Int,
+  stitch: Int,
+) {
+  spec ahead = row * plan.fold.stride() + stitch - join.slot
+
+  require count_for_plan(plan) == :counted(tally) and tally.joins.has(join)
+  require 0 <= row < plan.fold.rows and 0 <= stitch < plan.fold.width
+
+  claim plan.yarn.dyed(join.cell(plan.yarn) + ahead) == plan.blanket().rows()[row].stitches[stitch]
+}
+
+// Nothing that she types about skeins moves the blanket's start, or changes the recovery.
+pub proof fn counting_changes_no_recovery(work: Work) {
+  spec bare = Work { ..work, plan: work.plan.without_measures(), joined: Joined {} }
+  claim bare.plan.blanket() == work.plan.blanket()
+  claim bare.review().recovery == work.review().recovery
+}
+
+// Whether so many skeins will do for a blanket, and no fewer.
+pub spec fn takes(blanket: Blanket, skein: Skein, skeins: Int) -> Bool {
+  (from, to) = (blanket.start, blanket.start + blanket.fold.slots())
+  needs_at_least(blanket.yarn, skein, skeins, from, to)
+    and not needs_at_least(blanket.yarn, skein, skeins + 1, from, to)
+}
+
 fn skeins_for(blanket: Blanket, skein: Skein) -> Int {
+  claim takes(blanket, skein, result)
+
   skein_starts(blanket.yarn, skein, blanket.start, blanket.start + blanket.fold.slots()).size
+}
+
+// The skeins that a plan takes at another length, from the start that this length would get.
+spec fn skeins_at(plan: Plan, skein: Skein, rows: RowCount) -> Int {
+  skeins_for(plan.blanket_for(Fold { ..plan.fold, rows }), skein)
+}
+
+spec fn saves_none_from(plan: Plan, skein: Skein, shortest: Int) -> Bool {
+  every rows: RowCount {
+    if shortest <= rows < plan.fold.rows {
+      skeins_at(plan, skein, rows) >= skeins_at(plan, skein, plan.fold.rows)
+    }
+  }
 }
 
 pub data Shorter { rows: RowCount, skeins: Int }
 
 // The longest blanket that needs fewer skeins. Each length is centered afresh, so all are tried.
 pub fn with_fewer_skeins(plan: Plan) -> Shorter? {
+  claim match (plan.measures.skein(), result) {
+    (some(skein), some(offer)) => offer.rows < plan.fold.rows
+      and offer.skeins == skeins_at(plan, skein, offer.rows)
+      and offer.skeins < skeins_at(plan, skein, plan.fold.rows) <= 99
+      and saves_none_from(plan, skein, offer.rows + 1)
+    (some(skein), none) =>
+      skeins_at(plan, skein, plan.fold.rows) > 99 or saves_none_from(plan, skein, 1)
+    (none, _) => result is none
+  }
+
   skein = try plan.measures.skein()
   planned = skeins_for(plan.blanket(), skein)
   if planned > max_skeins { return none }
@@ -74,6 +257,21 @@ pub fn with_fewer_skeins(plan: Plan) -> Shorter? {
 
 // `positions` follows her stitches as they're read, and then the recovery.
 pub fn count_for_work(work: Work, positions: [Int]) -> SkeinCount {
+  spec yarn = work.plan.yarn
+  spec first_cell = min(work.plan.blanket().start, positions[0])
+  require positions.size == work.plan.fold.slots()
+  claim positions != work.review().recovery.positions
+    or match (work.plan.measures.skein(), work.joined) {
+      (none, _) => result == :unmeasured
+      (some(skein), Joined { skein: some(number), row: some(row) })
+        if row <= work.rows_done => any began: Int {
+          is_last_match(yarn, began, positions[(row - 1) * work.plan.fold.stride()])
+            and is_count(result, yarn, skein, positions, number, max(began, first_cell))
+        }
+      (some(skein), _) => is_count(result, yarn, skein, positions, 1, first_cell)
+    }
+
+  proof her_stitches_follow_the_yarn(work)
   skein = work.plan.measures.skein() else return :unmeasured
 
   // Her very first stitch may be of the color before the start.

@@ -34,6 +34,5 @@ fn describe(join: Join, plan: Plan) -> Text {
   if plan.yarn.is_solid() { return "join skein {join.skein}." }
   before = plan.palette.name(plan.yarn.shade_at(join.position - 1))
   after = plan.palette.name(plan.yarn.shade_at(join.position))
-  cell = join.position.floor_mod(plan.yarn.size())
-  "join skein {join.skein} where {before} turns to {after}, at cell {cell + 1}."
+  "join skein {join.skein} where {before} turns to {after}, at cell {join.cell(plan.yarn) + 1}."
 }
