@@ -6,7 +6,7 @@ import ./fold { Blanket, Fold, RowCount }
 import ./measures { Skein }
 import ./plan { Plan }
 import ./recovery { is_gentle, recover }
-import ./tension { can_move, is_reading }
+import ./tension { is_reading }
 import ./work { Joined, Work }
 import ./yarn { Cell, Yarn }
 
@@ -128,6 +128,8 @@ fn skein_starts(yarn: Yarn, skein: Skein, from: Int, to: Int) -> List<Int> {
   var starts: List<Int> = [from], start = from
   while to - start > good_for {
     invariant starts.size > 0 and starts[0] == from and starts[starts.size - 1] == start
+
+    // Each skein so far couldn't finish the blanket, and went as far as it could.
     invariant every at in 1..starts.size {
       starts[at - 1] < starts[at] < to
         and to - starts[at - 1] > good_for

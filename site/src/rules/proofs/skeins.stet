@@ -47,7 +47,6 @@ proof fn her_stitches_follow_the_yarn(work: Work) {
 
   spec blanket = work.plan.blanket()
   spec worked = positions[..work.slots_done()]
-  prove is_reading(blanket, worked)
   prove positions == recover(blanket, worked).positions
   prove every slot in worked.size..positions.size { is_gentle(blanket.yarn, positions, slot) }
   slips_and_fixes_follow(blanket, positions, worked.size)
@@ -57,7 +56,4 @@ proof fn slips_and_fixes_follow(blanket: Blanket, positions: [Int], done: Int) {
   require 0 < done <= positions.size and is_reading(blanket, positions[..done])
   require every slot in done..positions.size { is_gentle(blanket.yarn, positions, slot) }
   claim follows(blanket.yarn, positions, blanket.start)
-
-  prove can_move(blanket.yarn, blanket.start - 1, positions[0])
-  prove every slot in 1..done { can_move(blanket.yarn, positions[slot - 1], positions[slot]) }
 }
