@@ -184,10 +184,4 @@ ol.rows {
   .page .screen-only {
     display: none;
   }
-
-  /* Paper can't scroll. */
-  ol#joins {
-    max-height: none;
-    overflow-y: visible;
-  }
 }

@@ -1,6 +1,8 @@
 import json
 import test_tabs { css, open_tab }
-import ./helpers { open_with, open_work, project_text, text_of }
+import ./helpers {
+  enter, join_places, measure, open_measured, open_with, open_work, project_text, text_of,
+}
 import ./rules/fold { Fold }
 import ./rules/plan { Plan }
 import ./rules/samples { Sample }
@@ -15,6 +17,15 @@ test "every stage fits a phone" {
   for target in ["Plan", "Row by row", "Check my tension", "Show me an example"] {
     tab.click(target)
     expect not tab.overflows_horizontally(css("html"))
+  }
+}
+
+test "the skeins and their joins fit a phone" {
+  tab = open_measured(600, 2000)
+  tab.resize(360, 740)
+  for target in ["Plan", "Row by row", "Check my tension"] {
+    tab.click(target)
+    expect tab.is_visible(css("#skeins")) and not tab.overflows_horizontally(css("html"))
   }
 }
 
@@ -52,6 +63,36 @@ test "the largest project can be painted and brushed" {
   tab.press("enter")
   expect text_of(tab, "#slips li")
     == "Row 239, stitch 1: Lilac ran 1 stitch long, so it was worked tight."
+}
+
+test "the largest project's skeins are counted in every stage" {
+  set_time_limit(120s)
+  yarn = Yarn { cells: List.filled_by(96, cell => Shade(cell / 4 % 7)) }
+  fold = Fold { width: 200, turn: 4, rows: 240 }
+  plan = Plan { ..Sample.sherbet.plan(), yarn, fold, start: :at(0) }
+  tab = open_work(Work { ..Work.begin(plan), rows_done: 240 })
+
+  // A skein is good for 501 cells, and reaches the change at 500. There are 48,960 in all.
+  measure(tab, 600, 104)
+  expect text_of(tab, "#offer") == "Make it 237 rows, for 97 skeins"
+  for stage in ["Plan", "Row by row", "Check my tension"] {
+    tab.click(stage)
+    expect text_of(tab, "#skeins").ends_with(" 98 skeins, with about 7 yards to spare.")
+    expect join_places(tab).size == 97 and join_places(tab)[96] == "Row 238, stitch 153"
+  }
+
+  enter(tab, "joined in row", 237)
+  enter(tab, "I'm on skein", 98)
+  expect join_places(tab) == ["Row 239, stitch 93"]
+  enter(tab, "I'm on skein", 99)
+  expect tab.is_visible(css("#too-many")) and text_of(tab, "#skeins, #joins") == ""
+}
+
+test "nothing that's done at random breaks a page that counts skeins" {
+  set_time_limit(120s)
+  tab = open_measured()
+  tab.click(each("Plan", "Check my tension"))
+  tab.run_random_steps(40)
 }
 
 test "nothing that's done at random breaks the page" {

@@ -3,6 +3,12 @@
   margin-inline: auto;
 }
 
+/* The whole list shows, since paper can't scroll. */
+.pattern :global(ol#joins) {
+  max-height: none;
+  overflow-y: visible;
+}
+
 #one-repeat {
   width: 100%;
   height: auto;
@@ -16,6 +22,10 @@
     display: block;
     padding: 0;
     border: 0;
+  }
+
+  #directions {
+    margin-bottom: 0.75rem;
   }
 
   #one-repeat {

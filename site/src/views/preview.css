@@ -34,9 +34,10 @@ h2 {
 
 .join {
   fill: transparent;
-  filter: drop-shadow(0 0 0.15px black) drop-shadow(0 0 0.15px black);
-  stroke: white;
-  stroke-width: 0.5;
+  filter: drop-shadow(0 0 0.2px white) drop-shadow(0 0 0.2px white);
+  stroke: #1c1918;
+  stroke-width: 3px;
+  vector-effect: non-scaling-stroke;
 }
 
 .figures {

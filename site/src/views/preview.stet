@@ -58,7 +58,7 @@ view Picture() {
       for join in tally.joins key join.skein {
         x = F64(@fold.column_of(join.slot)) + 0.5
         y = (F64(@fold.rows - @fold.row_of(join.slot)) - 0.5) * @row_height
-        <circle class="join" cx={x} cy={y} r="1.3"><title>"Join skein {join.skein}"</title></circle>
+        <circle class="join" cx={x} cy={y} r="1.6"><title>"Join skein {join.skein}"</title></circle>
       }
     }
   </svg>
