@@ -30,12 +30,21 @@ Ctrl+Z undoes a change, and Ctrl+Shift+Z redoes it.
 A skein loses one repeat and 12 inches, and is good for the whole cells that remain. Each but the
 last ends at the last change of color that it can reach, or where it runs out if the yarn has one
 color. On the hook, a color uses its painted length of yarn, however many stitches it made.
+All of that is proved, for the plan and for her work as the page reads it, with or without the skein
+that she says she's on ([skeins.stet](site/src/rules/skeins.stet),
+[measures.stet](site/src/rules/measures.stet)). So are the yards to spare, and that she's asked to
+check the measures only if it takes more than 99 skeins. "That's 1 more than planned" is only tested,
+and so are the words, the marks on the preview, printing, and which measures the work is given.
 
 **Each skein takes up at the very cell where the last left off.**
-So joining as told changes no stitch, repeat height or recovery.
+It's proved that each join is at the first stitch to use the new skein, and that working on from the
+cell that she's told gives the same colors as an unbroken yarn. So the plan's stitches, and with
+them its repeat height, stay as they were. It's also proved that nothing she types about skeins
+changes the start or the recovery. That "I've worked rows" moves no join is only tested.
 
 **"Make it 76 rows, for 3 skeins" is the longest shorter blanket that needs fewer skeins,**
-at the start that this length would get.
+at the start that this length would get. That's proved, and so is that there's no offer only if no
+shorter length needs fewer, or nothing is counted. The button itself is only tested.
 
 **Picking a yarn never loses one that she painted, except the oldest of nine, and then she's told.**
 A plan is kept when she leaves it by picking from "Yarns", or by "Go back to its plan", unless its
@@ -183,7 +192,7 @@ screens. site/src/earlier_project.json is a save from before the move to `:unsen
 It uses Stet's look, tabs, menus, tooltips, toasts, shortcuts, icons, undo, zoomable and pagination.
 It leaves these parts out:
 
-- extra/data_table, since the slips and the rows are sentences in a fixed order, and not columns.
+- extra/data_table, since the slips, the joins and the rows are sentences in a fixed order, and not columns.
 - extra/sortable, since the dye fixes the order of the colors.
 - widgets/dialog, since Undo takes the place of "Are you sure?".
 - extra/zoomable on the tension chart, where a drag has to brush. That chart scrolls instead.
