@@ -6,8 +6,9 @@ server, and keeps your work there. It's written in Stet, whose pages are experim
 
 - **Plan.** Paint a cell for each stitch that a color makes, and say how much yarn a turn uses. Pick
   a width from the shelves of diamonds, stripes and scatter, and a color for the middle. The page
-  tells you where in the yarn to start. Give it the length of a repeat and of a skein, and it says
-  how many skeins to buy, where to join each one, and how many rows would take fewer.
+  tells you where in the yarn to start. Say how many chains a repeat makes, and it tells you where
+  to begin the foundation chain too. Give it the length of a repeat and of a skein, and it says how
+  many skeins to buy, where to join each one, and how many rows would take fewer.
 - **Row by row** writes the pattern out with its joins, to follow or to print.
 - **Check my tension.** Say how many rows you've finished, and brush any stitch that came out a
   different color. The page shows where you slipped, and which colors to make a stitch longer or
@@ -25,6 +26,13 @@ Ctrl+Z undoes a change, and Ctrl+Shift+Z redoes it.
     stet release        # writes the site to site/dist
 
 ## The rules that it keeps
+
+**A foundation begun where the page says ends just where row 1 starts.**
+It's a chain for each stitch of the width, and then one turn. The chains use the width, times the
+cells in a repeat, divided by "One repeat makes", to the nearest cell with a half going up.
+
+**Filling in "One repeat makes" changes no stitch of the blanket.**
+So the start, the centering, the repeat height and the recovery stay as they were.
 
 **No skein is asked for more yarn than it's good for, and no fewer skeins would do.**
 A skein loses one repeat and 12 inches, and is good for the whole cells that remain. Each but the
@@ -142,7 +150,6 @@ mostly only tested.
 - A repeat has up to 96 stitches in up to 8 colors. A blanket is 12 to 200 stitches wide and up to
   240 rows long. Every row, even the last, ends with a turn of 0 to 4 whole stitches' worth of yarn.
 - Row 1 is at the bottom and is worked from right to left. A left-handed blanket is the mirror image.
-  The foundation chain isn't counted.
 - A row only counts as repeated if it's worked in the same direction, so a repeat height is even.
 - A start can move diamonds up and down, but not sideways. At some widths the two edges cut them
   differently wherever you start, and the page says so and offers a width where they match. It
@@ -181,6 +188,15 @@ mostly only tested.
   the two, and "Start over with the new plan" empties them.
 - If the very first stitch is read as the color before the start, the first skein begins a cell
   earlier.
+- A repeat makes 10 to 500 chains. That number belongs to the plan, and repainting leaves it. Until
+  it's filled, the foundation is neither mentioned nor counted.
+- The foundation isn't a row, and isn't drawn, numbered or brushed. But its yarn is counted in
+  "Uses", and in the skeins, since the first would otherwise run out before its join. So filling in
+  the number can move the joins, or add a skein.
+- A join that falls in the foundation is listed as "Foundation, chain 34" or "Foundation, in the
+  turn", and has no mark on the preview. "I'm on skein" is never counted from inside the foundation.
+- Typing the number gives it to the work on the hook, if that has the same cells and pots. It's
+  given apart from the two measures, and like them never brings up "The plan has changed".
 - A tab that has missed another's changes catches up at its next change, and asks for that again.
 
 ## The code
