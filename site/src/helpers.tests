@@ -50,6 +50,19 @@ pub fn open_measured(inches: Int = 108, yards: Int = 236) -> BrowserTab {
   tab
 }
 
+pub fn open_chained(chains: Int = 75) -> BrowserTab {
+  tab = open_tab("/")
+  enter(tab, "One repeat makes", chains)
+  tab
+}
+
+// Opens Plan, with the example's marks on the hook.
+pub fn open_example() -> BrowserTab {
+  tab = open_tab("/")
+  for target in ["Check my tension", "Show me an example", "Plan"] { tab.click(target) }
+  tab
+}
+
 // Where each listed join is, as in "Row 26, stitch 47".
 pub fn join_places(tab: BrowserTab) -> List<Text> {
   tab.texts(css("#joins li")).map(line => "{line.cut(':').0}")

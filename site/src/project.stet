@@ -4,6 +4,7 @@ import storage
 import extra/undo
 import widgets/toasts
 import ./rules/fold { Fold }
+import ./rules/foundation { ChainCount }
 import ./rules/measures { Measures }
 import ./rules/plan { Plan }
 import ./rules/samples { Sample }
@@ -66,11 +67,17 @@ pub fn switch_plan(next: Plan) {
 
 pub fn set_fold(fold: Fold) { set_plan(Plan { ..@plan, fold }) }
 
-// The measures are of the yarn, so the work takes them too if it's of the same one.
-pub fn set_measures(measures: Measures) {
-  var project = Project { ..@saved.value, plan: Plan { ..@plan, measures } }
+pub fn set_measures(measures: Measures) { measure_yarn(plan => Plan { ..plan, measures }) }
+
+pub fn set_chains_a_repeat(chains_a_repeat: ChainCount?) {
+  measure_yarn(plan => Plan { ..plan, chains_a_repeat })
+}
+
+// What she measures is of the yarn, so the work takes it too if it's of the same one.
+fn measure_yarn(measured: fn(Plan) -> Plan) {
+  var project = Project { ..@saved.value, plan: measured(@plan) }
   if edit project.work is some(work) and is_same_yarn(work.plan, @plan) {
-    work.plan.measures = measures
+    work.plan = measured(work.plan)
   }
 
   change(project)
@@ -96,7 +103,7 @@ pub fn move_work_to_plan() {
 // If nothing of hers is left, as after trying the example, the work follows the plan again.
 pub fn rub_out_marks() {
   bare = Work { ..@work, marks: Map(), recorded: [] }
-  is_unbegun = bare == Work.begin(@plan) or bare == Work.begin(@plan.without_measures())
+  is_unbegun = Work { ..bare, plan: bare.plan.filled_in_from(@plan) } == Work.begin(@plan)
   change(Project { ..@saved.value, work: if is_unbegun { none } else { bare } })
 }
 

@@ -2,6 +2,7 @@
 import json { Json }
 import ./design { edges_match, is_centered, look_of, start_to_center, step_of, widths_that_make }
 import ./fold { Blanket, Fold, Width }
+import ./foundation { ChainCount }
 import ./measures { Measures }
 import ./palette { Palette }
 import ./yarn { Cell, Shade, Yarn }
@@ -22,12 +23,25 @@ pub data Plan {
   start: Start,
   gauge: Gauge,
   measures: Measures = Measures {},
+  chains_a_repeat: ChainCount? = none,
 }
 
 pub Plan is Json
 
-// The measures change no stitch, so plans that differ only in those are of the same blanket.
-pub fn Plan.without_measures(self) -> Plan { Plan { ..self, measures: Measures {} } }
+// Measuring the yarn, in inches or in chains, changes no stitch. So plans that differ only in that
+// are of the same blanket.
+pub fn Plan.without_measures(self) -> Plan {
+  Plan { ..self, measures: Measures {}, chains_a_repeat: none }
+}
+
+// Fills in the measures, and the chains that a repeat makes, where this plan has none of its own.
+pub fn Plan.filled_in_from(self, other: Plan) -> Plan {
+  Plan {
+    ..self,
+    measures: if @measures == Measures {} { other.measures } else { @measures },
+    chains_a_repeat: if @chains_a_repeat is none { other.chains_a_repeat } else { @chains_a_repeat },
+  }
+}
 
 // Whether a blanket is of this plan's yarn, and starts where the plan asks.
 pub spec fn Plan.asks_for(self, blanket: Blanket) -> Bool {

@@ -44,6 +44,7 @@ pub view Centering() {
         </button>
       }
     </div>
+    <ChainsField/>
     <div class="start">
       <button
         class="icon"
@@ -66,6 +67,24 @@ pub view Centering() {
     <LopsidedNote/>
     <GaugeFields/>
   </section>
+}
+
+view ChainsField() {
+  <div class="row fields">
+    <label class="inline">
+      "One repeat makes"
+      <input
+        type="number"
+        aria-label="One repeat makes"
+        aria-describedby="chains"
+        min="10"
+        max="500"
+        value={@plan.chains_a_repeat}
+        on.change={project.set_chains_a_repeat(value)}
+      />
+      <span id="chains">"chains"</span>
+    </label>
+  </div>
 }
 
 view LopsidedNote() {

@@ -1,7 +1,12 @@
-import test_tabs { css, open_tab }
-import ../helpers { crochet, picture, rose_garden, starting_at, text_of }
+import test_tabs { BrowserTab, css, open_tab }
+import ../helpers {
+  crochet, enter, measure, open_chained, open_example, open_with, pick, picture, rose_garden,
+  saved_in, starting_at, text_of,
+}
 
 with test_tabs
+
+const earlier_project: Str = embed "../earlier_project.json"
 
 test "the start that's given is the one that's drawn and marked" {
   tab = open_tab("/")
@@ -75,4 +80,89 @@ test "when the centered color is painted out, the longest one takes its place" {
   tab = open_tab("/")
   for _ in 0..5 { tab.click("Shorten Berry at cell 10") }
   expect tab.attribute("Center on Blush", "aria-pressed") == "true"
+}
+
+fn chains(tab: BrowserTab) -> Text { tab.value("One repeat makes") }
+
+test "the number of chains is empty in a sample and in an older save" {
+  expect chains(open_tab("/")) == "" and chains(open_with(earlier_project)) == ""
+}
+
+test "the number of chains is saved, can be emptied, and comes back with one Undo" {
+  tab = open_chained()
+  tab.reload()
+  expect chains(tab) == "75" and saved_in(tab).work is none
+  enter(tab, "One repeat makes", none)
+  expect saved_in(tab).plan.chains_a_repeat is none
+  tab.click("Undo")
+  expect chains(tab) == "75"
+}
+
+test "a number of chains that's out of range or isn't whole is refused, and she's told why" {
+  set_time_limit(120s)
+  (entry, reason) = each(("9", " 10."), ("501", " 500."), ("75.5", "75 and 76"))
+  tab = open_chained()
+  tab.type("One repeat makes", entry)
+  tab.press("tab")
+  expect text_of(tab, ".toast, [role=alert]").contains(reason) and chains(tab) == "75"
+  expect saved_in(tab).plan.chains_a_repeat == 75
+}
+
+test "the number of chains outlasts repainting, and is kept in Yarns" {
+  tab = open_chained()
+  enter(tab, "Stitches in the repeat", 33)
+  expect chains(tab) == "75"
+  pick(tab, each("Woodland", "Start from a blank yarn"))
+  expect chains(tab) == ""
+  enter(tab, "One repeat makes", 80)
+  pick(tab, "My yarn, 33 stitches")
+  expect chains(tab) == "75"
+}
+
+test "the number of chains doesn't change the plan, the slips or the fixes" {
+  tab = open_example()
+  tab.click("Check my tension")
+  advice = text_of(tab, "#slips li, #fixes li")
+  tab.click("Plan")
+  enter(tab, "One repeat makes", 75)
+  tab.click("Check my tension")
+  expect not tab.is_visible(css("#other-plan")) and text_of(tab, "#slips li, #fixes li") == advice
+
+  // Now only the work has it.
+  pick(tab, "Rose garden")
+  expect not tab.is_visible(css("#other-plan"))
+  tab.click("Start over")
+  expect saved_in(tab).work?.plan.chains_a_repeat == 75
+}
+
+test "the work takes the number of chains only if it has the same cells and pots" {
+  tab = open_example()
+  (field, entry, is_same_yarn) =
+    each(("stitches wide", 20, true), ("Stitches in the repeat", 33, false))
+  enter(tab, field, entry)
+  enter(tab, "One repeat makes", 75)
+  expect (saved_in(tab).work?.plan.chains_a_repeat == 75) == is_same_yarn
+  tab.click("Undo")
+  expect saved_in(tab).work?.plan.chains_a_repeat is none
+}
+
+test "the number of chains and the measures don't take each other from the work" {
+  tab = open_example()
+  measure(tab)
+  pick(tab, "Rose garden")
+  enter(tab, "One repeat makes", 75)
+  expect saved_in(tab).work?.plan.measures.skein_yards == 236
+  pick(tab, "Rose garden")
+  measure(tab)
+  expect saved_in(tab).work?.plan.chains_a_repeat == 75
+}
+
+test "after starting over, work that only lacked the number of chains follows the plan again" {
+  tab = open_example()
+  if each(true, false) { measure(tab) }
+  enter(tab, "Stitches in the repeat", 33)
+  enter(tab, "One repeat makes", 75)
+  enter(tab, "Stitches in the repeat", 30)
+  for target in ["Check my tension", "Start over"] { tab.click(target) }
+  expect saved_in(tab).work is none
 }

@@ -1,6 +1,7 @@
 import test_tabs { BrowserTab, css, open_tab }
 import ../helpers {
-  enter, join_places, measure, open_measured, open_with, pick, rose_garden_joins, saved_in, text_of,
+  enter, join_places, measure, open_example, open_measured, open_with, pick, rose_garden_joins,
+  saved_in, text_of,
 }
 
 with test_tabs
@@ -64,12 +65,6 @@ test "the measures outlast repainting, and are kept in Yarns" {
   expect typed(tab) == ["", ""]
   pick(tab, "My yarn, 33 stitches")
   expect typed(tab) == ["108", "236"]
-}
-
-fn open_example() -> BrowserTab {
-  tab = open_tab("/")
-  for target in ["Check my tension", "Show me an example", "Plan"] { tab.click(target) }
-  tab
 }
 
 test "the work takes the measures if it has the same cells and pots, however it's folded" {
