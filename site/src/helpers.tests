@@ -56,6 +56,10 @@ pub fn open_chained(chains: Int = 75) -> BrowserTab {
   tab
 }
 
+// What the page says for its first yarn, with 75 chains to a repeat.
+pub const rose_garden_chain =
+  "Begin the chain at cell 5, with 1 stitch of Cream left before Blush. Chain 89, and turn."
+
 // Opens Plan, with the example's marks on the hook.
 pub fn open_example() -> BrowserTab {
   tab = open_tab("/")

@@ -1,3 +1,18 @@
 // The chain that row 1 is worked into, which comes from the same unbroken strand.
+import ./fold { Width }
+import ./yarn { Yarn }
 
 pub type ChainCount = Int where 10 <= it <= 500, "Choose from 10 to 500 chains."
+
+// Whether `cells` is the nearest whole number to what the chains use, with a half going up.
+pub spec fn chains_use(yarn: Yarn, width: Int, chains_a_repeat: Int, cells: Int) -> Bool {
+  (2 * cells - 1) * chains_a_repeat <= 2 * width * yarn.size() < (2 * cells + 1) * chains_a_repeat
+}
+
+// The cells that are used by a chain for each stitch of the width.
+pub fn cells_in_chains(yarn: Yarn, width: Width, chains_a_repeat: ChainCount) -> Int {
+  claim result >= 0
+  claim every cells: Int { chains_use(yarn, width, chains_a_repeat, cells) == (cells == result) }
+
+  (2 * width * yarn.size() + chains_a_repeat) / (2 * chains_a_repeat)
+}

@@ -2,7 +2,7 @@
 import json { Json }
 import ./design { edges_match, is_centered, look_of, start_to_center, step_of, widths_that_make }
 import ./fold { Blanket, Fold, Width }
-import ./foundation { ChainCount }
+import ./foundation { ChainCount, cells_in_chains, chains_use }
 import ./measures { Measures }
 import ./palette { Palette }
 import ./yarn { Cell, Shade, Yarn }
@@ -39,7 +39,11 @@ pub fn Plan.filled_in_from(self, other: Plan) -> Plan {
   Plan {
     ..self,
     measures: if @measures == Measures {} { other.measures } else { @measures },
-    chains_a_repeat: if @chains_a_repeat is none { other.chains_a_repeat } else { @chains_a_repeat },
+    chains_a_repeat: if @chains_a_repeat is none {
+      other.chains_a_repeat
+    } else {
+      @chains_a_repeat
+    },
   }
 }
 
@@ -100,12 +104,65 @@ pub fn Plan.how_to_start(self) -> Text {
   }
 
   if @yarn.is_solid() { return "Start row 1 anywhere." }
-  start = @blanket().start
-  run = @yarn.run_at(start)
+  "Start row 1 at {@describe_cell(@blanket().start)}."
+}
+
+fn Plan.describe_cell(self, cell: Cell) -> Text {
+  run = @yarn.run_at(cell)
   end = run.from + run.length
-  left = (end - start).with_noun("stitch", "stitches")
+  left = (end - cell).with_noun("stitch", "stitches")
   (first, second) = (@palette.name(run.shade), @palette.name(@yarn.shade_at(end)))
-  "Start row 1 at cell {start + 1}, with {left} of {first} left before {second}."
+  "cell {cell + 1}, with {left} of {first} left before {second}"
+}
+
+// The cells that the chains and their turn use. None are counted until she says what a repeat
+// makes.
+pub fn Plan.foundation_cells(self) -> Int {
+  claim result >= 0
+  claim match @chains_a_repeat {
+    some(chains) => chains_use(@yarn, @fold.width, chains, result - @fold.turn)
+    none => result == 0
+  }
+
+  chains = @chains_a_repeat else return 0
+  cells_in_chains(@yarn, @fold.width, chains) + @fold.turn
+}
+
+// The cell at which the foundation begins.
+fn Plan.chain_start(self) -> Cell {
+  claim result < @yarn.size()
+  claim (result + @foundation_cells()) % @yarn.size() == @blanket().start
+
+  (@blanket().start - @foundation_cells()).floor_mod(@yarn.size())
+}
+
+pub fn Plan.how_to_chain(self) -> Text? {
+  spec cell = @chain_start()
+  claim (result is none) == (@chains_a_repeat is none)
+  claim if result is some(words) and @yarn.has_one_color() {
+    words == "Begin the chain anywhere. Chain {@fold.width}, and turn."
+  }
+
+  claim if result is some(words) and not @yarn.has_one_color() {
+    any stitches in 1..=@yarn.size() {
+      @yarn.lasts_until(cell, cell + stitches)
+        and words
+          == "Begin the chain at cell {cell + 1}, with {stitches.with_noun("stitch", "stitches")} of "
+            + "{@palette.name(@yarn.cells[cell])} left before {@palette.name(@yarn.dyed(cell + stitches))}. "
+            + "Chain {@fold.width}, and turn."
+    }
+  }
+
+  if @chains_a_repeat is none { return none }
+  place = if @yarn.is_solid() { "anywhere" } else { "at {@describe_cell(@chain_start())}" }
+  "Begin the chain {place}. Chain {@fold.width}, and turn."
+}
+
+pub fn Plan.repeats_used(self) -> Int {
+  spec cells = @foundation_cells() + @fold.rows * (@fold.width + @fold.turn)
+  claim (result - 1) * @yarn.size() < cells <= result * @yarn.size()
+
+  (@foundation_cells() + @fold.slots()).ceil_div(@yarn.size())
 }
 
 // The height of a row, where a stitch is 1 wide.

@@ -32,3 +32,31 @@ test opening {
   "aabbcc", 4 => "Start row 1 at cell 5, with 2 stitches of Berry left before Cream."
   "bbb", 1    => "Start row 1 anywhere."
 }
+
+// Makes the chains one at a time from the cell that she's told, sharing no code with the page.
+test "a foundation that's begun where she's told ends where row 1 starts" (
+  yarn: Yarn,
+  fold: Fold,
+  start: Start,
+  chains: ChainCount,
+) {
+  plan = Plan { ..Sample.sherbet.plan(), yarn, fold, start, chains_a_repeat: chains }
+  words = plan.how_to_chain() else panic("the number is filled in")
+  if yarn.is_solid() { return }
+  told =
+    words.cut(',').0.strip_prefix("Begin the chain at cell ")?.to_int() else panic("it has a cell")
+
+  // A cell has `chains` parts, so that each chain uses a whole number of them.
+  var cell = told - 1, parts = 0
+  for _ in 0..fold.width {
+    parts += yarn.cells.size
+    while parts >= chains {
+      parts -= chains
+      cell += 1
+    }
+  }
+
+  if parts >= chains - parts { cell += 1 }
+  expect plan.how_to_start()
+    .starts_with("Start row 1 at cell {(cell + fold.turn) % yarn.cells.size + 1},")
+}

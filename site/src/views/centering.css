@@ -17,6 +17,10 @@ button[aria-pressed="true"] {
   box-shadow: inset 0 0 0 2px var(--primary-text);
 }
 
+#chain {
+  margin-bottom: 0.4rem;
+}
+
 .gauge {
   align-items: center;
 }

@@ -62,7 +62,10 @@ pub view Centering() {
       >
         <Icon name={icons.chevron_right}/>
       </button>
-      <p id="start" role="status">{@plan.how_to_start()}</p>
+      <div>
+        if @plan.how_to_chain() is some(words) { <p id="chain" role="status">{words}</p> }
+        <p id="start" role="status">{@plan.how_to_start()}</p>
+      </div>
     </div>
     <LopsidedNote/>
     <GaugeFields/>

@@ -1,7 +1,7 @@
 import test_tabs { BrowserTab, css, open_tab }
 import ../helpers {
   crochet, enter, measure, open_chained, open_example, open_with, pick, picture, rose_garden,
-  saved_in, starting_at, text_of,
+  rose_garden_chain, saved_in, starting_at, text_of,
 }
 
 with test_tabs
@@ -94,8 +94,9 @@ test "the number of chains is saved, can be emptied, and comes back with one Und
   expect chains(tab) == "75" and saved_in(tab).work is none
   enter(tab, "One repeat makes", none)
   expect saved_in(tab).plan.chains_a_repeat is none
+  expect text_of(tab, "#chain, #yarn-used") == "277 repeats of yarn"
   tab.click("Undo")
-  expect chains(tab) == "75"
+  expect chains(tab) == "75" and text_of(tab, "#chain") == rose_garden_chain
 }
 
 test "a number of chains that's out of range or isn't whole is refused, and she's told why" {
@@ -105,7 +106,7 @@ test "a number of chains that's out of range or isn't whole is refused, and she'
   tab.type("One repeat makes", entry)
   tab.press("tab")
   expect text_of(tab, ".toast, [role=alert]").contains(reason) and chains(tab) == "75"
-  expect saved_in(tab).plan.chains_a_repeat == 75
+  expect saved_in(tab).plan.chains_a_repeat == 75 and text_of(tab, "#chain") == rose_garden_chain
 }
 
 test "the number of chains outlasts repainting, and is kept in Yarns" {
@@ -165,4 +166,72 @@ test "after starting over, work that only lacked the number of chains follows th
   enter(tab, "Stitches in the repeat", 30)
   for target in ["Check my tension", "Start over"] { tab.click(target) }
   expect saved_in(tab).work is none
+}
+
+test "it says where to begin the chain, just above a start that hasn't moved" {
+  tab = open_chained()
+  for _ in 0..2 {
+    expect tab.texts(css("#chain, #start"))
+      == [rose_garden_chain, "Start row 1 at cell 13, with 2 stitches of Berry left before Blush."]
+    expect picture(tab, "#blanket") == crochet(starting_at(12, rose_garden), 89, 2, 91)
+    expect text_of(tab, "#repeat-height, #yarn-used") == "30 rows|278 repeats of yarn"
+    tab.reload()
+  }
+}
+
+test "the chain's cell and the yarn that's used follow the number" {
+  (number, place, repeats) = each(
+    (60, "cell 26, with 5 stitches of Sage left before Cream", 278),
+    (96, "cell 13, with 2 stitches of Berry left before Blush", 278),
+    (10, "cell 14, with 1 stitch of Berry left before Blush", 285),
+    (500, "cell 6, with 4 stitches of Blush left before Berry", 277),
+  )
+  tab = open_chained(number)
+  expect text_of(tab, "#chain") == "Begin the chain at {place}. Chain 89, and turn."
+  expect text_of(tab, "#yarn-used") == "{repeats} repeats of yarn"
+}
+
+fn begins_at(tab: BrowserTab, row: Int, chain: Int) -> Bool {
+  text_of(tab, "#start").starts_with("Start row 1 at cell {row},")
+    and text_of(tab, "#chain").starts_with("Begin the chain at cell {chain},")
+}
+
+test "the chain follows the start, the width and the turn" {
+  tab = open_chained()
+  tab.click("Center on Sage")
+  expect begins_at(tab, row: 28, chain: 20)
+  tab.click("Undo")
+  tab.click("Start a stitch later")
+  expect begins_at(tab, row: 14, chain: 6)
+  tab.click("Undo")
+  enter(tab, "stitches wide", 104)
+  expect begins_at(tab, row: 20, chain: 6)
+    and text_of(tab, "#chain").ends_with("Chain 104, and turn.")
+  tab.click("Undo")
+  tab.type("Turning uses", "no yarn")
+  expect begins_at(tab, row: 13, chain: 7)
+  tab.click("Undo")
+  expect begins_at(tab, row: 13, chain: 5)
+}
+
+test "the chain follows the yarn, and begins anywhere in one color" {
+  tab = open_chained()
+  enter(tab, "Stitches in the repeat", 33)
+  expect text_of(tab, "#chain")
+    == "Begin the chain at cell 23, with 1 stitch of Cream left before Sage. Chain 89, and turn."
+  pick(tab, "Woodland")
+  enter(tab, "One repeat makes", 80)
+  expect text_of(tab, "#chain")
+    == "Begin the chain at cell 9, with 4 stitches of Moss left before Bark. Chain 93, and turn."
+  pick(tab, "Start from a blank yarn")
+  enter(tab, "One repeat makes", 75)
+  expect text_of(tab, "#chain") == "Begin the chain anywhere. Chain 93, and turn."
+}
+
+test "the blank yarn keeps the width that's chained" {
+  tab = open_chained()
+  pick(tab, "Start from a blank yarn")
+  expect text_of(tab, "#chain") == ""
+  enter(tab, "One repeat makes", 75)
+  expect text_of(tab, "#chain") == "Begin the chain anywhere. Chain 89, and turn."
 }

@@ -19,6 +19,7 @@ pub view Pattern() {
         <Icon name={icons.printer}/>"Print"
       </button>
     </header>
+    if @plan.how_to_chain() is some(words) { <p id="chain">{words}</p> }
     <p id="directions">
       "{@plan.how_to_start()} Each row's colors are in the order that you work them. "
       {how_to_go_on(@height, @fold.rows)}

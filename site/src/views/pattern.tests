@@ -1,7 +1,7 @@
 import test_tabs { css, open_tab }
 import ../helpers {
-  crochet, join_places, open_measured, picture, rose_garden, rose_garden_joins, starting_at,
-  text_of,
+  crochet, join_places, open_chained, open_measured, picture, rose_garden, rose_garden_chain,
+  rose_garden_joins, starting_at, text_of,
 }
 
 with test_tabs
@@ -50,4 +50,15 @@ test "every join is printed, however many there are" {
   (list, lines) = (tab.bounding_box(css("#joins")), tab.bounding_boxes(css("#joins li")))
   expect tab.is_visible(css("#skeins")) and join_places(tab).size > 90
   expect lines.all(line => line.height > 0.0 and line.y + line.height <= list.y + list.height)
+}
+
+test "the chain is shown and printed before the start, and adds no row" {
+  tab = open_tab("/")
+  tab.click("Row by row")
+  (before, drawn) = (text_of(tab, "#chain, #directions, .written"), picture(tab, "#one-repeat"))
+  chained = open_chained()
+  chained.click("Row by row")
+  chained.set_printing(each(false, true))
+  expect chained.is_visible(css("#chain")) and picture(chained, "#one-repeat") == drawn
+  expect text_of(chained, "#chain, #directions, .written") == "{rose_garden_chain}|{before}"
 }

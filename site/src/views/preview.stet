@@ -31,7 +31,7 @@ pub view Preview() {
       <div>
         <dt>"Uses"</dt>
         <dd id="yarn-used">
-          {@plan.fold.slots().ceil_div(@plan.yarn.size()).with_noun("repeat", "repeats")} " "
+          {@plan.repeats_used().with_noun("repeat", "repeats")} " "
           <small>"of yarn"</small>
         </dd>
       </div>
