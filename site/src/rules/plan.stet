@@ -158,6 +158,14 @@ pub fn Plan.how_to_chain(self) -> Text? {
   "Begin the chain {place}. Chain {@fold.width}, and turn."
 }
 
+// Names a slot as a crocheter counts it. Those of the foundation come before 0.
+pub fn Plan.place_of(self, slot: Int) -> Text {
+  if slot >= 0 { return @fold.place_of(slot) }
+  if slot >= -@fold.turn { return "Foundation, in the turn" }
+  chains = @chains_a_repeat else panic("only a foundation that's counted has slots")
+  "Foundation, chain {(@foundation_cells() + slot) * chains / @yarn.size() + 1}"
+}
+
 pub fn Plan.repeats_used(self) -> Int {
   spec cells = @foundation_cells() + @fold.rows * (@fold.width + @fold.turn)
   claim (result - 1) * @yarn.size() < cells <= result * @yarn.size()

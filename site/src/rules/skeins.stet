@@ -1,7 +1,7 @@
 // How many skeins a blanket takes, and where each one is joined.
 //
 // Yarn is counted by positions and not by slots, so a color uses its painted length however many
-// stitches it made.
+// stitches it made. The foundation comes from the same skeins, and its slots are those before 0.
 import ./fold { Blanket, Fold, RowCount }
 import ./measures { Skein }
 import ./plan { Plan }
@@ -58,10 +58,11 @@ pub spec fn needs_at_least(yarn: Yarn, skein: Skein, skeins: Int, from: Int, to:
   }
 }
 
-// Whether slots at these positions never go back along the yarn, or pass over a match.
-pub spec fn follows(yarn: Yarn, positions: [Int], from: Int) -> Bool {
+// Whether slots at these positions carry on from `start`, and never go back along the yarn, or pass
+// over a match.
+pub spec fn follows(yarn: Yarn, positions: [Int], start: Int) -> Bool {
   positions.size > 0
-    and (every passed in from + 1..positions[0] { not can_match(yarn, passed) })
+    and is_step(yarn, start - 1, positions[0])
     and every slot in 1..positions.size { is_step(yarn, positions[slot - 1], positions[slot]) }
 }
 
@@ -70,14 +71,16 @@ pub spec fn is_step(yarn: Yarn, from: Int, to: Int) -> Bool {
 }
 
 // Whether a join's slot is at its position, and parts the old skein's slots from the new one's.
-pub spec fn Join.is_placed(self, positions: [Int]) -> Bool {
-  0 <= @slot < positions.size
-    and positions[@slot] == @position
+// The foundation is worked evenly, up to `start`.
+pub spec fn Join.is_placed(self, positions: [Int], start: Int) -> Bool {
+  @slot < positions.size
+    and (@slot < 0) == (@position < start)
+    and @position == (if @slot < 0 { start + @slot } else { positions[@slot] })
     and every slot, position in positions { (slot < @slot) == (position < @position) }
 }
 
 // Whether this is the count for slots at `positions`, if the skein numbered `first` begins at
-// `from`.
+// `from`, and row 1 is planned to begin at `start`.
 pub spec fn is_count(
   count: SkeinCount,
   yarn: Yarn,
@@ -85,6 +88,7 @@ pub spec fn is_count(
   positions: [Int],
   first: Int,
   from: Int,
+  start: Int,
 ) -> Bool {
   to = positions[positions.size - 1] + 1
   match count {
@@ -99,11 +103,13 @@ pub spec fn is_count(
         and tally.skeins <= 99
         and skein.has_left(yarn, to - starts[starts.size - 1], tally.spare_yards)
         and every at, join in tally.joins {
-          join.skein == first + at + 1 and join.is_placed(positions)
+          join.skein == first + at + 1 and join.is_placed(positions, start)
         }
     }
   }
 }
+
+pub fn Join.is_in_foundation(self) -> Bool { @slot < 0 }
 
 // The cell at which she's told to begin the new skein. From there it has the old one's colors.
 pub fn Join.cell(self, yarn: Yarn) -> Cell {
@@ -145,9 +151,19 @@ fn skein_starts(yarn: Yarn, skein: Skein, from: Int, to: Int) -> List<Int> {
 }
 
 // `positions` has the position of each slot, and the skein numbered `first` begins at `from`.
-fn count_along(yarn: Yarn, skein: Skein, positions: [Int], first: Int, from: Int) -> SkeinCount {
+// Any yarn before `start` goes into the foundation.
+fn count_along(
+  yarn: Yarn,
+  skein: Skein,
+  positions: [Int],
+  first: Int,
+  from: Int,
+  start: Int,
+) -> SkeinCount {
   require positions.size > 0
-  claim if follows(yarn, positions, from) { is_count(result, yarn, skein, positions, first, from) }
+  claim if follows(yarn, positions, start) {
+    is_count(result, yarn, skein, positions, first, from, start)
+  }
 
   to = positions[positions.size - 1] + 1
   starts = skein_starts(yarn, skein, from, to)
@@ -155,14 +171,20 @@ fn count_along(yarn: Yarn, skein: Skein, positions: [Int], first: Int, from: Int
   if skeins > max_skeins { return :too_many }
   joins = List.filled_by(starts.size - 1, at => {
     position = starts[at + 1]
-    Join { skein: first + at + 1, slot: positions.partition_point(it => it < position), position }
+    slot = if position < start {
+      position - start
+    } else {
+      positions.partition_point(it => it < position)
+    }
+
+    Join { skein: first + at + 1, slot, position }
   })
 
   prove [from] + joins.map(join => join.position) == starts
   prove every join in joins {
-    if follows(yarn, positions, from) { join.is_placed(positions) }
+    if follows(yarn, positions, start) { join.is_placed(positions, start) }
   } by {
-    if follows(yarn, positions, from) { never_goes_back(yarn, positions, from, positions.size) }
+    if follows(yarn, positions, start) { never_goes_back(yarn, positions, start, positions.size) }
   }
 
   spare_yards = skein.yards_left(yarn, to - starts[starts.size - 1])
@@ -173,13 +195,15 @@ pub fn count_for_plan(plan: Plan) -> SkeinCount {
   spec first_cell = plan.blanket().start
   spec even = range_list(first_cell, first_cell + plan.fold.slots())
   claim match plan.measures.skein() {
-    some(skein) => is_count(result, plan.yarn, skein, even, 1, first_cell)
+    some(skein) =>
+      is_count(result, plan.yarn, skein, even, 1, first_cell - plan.foundation_cells(), first_cell)
     none => result == :unmeasured
   }
 
   skein = plan.measures.skein() else return :unmeasured
   start = plan.blanket().start
-  count_along(plan.yarn, skein, List.filled_by(plan.fold.slots(), slot => start + slot), 1, start)
+  positions = List.filled_by(plan.fold.slots(), slot => start + slot)
+  count_along(plan.yarn, skein, positions, 1, start - plan.foundation_cells(), start)
 }
 
 // Someone who begins a new skein at the cell that she's told, and works on, gets the plan's
@@ -199,29 +223,30 @@ pub proof fn joining_changes_no_stitch(
   claim plan.yarn.dyed(join.cell(plan.yarn) + ahead) == plan.blanket().rows()[row].stitches[stitch]
 }
 
-// Nothing that she types about skeins moves the blanket's start, or changes the recovery.
+// Nothing that she types about skeins or chains moves the blanket's start, or changes the recovery.
 pub proof fn counting_changes_no_recovery(work: Work) {
   spec bare = Work { ..work, plan: work.plan.without_measures(), joined: Joined {} }
   claim bare.plan.blanket() == work.plan.blanket()
   claim bare.review().recovery == work.review().recovery
 }
 
-// Whether so many skeins will do for a blanket, and no fewer.
-pub spec fn takes(blanket: Blanket, skein: Skein, skeins: Int) -> Bool {
-  (from, to) = (blanket.start, blanket.start + blanket.fold.slots())
+// Whether so many skeins will do for a blanket and the cells of its foundation, and no fewer.
+pub spec fn takes(blanket: Blanket, foundation: Int, skein: Skein, skeins: Int) -> Bool {
+  (from, to) = (blanket.start - foundation, blanket.start + blanket.fold.slots())
   needs_at_least(blanket.yarn, skein, skeins, from, to)
     and not needs_at_least(blanket.yarn, skein, skeins + 1, from, to)
 }
 
-fn skeins_for(blanket: Blanket, skein: Skein) -> Int {
-  claim takes(blanket, skein, result)
+fn skeins_for(blanket: Blanket, foundation: Int, skein: Skein) -> Int {
+  claim takes(blanket, foundation, skein, result)
 
-  skein_starts(blanket.yarn, skein, blanket.start, blanket.start + blanket.fold.slots()).size
+  (from, to) = (blanket.start - foundation, blanket.start + blanket.fold.slots())
+  skein_starts(blanket.yarn, skein, from, to).size
 }
 
 // The skeins that a plan takes at another length, from the start that this length would get.
 spec fn skeins_at(plan: Plan, skein: Skein, rows: RowCount) -> Int {
-  skeins_for(plan.blanket_for(Fold { ..plan.fold, rows }), skein)
+  skeins_for(plan.blanket_for(Fold { ..plan.fold, rows }), plan.foundation_cells(), skein)
 }
 
 spec fn saves_none_from(plan: Plan, skein: Skein, shortest: Int) -> Bool {
@@ -247,10 +272,11 @@ pub fn with_fewer_skeins(plan: Plan) -> Shorter? {
   }
 
   skein = try plan.measures.skein()
-  planned = skeins_for(plan.blanket(), skein)
+  foundation = plan.foundation_cells()
+  planned = skeins_for(plan.blanket(), foundation, skein)
   if planned > max_skeins { return none }
   for rows in reverse 1..plan.fold.rows {
-    skeins = skeins_for(plan.blanket_for(Fold { ..plan.fold, rows }), skein)
+    skeins = skeins_for(plan.blanket_for(Fold { ..plan.fold, rows }), foundation, skein)
     if skeins < planned { return Shorter { rows, skeins } }
   }
 
@@ -260,7 +286,9 @@ pub fn with_fewer_skeins(plan: Plan) -> Shorter? {
 // `positions` follows her stitches as they're read, and then the recovery.
 pub fn count_for_work(work: Work, positions: [Int]) -> SkeinCount {
   spec yarn = work.plan.yarn
-  spec first_cell = min(work.plan.blanket().start, positions[0])
+  spec planned = work.plan.blanket().start
+  spec first_cell = min(planned, positions[0])
+  spec first_chain = min(planned - work.plan.foundation_cells(), positions[0])
   require positions.size == work.plan.fold.slots()
   claim positions != work.review().recovery.positions
     or match (work.plan.measures.skein(), work.joined) {
@@ -268,22 +296,25 @@ pub fn count_for_work(work: Work, positions: [Int]) -> SkeinCount {
       (some(skein), Joined { skein: some(number), row: some(row) })
         if row <= work.rows_done => any began: Int {
           is_last_match(yarn, began, positions[(row - 1) * work.plan.fold.stride()])
-            and is_count(result, yarn, skein, positions, number, max(began, first_cell))
+            and is_count(result, yarn, skein, positions, number, max(began, first_cell), planned)
         }
-      (some(skein), _) => is_count(result, yarn, skein, positions, 1, first_cell)
+      (some(skein), _) => is_count(result, yarn, skein, positions, 1, first_chain, planned)
     }
 
   proof her_stitches_follow_the_yarn(work)
   skein = work.plan.measures.skein() else return :unmeasured
 
   // Her very first stitch may be of the color before the start.
-  start = min(work.plan.blanket().start, positions[0])
-  Joined { skein: some(number), row: some(row) } =
-    work.shown_joined() else return count_along(work.plan.yarn, skein, positions, 1, start)
+  start = work.plan.blanket().start
+  earliest = min(start, positions[0])
+  Joined { skein: some(number), row: some(row) } = work.shown_joined() else {
+    from = min(start - work.plan.foundation_cells(), earliest)
+    return count_along(work.plan.yarn, skein, positions, 1, from, start)
+  }
 
   // A long color may reach back to before the blanket began.
   began = last_match(work.plan.yarn, positions[(row - 1) * work.plan.fold.stride()])
-  count_along(work.plan.yarn, skein, positions, number, max(began, start))
+  count_along(work.plan.yarn, skein, positions, number, max(began, earliest), start)
 }
 
 // How many more skeins it takes because of the one that she says she's on.

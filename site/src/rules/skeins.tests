@@ -1,4 +1,5 @@
 import ./fold { Fold, Turn }
+import ./foundation { ChainCount }
 import ./measures { Measures, RepeatInches }
 import ./samples { Sample }
 import ./work { JoinRow, SkeinNumber }
@@ -24,8 +25,17 @@ fn unwind(cells: [Shade], repeat: [Shade], inches: Int, yards: Int) -> (List<Int
   (joins, (left - left % inches) / repeat.size / 36)
 }
 
+// The foundation's cells, found by winding back from row 1 until the chains have enough.
+fn foundation_of(plan: Plan) -> List<Shade> {
+  chains = plan.chains_a_repeat else return []
+  var cells = 0
+  while (F64(cells) + 0.5) * F64(chains) <= F64(plan.fold.width * plan.yarn.size()) { cells += 1 }
+  start = plan.blanket().start
+  List.filled_by(cells + plan.fold.turn, back => plan.yarn.shade_at(start - 1 - back)).reversed()
+}
+
 fn unwind_plan(plan: Plan) -> (List<Int>, Int) {
-  cells = plan.blanket().rows().flat_map(row => row.stitches + row.turn)
+  cells = foundation_of(plan) + plan.blanket().rows().flat_map(row => row.stitches + row.turn)
   Measures { repeat_inches: some(inches), skein_yards: some(yards) } =
     plan.measures else panic("it's measured")
   unwind(cells, plan.yarn.cells, inches, yards)
@@ -44,6 +54,7 @@ data Small {
   start: Cell?,
   inches: RepeatInches,
   yards: FewYards,
+  chains: ChainCount? = none,
 }
 
 fn Small.plan(self) -> Plan {
@@ -53,12 +64,14 @@ fn Small.plan(self) -> Plan {
     fold: Fold { width: 13, turn: @turn, rows: @rows },
     start: if @start is some(cell) { :at(cell) } else { :centered_on(1) },
     measures: Measures { repeat_inches: @inches, skein_yards: @yards },
+    chains_a_repeat: @chains,
   }
 }
 
 test "a plan's count and joins are those of unwinding its skeins" (small: Small) {
   plan = small.plan()
-  (slots, spare_yards) = unwind_plan(plan)
+  (cells, spare_yards) = unwind_plan(plan)
+  slots = cells.map(cell => cell - foundation_of(plan).size)
   joins = List.filled_by(slots.size, at => {
     Join { skein: at + 2, slot: slots[at], position: plan.blanket().start + slots[at] }
   })
@@ -75,9 +88,9 @@ test "99 skeins are counted, and 100 aren't" {
   // Each skein is good for a single cell.
   nine_rows = Small { cells: [0], turn: 0, rows: 9, start: 0, inches: 600, yards: 40 }.plan()
   skein = nine_rows.measures.skein() else panic("it's measured")
-  count = count_along(nine_rows.yarn, skein, List.filled_by(99, slot => slot), 1, 0)
+  count = count_along(nine_rows.yarn, skein, List.filled_by(99, slot => slot), 1, 0, 0)
   expect count is :counted(Tally { skeins: 99, .. })
-  expect count_along(nine_rows.yarn, skein, List.filled_by(100, slot => slot), 1, 0) == :too_many
+  expect count_along(nine_rows.yarn, skein, List.filled_by(100, slot => slot), 1, 0, 0) == :too_many
 }
 
 test "the offer is the longest shorter plan that unwinds fewer skeins" (small: Small) {
@@ -134,6 +147,21 @@ fn yarn_used(work: Work) -> (List<Shade>, List<Int>) {
   (cells, slots)
 }
 
+// The same, from where the foundation begins. Its cells have the slots before 0.
+fn yarn_used_in_all(work: Work) -> (List<Shade>, List<Int>) {
+  (cells, slots) = yarn_used(work)
+  foundation = foundation_of(work.plan)
+
+  // Her very first stitch may share the foundation's last cell.
+  is_shared =
+    not foundation.is_empty() and work.review().recovery.positions[0] < work.plan.blanket().start
+  skipped = if is_shared { 1 } else { 0 }
+  (
+    foundation + cells[skipped..],
+    List.filled_by(foundation.size, at => at - foundation.size) + slots[skipped..],
+  )
+}
+
 // The count, the yards to spare and each join's slot.
 fn outline(count: SkeinCount) -> (Int, Int, List<Int>)? {
   :counted(tally) = count else return none
@@ -142,7 +170,7 @@ fn outline(count: SkeinCount) -> (Int, Int, List<Int>)? {
 
 test "on the hook, each color uses its painted length" (small: Small, marks: List<(Near, Pot)>) {
   work = small.work(marks)
-  (cells, slots) = yarn_used(work)
+  (cells, slots) = yarn_used_in_all(work)
   (joins, spare_yards) = unwind(cells, work.plan.yarn.cells, small.inches, small.yards)
   expect outline(count_of(work))
     == if joins.size >= 99 {
@@ -180,7 +208,8 @@ test "the skein that she's on is unwound from where its row's first color began"
       some((skeins, spare_yards, joins.map(at => slots[from + at])))
     }
 
-  planned = unwind(cells, work.plan.yarn.cells, small.inches, small.yards).0.size + 1
+  planned =
+    unwind(yarn_used_in_all(work).0, work.plan.yarn.cells, small.inches, small.yards).0.size + 1
   expect more_than_planned(work, work.review().recovery.positions)
     == if planned < skeins <= 99 { skeins - planned } else { 0 }
 }
@@ -193,4 +222,20 @@ test "a skein isn't counted from before the blanket began" {
 
   // It's good for 175 cells and 52 are used. The other 123 are 15 inches each.
   expect count_of(work) == :counted(Tally { skeins: 2, spare_yards: 51, joins: [] })
+}
+
+// Generated blankets seldom have a foundation that's longer than a skein.
+test "joins in a long foundation are those of unwinding it" (
+  cells: Letters,
+  turn: Turn,
+  start: Cell,
+  marks: List<(Near, Pot)>,
+) {
+  small = Small { cells, turn, rows: 2, start, inches: 600, yards: 40, chains: 10 }
+  plan = Plan { ..small.plan(), fold: Fold { width: 40, turn, rows: 2 } }
+  work = Work { ..small.work(marks), plan }
+  (used, slots) = yarn_used_in_all(work)
+  (joins, spare_yards) = unwind(used, plan.yarn.cells, 600, 40)
+  expect slots[joins[0]] < 0
+  expect outline(count_of(work)) == some((joins.size + 1, spare_yards, joins.map(at => slots[at])))
 }

@@ -179,3 +179,38 @@ test "the offer goes by the start that the shorter blanket would get" {
   for target in ["Undo", "Start a stitch later", "Start a stitch earlier"] { tab.click(target) }
   expect text_of(tab, "#offer") == "Make it 74 rows, for 3 skeins"
 }
+
+test "the first skein makes the foundation too, and so is joined sooner" {
+  tab = open_measured()
+  enter(tab, "One repeat makes", 75)
+
+  // It's good for 2,326 cells, and the foundation takes 38. So it reaches the change at 2,286.
+  for stage in ["Plan", "Row by row", "Check my tension"] {
+    tab.click(stage)
+    expect text_of(tab, "#skeins").ends_with(" 4 skeins, with about 97 yards to spare.")
+    expect join_places(tab) == ["Row 26, stitch 12", "Row 51, stitch 59", "Row 77, stitch 17"]
+  }
+}
+
+test "a skein that just lasts without the foundation needs another with it" {
+  tab = open_measured(yards: 832)
+  enter(tab, "One repeat makes", 75)
+  expect text_of(tab, "#skeins").starts_with("Buy 2 skeins,")
+  tab.click("Make it 90 rows, for 1 skein")
+  expect text_of(tab, "#skeins").starts_with("Buy 1 skein,")
+}
+
+test "a join in the foundation is listed by its chain, and isn't marked" {
+  tab = open_tab("/")
+  enter(tab, "rows long", 1)
+  pick(tab, "Start from a blank yarn")
+  measure(tab, 600, 40)
+  enter(tab, "stitches wide", 27)
+  enter(tab, "One repeat makes", 10)
+
+  // A skein is good for 41 cells. Each chain takes 3, which makes 81, and the turn takes 2.
+  expect join_places(tab) == ["Foundation, chain 14", "Foundation, in the turn"]
+  expect tab.count(css("#blanket .join")) == 0
+  enter(tab, "rows long", 2)
+  expect join_places(tab)[2..] == ["Row 2, stitch 12"] and tab.count(css("#blanket .join")) == 1
+}

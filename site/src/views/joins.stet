@@ -21,7 +21,7 @@ pub view Joins(plan: Plan, count: SkeinCount, verb: Str, extra: Int = 0) {
           for join in tally.joins key join.skein {
             <li>
               <Swatch dye={plan.palette.dyes[plan.yarn.shade_at(join.position)]}/>
-              <span><b>"{plan.fold.place_of(join.slot)}: "</b> {describe(join, plan)}</span>
+              <span><b>"{plan.place_of(join.slot)}: "</b> {describe(join, plan)}</span>
             </li>
           }
         </ol>

@@ -56,6 +56,7 @@ view Picture() {
     </g>
     if project.skein_count is :counted(tally) {
       for join in tally.joins key join.skein {
+        if join.is_in_foundation() { continue }
         x = F64(@fold.column_of(join.slot)) + 0.5
         y = (F64(@fold.rows - @fold.row_of(join.slot)) - 0.5) * @row_height
         <circle class="join" cx={x} cy={y} r="1.6"><title>"Join skein {join.skein}"</title></circle>

@@ -31,13 +31,13 @@ proof fn stays_ahead(
   if at > 0 { stays_ahead(yarn, skein, starts, other, from, to, at - 1) }
 }
 
-proof fn never_goes_back(yarn: Yarn, positions: [Int], from: Int, slots: Int) {
-  require follows(yarn, positions, from) and 0 <= slots <= positions.size
+proof fn never_goes_back(yarn: Yarn, positions: [Int], start: Int, slots: Int) {
+  require follows(yarn, positions, start) and 0 <= slots <= positions.size
   claim every later in 0..slots {
     every earlier in 0..later { positions[earlier] <= positions[later] }
   }
 
-  if slots > 0 { never_goes_back(yarn, positions, from, slots - 1) }
+  if slots > 0 { never_goes_back(yarn, positions, start, slots - 1) }
 }
 
 // Neither a slip nor a fix drops a color.
