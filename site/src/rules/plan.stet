@@ -2,7 +2,7 @@
 import json { Json }
 import ./design { edges_match, is_centered, look_of, start_to_center, step_of, widths_that_make }
 import ./fold { Blanket, Fold, Width }
-import ./foundation { ChainCount, cells_in_chains, chains_use }
+import ./foundation { ChainCount, cells_in_chains, chain_at, chains_use }
 import ./measures { Measures }
 import ./palette { Palette }
 import ./yarn { Cell, Shade, Yarn }
@@ -158,12 +158,31 @@ pub fn Plan.how_to_chain(self) -> Text? {
   "Begin the chain {place}. Chain {@fold.width}, and turn."
 }
 
+// Someone who begins at the cell that she's told, makes the chains and turns, and works on, gets
+// the plan's stitches.
+pub proof fn foundation_leads_into_row_1(
+  plan: Plan,
+  chains: ChainCount,
+  cells: Int,
+  row: Int,
+  stitch: Int,
+) {
+  spec used = cells + plan.fold.turn
+
+  require plan.chains_a_repeat == chains and chains_use(plan.yarn, plan.fold.width, chains, cells)
+  require 0 <= row < plan.fold.rows and 0 <= stitch < plan.fold.width
+
+  claim (plan.chain_start() + used) % plan.yarn.size() == plan.blanket().start
+  claim plan.yarn.dyed(plan.chain_start() + used + row * plan.fold.stride() + stitch)
+    == plan.blanket().rows()[row].stitches[stitch]
+}
+
 // Names a slot as a crocheter counts it. Those of the foundation come before 0.
 pub fn Plan.place_of(self, slot: Int) -> Text {
   if slot >= 0 { return @fold.place_of(slot) }
   if slot >= -@fold.turn { return "Foundation, in the turn" }
   chains = @chains_a_repeat else panic("only a foundation that's counted has slots")
-  "Foundation, chain {(@foundation_cells() + slot) * chains / @yarn.size() + 1}"
+  "Foundation, chain {chain_at(@yarn, chains, @foundation_cells() + slot)}"
 }
 
 pub fn Plan.repeats_used(self) -> Int {

@@ -221,9 +221,11 @@ pub proof fn joining_changes_no_stitch(
   require 0 <= row < plan.fold.rows and 0 <= stitch < plan.fold.width
 
   claim plan.yarn.dyed(join.cell(plan.yarn) + ahead) == plan.blanket().rows()[row].stitches[stitch]
+
+  prove join.position == plan.blanket().start + join.slot
 }
 
-// Nothing that she types about skeins or chains moves the blanket's start, or changes the recovery.
+// Nothing that she types about skeins moves the blanket's start, or changes the recovery.
 pub proof fn counting_changes_no_recovery(work: Work) {
   spec bare = Work { ..work, plan: work.plan.without_measures(), joined: Joined {} }
   claim bare.plan.blanket() == work.plan.blanket()
