@@ -29,6 +29,17 @@ test "the skeins and their joins fit a phone" {
   }
 }
 
+test "the chain, and the joins in it, fit a phone" {
+  tab = open_measured(600, 104)
+  enter(tab, "One repeat makes", 10)
+  tab.resize(360, 740)
+  for target in ["Plan", "Row by row"] {
+    tab.click(target)
+    expect tab.is_visible(css("#chain")) and join_places(tab)[0].starts_with("Foundation")
+    expect not tab.overflows_horizontally(css("html"))
+  }
+}
+
 test "a saved project that breaks the rules gives way to the sample" {
   saved = json.encode(Sample.sherbet.plan())
   expect text_of(open_with(`{"plan":` + saved + "}"), "#verdict") == "Diamonds at 87 stitches"
@@ -88,9 +99,29 @@ test "the largest project's skeins are counted in every stage" {
   expect tab.is_visible(css("#too-many")) and text_of(tab, "#skeins, #joins") == ""
 }
 
+test "the largest project's longest foundation is counted in every stage" {
+  set_time_limit(120s)
+  yarn = Yarn { cells: List.filled_by(96, cell => Shade(cell / 4 % 7)) }
+  fold = Fold { width: 200, turn: 4, rows: 240 }
+  plan = Plan { ..Sample.sherbet.plan(), yarn, fold, start: :at(0) }
+  tab = open_work(Work { ..Work.begin(plan), rows_done: 240 })
+
+  // The foundation uses 1,924 cells, which makes 50,884 in all. Each skein reaches 516 of them.
+  measure(tab, 600, 107)
+  enter(tab, "One repeat makes", 10)
+  expect text_of(tab, "#chain").starts_with("Begin the chain at cell 93, with 4 stitches")
+  expect text_of(tab, "#yarn-used") == "531 repeats of yarn"
+  for stage in ["Plan", "Row by row", "Check my tension"] {
+    tab.click(stage)
+    expect text_of(tab, "#skeins").ends_with(" 99 skeins, with about 35 yards to spare.")
+    expect join_places(tab)[2..4] == ["Foundation, chain 162", "Row 1, stitch 141"]
+  }
+}
+
 test "nothing that's done at random breaks a page that counts skeins" {
   set_time_limit(120s)
   tab = open_measured()
+  if each(false, true) { enter(tab, "One repeat makes", 10) }
   tab.click(each("Plan", "Check my tension"))
   tab.run_random_steps(40)
 }
