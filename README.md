@@ -29,26 +29,35 @@ Ctrl+Z undoes a change, and Ctrl+Shift+Z redoes it.
 
 **A foundation begun where the page says ends just where row 1 starts.**
 It's a chain for each stitch of the width, and then one turn. The chains use the width, times the
-cells in a repeat, divided by "One repeat makes", to the nearest cell with a half going up.
+cells in a repeat, divided by "One repeat makes", to the nearest cell with a half going up. It's
+proved that "Begin the chain at cell 5, with 1 stitch of Cream left before Blush" gives the cell from
+which that much yarn leads to row 1's start, with its count and colors, and that "Uses 278 repeats"
+is the foundation and the rows, rounded up ([foundation.stet](site/src/rules/foundation.stet),
+[plan.stet](site/src/rules/plan.stet)). Looking up a color's name, showing the words and printing
+them are only tested.
 
 **Filling in "One repeat makes" changes no stitch of the blanket.**
-So the start, the centering, the repeat height and the recovery stay as they were.
+It's proved that the blanket, and so its start, centering and repeat height, and the recovery are the
+same whatever the number is ([work.stet](site/src/rules/work.stet)). That the field changes only that
+number, and brings up no note that the plan has changed, is only tested.
 
 **No skein is asked for more yarn than it's good for, and no fewer skeins would do.**
 A skein loses one repeat and 12 inches, and is good for the whole cells that remain. Each but the
 last ends at the last change of color that it can reach, or where it runs out if the yarn has one
-color. On the hook, a color uses its painted length of yarn, however many stitches it made.
+color. On the hook, a color uses its painted length of yarn, however many stitches it made. Once
+"One repeat makes" is filled, the first skein begins where the chain does.
 All of that is proved, for the plan and for her work as the page reads it, with or without the skein
 that she says she's on ([skeins.stet](site/src/rules/skeins.stet),
 [measures.stet](site/src/rules/measures.stet)). So are the yards to spare, and that she's asked to
 check the measures only if it takes more than 99 skeins. "That's 1 more than planned" is only tested,
-and so are the words, the marks on the preview, printing, and which measures the work is given.
+and so are the words, which chain a join is said to be in, the marks on the preview, printing, and
+which measures and number of chains the work is given.
 
 **Each skein takes up at the very cell where the last left off.**
-It's proved that each join is at the first stitch to use the new skein, and that working on from the
-cell that she's told gives the same colors as an unbroken yarn. So the plan's stitches, and with
-them its repeat height, stay as they were. It's also proved that nothing she types about skeins
-changes the start or the recovery. That "I've worked rows" moves no join is only tested.
+It's proved that each join in the rows is at the first stitch to use the new skein, and that working
+on from the cell that she's told gives the same colors as an unbroken yarn. So the plan's stitches,
+and with them its repeat height, stay as they were. It's also proved that nothing she types about
+skeins changes the start or the recovery. That "I've worked rows" moves no join is only tested.
 
 **"Make it 76 rows, for 3 skeins" is the longest shorter blanket that needs fewer skeins,**
 at the start that this length would get. That's proved, and so is that there's no offer only if no
@@ -187,9 +196,9 @@ mostly only tested.
   replaces it, and "I've worked rows" drops it. "Start over" and "Check it against the new plan" keep
   the two, and "Start over with the new plan" empties them.
 - If the very first stitch is read as the color before the start, the first skein begins a cell
-  earlier.
+  earlier, unless a foundation already covers that cell.
 - A repeat makes 10 to 500 chains. That number belongs to the plan, and repainting leaves it. Until
-  it's filled, the foundation is neither mentioned nor counted.
+  it's filled, the foundation is neither mentioned nor counted, so the skeins allow nothing for it.
 - The foundation isn't a row, and isn't drawn, numbered or brushed. But its yarn is counted in
   "Uses", and in the skeins, since the first would otherwise run out before its join. So filling in
   the number can move the joins, or add a skein.
