@@ -27,14 +27,21 @@ Ctrl+Z undoes a change, and Ctrl+Shift+Z redoes it.
 
 ## The rules that it keeps
 
+The *plan* is what's chosen on Plan. The *work* is the blanket on the hook, in "Check my tension",
+and has its own copy of the plan. A *mark* is a stitch that she has brushed.
+
+The proofs cover what the page works out. Showing it is only tested: the drawings, the printing, the
+colors' names, the row and stitch numbers, and any words that aren't called proved below. So are
+painting, saving, Undo, and that each field and button is tied to the right rule. That the page never
+stops with an error is mostly only tested. [REVIEWS.md](REVIEWS.md) lists the known bugs.
+
 **A foundation begun where the page says ends just where row 1 starts.**
 It's a chain for each stitch of the width, and then one turn. The chains use the width, times the
 cells in a repeat, divided by "One repeat makes", to the nearest cell with a half going up. It's
-proved that "Begin the chain at cell 5, with 1 stitch of Cream left before Blush" gives the cell from
-which that much yarn leads to row 1's start, with its count and colors, and that "Uses 278 repeats"
-is the foundation and the rows, rounded up ([foundation.stet](site/src/rules/foundation.stet),
-[plan.stet](site/src/rules/plan.stet)). Looking up a color's name, showing the words and printing
-them are only tested.
+proved that "Begin the chain at cell 5, with 1 stitch of Cream left before Blush" gives the right
+cell, count and colors for that much yarn. It's also proved that "Uses 278 repeats" is the foundation
+and the rows, rounded up ([foundation.stet](site/src/rules/foundation.stet),
+[plan.stet](site/src/rules/plan.stet)).
 
 **Filling in "One repeat makes" changes no stitch of the blanket.**
 It's proved that the blanket, and so its start, centering and repeat height, and the recovery are the
@@ -44,24 +51,27 @@ number, and brings up no note that the plan has changed, is only tested.
 **No skein is asked for more yarn than it's good for, and no fewer skeins would do.**
 A skein loses one repeat and 12 inches, and is good for the whole cells that remain. Each but the
 last ends at the last change of color that it can reach, or where it runs out if the yarn has one
-color. On the hook, a color uses its painted length of yarn, however many stitches it made. Once
-"One repeat makes" is filled, the first skein begins where the chain does.
-All of that is proved, for the plan and for her work as the page reads it, with or without the skein
-that she says she's on ([skeins.stet](site/src/rules/skeins.stet),
-[measures.stet](site/src/rules/measures.stet)). So are the yards to spare, and that she's asked to
-check the measures only if it takes more than 99 skeins. "That's 1 more than planned" is only tested,
-and so are the words, which chain a join is said to be in, the marks on the preview, printing, and
-which measures and number of chains the work is given.
+color. On the hook, a color uses its painted length of yarn, however many stitches it made.
+All of that is proved, for the plan and for her work as the page reads it, with or without "I'm on
+skein" ([skeins.stet](site/src/rules/skeins.stet), [measures.stet](site/src/rules/measures.stet)).
+So are the yards to spare, and that she's asked to check the measures only if it takes more than 99
+skeins. "That's 1 more than planned" is only tested. The proof has two limits:
+
+- The chain is counted only once "One repeat makes" is filled. Until then, the first skein can run
+  short.
+- The work is counted by its own copy of the measures and the number of chains. That it gets the
+  ones she types is only tested, and it misses any that she types while the plan has another yarn.
 
 **Each skein takes up at the very cell where the last left off.**
 It's proved that each join in the rows is at the first stitch to use the new skein, and that working
-on from the cell that she's told gives the same colors as an unbroken yarn. So the plan's stitches,
-and with them its repeat height, stay as they were. It's also proved that nothing she types about
-skeins changes the start or the recovery. That "I've worked rows" moves no join is only tested.
+on from the cell that she's told gives the same colors as an unbroken yarn. It's also proved that
+nothing she types about skeins changes the start or the recovery. That "I've worked rows" moves no
+join is only tested.
 
 **"Make it 76 rows, for 3 skeins" is the longest shorter blanket that needs fewer skeins,**
-at the start that this length would get. That's proved, and so is that there's no offer only if no
-shorter length needs fewer, or nothing is counted. The button itself is only tested.
+at the start that this length would get. That's proved. So is that, once skeins are counted, there's
+an offer whenever a shorter blanket needs fewer. A blanket that's already begun keeps its old start,
+and so may not save the skein.
 
 **Picking a yarn never loses one that she painted, except the oldest of nine, and then she's told.**
 A plan is kept when she leaves it by picking from "Yarns", or by "Go back to its plan", unless its
@@ -79,14 +89,13 @@ moment before the newest comes back.
 
 **The preview follows the yarn stitch for stitch, including the yarn that's used in turning.**
 It's proved that every stitch and turn has the color of the next cell of the yarn, and that the rows
-alternate in direction ([fold.stet](site/src/rules/fold.stet)). Drawing those rows is only tested,
-by reading the picture back and comparing it with a separate model.
+alternate in direction ([fold.stet](site/src/rules/fold.stet)).
 
 **The stated repeat height reproduces the same rows exactly.**
 It's proved that each row has the same stitches, turn and direction as the one that many rows below
-it, and that no fewer rows would do ([repeat.stet](site/src/rules/repeat.stet)). That's of the whole
-design. A blanket has to be eight rows longer than a smaller height to be sure of showing it.
-The written rows, and how many times to work them, are only tested.
+it, and that no fewer rows would do, though a short blanket may seem to repeat sooner
+([repeat.stet](site/src/rules/repeat.stet)). The written rows, and how many times to work them, are
+only tested.
 
 **A recovery changes the lengths of colors, and never the number of stitches in a row.**
 All of these are proved ([recovery.stet](site/src/rules/recovery.stet)):
@@ -97,8 +106,8 @@ All of these are proved ([recovery.stet](site/src/rules/recovery.stet)):
   never cut, and no color is changed unless that shows before the blanket ends. If every color is one
   stitch long, late ones are stretched all the way round the repeat, or left alone if that wouldn't
   be over by the last row.
-- Each stitch to be made up takes at worst a repeat of yarn and a stitch, and every row that begins
-  after that is as it was planned.
+- Making up one stitch of drift takes at most a repeat of yarn and one more stitch. Once it's all
+  made up, every later row is as it was planned.
 - If it changes anything, the colors end up closer to the plan than they are now.
 - No other way of giving colors a stitch more or less gets back by changing fewer of them.
 
@@ -107,40 +116,47 @@ rows. What the page says when there's no such row is only tested.
 
 **Working just the listed fixes gives the recovery's rows.**
 That's proved for someone who carries on from where the page reads her to be, and works every other
-color as it comes. So is that each fix names a color that she hasn't begun, with its painted length,
-and that after "There's nothing to fix", even work gives the rest of the plan
-([work.stet](site/src/rules/work.stet), [changes.stet](site/src/rules/changes.stet)). Putting the
-fixes into words is only tested, by following the sentences on the page. So is that "I've worked
-rows 3 to 4" records the recovery. It's proved that this keeps what she brushed in her finished rows.
-The exception is a stitch that no tension explains, if keeping it would get the rows misread.
+color as it comes. It's also proved that each fix names a color that she hasn't begun, with its
+painted length, and that after "There's nothing to fix", even work gives the rest of the plan
+([work.stet](site/src/rules/work.stet), [changes.stet](site/src/rules/changes.stet)).
+
+**"I've worked rows 3 to 4" records the recovery, and keeps the marks in her finished rows.**
+Keeping the marks is proved, with one exception: marks that no tension explains are painted over if
+they would get the rows misread. That the new rows are then read as the recovery is only tested.
 
 **Only a fix that she recorded is called a recovery. Every other change of length is a slip.**
 "I've worked rows 3 to 4" records its fixes. A change of the same run of color, by the same amount,
 is then listed as made "to recover", and gets no ring. It's proved that just those changes are left
 out of the slips ([recorded.stet](site/src/rules/recorded.stet)), and that the button records the
 fixes that she was given, adds no others, and keeps those in her finished rows. That it notes the
-right run for each, so that working a recovery adds no slip, is only tested. So are the words, the
-rings, and that "Start over" forgets the fixes.
+right run for each, so that working a recovery adds no slip, is only tested. So is that "Start over"
+forgets the fixes.
 
 **Changing the plan doesn't move the rows that she has worked.**
-"Check it against the new plan" keeps her marks, and the start that she used unless she has chosen
-another. The plan takes that start, and so may be off center. That's proved for the same yarn. It's
-only tested that a yarn whose lengths are corrected starts at the same place in the same color.
+It's proved that "Check it against the new plan" keeps her marks. If the yarn is the same, it's also
+proved to keep the start that she used, unless she has chosen another. The plan takes that start,
+and so may be off center. Two parts are only tested, and each has a known bug:
+
+- The work keeps its own copy of the plan. But while nothing is brushed and "Rows finished" is at
+  its first value, 8, it may have none, and then her rows move with the plan.
+- A yarn whose lengths are corrected starts at the same place in the same color. This can fail if
+  she began in a color that's split between the two ends of the painted repeat.
 
 **Brushed stitches are read as well as any tension could explain them.**
-It's proved that the reading keeps the yarn's order of colors, and that no other reading agrees with
-more of the marks, or with as many by slipping less. If no mark differs from the plan, the reading
-is the plan ([tension.stet](site/src/rules/tension.stet)). It's also proved that the marks it goes
-against are just those that are pointed out, and that every color whose length changed is listed,
-once and in order. Which of two equally good readings it picks is only tested, and so are the stitch
-and the words that it gives for a slip. No proof can say that the reading is what she really did.
+The page's *reading* is its guess, from the marks, at how the yarn lay in her finished rows. It's
+proved that the reading keeps the yarn's order of colors, and that no other agrees with more of the
+marks, or with as many by slipping less. If no mark differs from the plan, the reading is the plan
+([tension.stet](site/src/rules/tension.stet)). It's also proved that just the marks that it can't
+explain are pointed out, and that every color whose length changed is listed, once and in order.
+Which of two equally good readings it picks is only tested. No proof can say that the reading is
+what she really did.
 
 **Centering puts the middle of a color on the middle stitch of the middle row.**
-It's proved that the plan's blanket has the middle of that color's longest run there, or of the
-longest of any color if that one has been painted out ([design.stet](site/src/rules/design.stet)).
+Unless the start has been moved since, it's proved that the middle of that color's longest run is
+there. If that color has been painted out, the longest run of any color takes its place
+([design.stet](site/src/rules/design.stet)).
 It's also proved that "Start row 1 at cell 13, with 2 stitches of Berry left before Blush" gives that
-blanket's own cell, count and colors ([plan.stet](site/src/rules/plan.stet)). Looking up a color's
-name is only tested.
+blanket's own cell, count and colors ([plan.stet](site/src/rules/plan.stet)).
 
 **What it says about the edges is true of the rows.**
 Two edges differ if one has a color that the other doesn't have within a row of it, leaving out the
@@ -149,10 +165,8 @@ width would get, and "The edges cut the diamonds differently, wherever you start
 start. Both checks are proved to give that answer. A match is also proved to mean that each row is
 the one below it, reflected and moved by half the colors' step.
 
-It's also proved that each width is listed under the one look that the page gives it. Which look
-that should be is a judgment, and is only tested. So are painting, saving, Undo, and that the screen
-shows what the rules worked out. The proofs are about calls that return, and that nothing panics is
-mostly only tested.
+**Each width is listed under just one look: diamonds, stripes or scatter.**
+That's proved. Which look a width should get is a judgment, and is only tested.
 
 ## What it assumes
 
