@@ -62,3 +62,63 @@ These follow what README.md says, or it leaves them open. I saw each one, and ea
   written row. If she worked just the three listed fixes, she's still a stitch late.
 - **Ctrl+Z in a number field undoes only the text.** Enter 75 and then 60 in "One repeat makes", and
   press Ctrl+Z. The field shows 75, but the chain is still for 60 until she leaves the field.
+
+## 2027-01-09, of b885030
+
+This second review of the same code looked where the first didn't. In Chromium I tried touch on
+phones of 360 to 540 pixels (emulated, and not on a real one), pressing things twice, strokes that
+end outside the yarn or the chart, repainting a begun yarn, odd names for colors, a full "Yarns" on a
+small screen, printing in dark mode, and a save cut short. I checked 243 generated plans against a
+model of my own: the preview, the middle color, the chain, the joins and the written rows. On 94 of
+them I worked the recovery too. All agreed, and I saw no panic and no proved claim fail.
+
+Each case below begins on a fresh page. The bugs above are still open.
+
+### Bugs, worst first
+
+**4. Adding a color that she missed moves her start, just after the page says that it won't.**
+- Input: on "Check my tension", brush row 1's stitch 2 Berry and stitch 3 Blush: "No drift so far".
+  On Plan, press + on the first Cream three times, and paint cells 6 to 8 Charcoal. Go back. The note
+  says that the new plan "will start where you did". Press "Check it against the new plan".
+- Right: row 1 still starts with 2 stitches of Berry left, which is now cell 16, and there's no
+  drift. Berry and both of her marks are as they were, and README.md says that changing the plan
+  doesn't move the rows that she has worked.
+- Seen: row 1 starts "at cell 13, with 5 stitches of Berry left". The page lists "Berry ran 3
+  stitches short", says that she's 3 stitches early, and gives 3 fixes, which would put a perfect
+  blanket out of step. "Row by row" takes the wrong start too.
+- Changing only lengths can do it too. After the same two marks, press + on the first Cream once,
+  and paint cell 31 Cream: she's "1 stitch early". Making that same yarn with + and − alone gives no
+  drift. Unlike in bug 2, she didn't begin in the color that's split.
+
+**5. On a phone, scrolling from the width slider changes the blanket's width.**
+- Input: at 390 pixels, put a finger on the slider, three quarters of the way along, and swipe
+  straight up to reach "Center the design". The slider spans nearly the whole screen.
+- Right: the page scrolls, and the blanket stays 89 wide. A swipe that begins on the yarn or the
+  chart changes nothing.
+- Seen: the page scrolls, and "Diamonds at 89 stitches" becomes "Scatter at 155 stitches", with the
+  preview out of sight. It's saved, and the start and "Row by row" are now for 155. Undo brings 89
+  back, if she notices before a reload.
+
+**6. Painting moves the page under her finger, and so changes the wrong cells.** This one is small.
+It's like bug 3, but needs no typing.
+- Input: on a phone of 430 by 850 pixels, pick the blank yarn, and scroll down 250 pixels, so that the
+  preview and the cells both show. Drag straight across the middle of cells 1 to 5.
+- Right: cells 1 to 5 are Berry.
+- Seen: the cells jump up at the first touch, and cell 1 and cells 16 to 20 are painted. It was so
+  at 428 to 540 pixels wide, and not at 360 to 414.
+- Likewise at 390 pixels, set "Stitches in the repeat" to 31, and tap − on the first Cream twice
+  without moving. Cream should go from 5 to 3. It goes to 4, and the second Blush loses a stitch. On
+  a fresh page, with a finger or a mouse, the second of two presses on Cream's + misses it.
+
+### For the owner to decide
+
+- **A recovery that she worked is asked for again, unless she presses its button.** Press "Show me
+  an example", and then type 9 in "Rows finished" in place of pressing "I've worked row 9". The page
+  says that she's still 3 late, and gives 3 more fixes. If she worked the first three, these put her
+  3 early. Nor can she record part of a recovery. At 29 wide, brush row 8, stitch 20 Sage: there are
+  9 fixes over rows 9 and 10, and typing 9 after the first of those rows asks for all 9 again.
+- **Pinching the cells to enlarge them paints them.** At 390 pixels, spreading two fingers from cells
+  7 and 9 didn't zoom, and made cells 4 to 9 Berry.
+- **A save that can't be read opens as Rose garden, with no message.** I cut one short by hand, and
+  found no way for the page to make one. After the next change, its text is still in the browser's
+  storage, but the page never mentions it.
