@@ -141,3 +141,20 @@ pub fn brush_second_row(tab: BrowserTab, stitch: Int, color: Str) {
   for _ in 1..stitch { tab.press("right") }
   tab.press("enter")
 }
+
+// Opens the chart, and brushes stitches of row 1 on a blanket that's 89 wide with 8 rows finished.
+pub fn brush_first_row(tab: BrowserTab, marks: [(Int, Str)]) {
+  tab.click("Check my tension")
+  for (stitch, color) in marks {
+    tab.click("Paint with {color}")
+    tab.point_at(css("#chart"), F64(89 - stitch) + 0.5, 7.5 * 1.7)
+    tab.pointer_down()
+    tab.pointer_up()
+  }
+}
+
+// Paints cells of the repeat, which count from 1.
+pub fn paint(tab: BrowserTab, cells: [Int], color: Str) {
+  tab.click("Paint with {color}")
+  for cell in cells { tab.press_in(css("#cell-{cell - 1}"), "enter") }
+}

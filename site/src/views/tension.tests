@@ -1,6 +1,7 @@
-import test_tabs { css, open_tab }
+import test_tabs { BrowserTab, css, open_tab }
 import ../helpers {
-  brush_second_row, open_small_chart, open_with, picture, project_text, saved_in, text_of,
+  brush_first_row, brush_second_row, enter, open_small_chart, open_with, paint, pick, picture,
+  project_text, saved_in, text_of,
 }
 import ../rules/samples { Sample }
 
@@ -144,4 +145,65 @@ test "a count above the blanket's length is refused with a message that names th
   tab.type("Rows finished", "91")
   tab.press("enter")
   expect text_of(tab, ".toast") == "" and picture(tab, "#chart").size == 91
+}
+
+// She has worked row 1 evenly, from cell 13 of the first yarn, and is back on Plan.
+fn open_begun() -> BrowserTab {
+  tab = open_tab("/")
+  brush_first_row(tab, [(2, "Berry"), (3, "Blush")])
+  expect text_of(tab, "#drift") == "No drift so far."
+  tab.click("Plan")
+  tab
+}
+
+fn expect_even_from(tab: BrowserTab, start: Str) {
+  tab.click("Check my tension")
+  expect tab.has_text(css("#other-plan"), "will start where you did")
+  tab.click("Check it against the new plan")
+  expect text_of(tab, "#drift") == "No drift so far."
+  tab.click("Plan")
+  expect text_of(tab, "#start") == "Start row 1 at {start}."
+  tab.click("Row by row")
+  expect text_of(tab, "#directions").starts_with("Start row 1 at {start}.")
+}
+
+test "adding a color that she missed doesn't move her start" {
+  tab = open_begun()
+  for _ in 0..3 { tab.click("Lengthen Cream at cell 1") }
+  paint(tab, [6, 7, 8], "Charcoal")
+  expect_even_from(tab, "cell 16, with 2 stitches of Berry left before Blush")
+}
+
+test "a color that becomes split between the repeat's ends doesn't move her start" {
+  tab = open_begun()
+  tab.click("Lengthen Cream at cell 1")
+  paint(tab, [31], "Cream")
+  expect_even_from(tab, "cell 14, with 2 stitches of Berry left before Blush")
+}
+
+test "lengthening the split color that she began in doesn't move her start" {
+  tab = open_tab("/")
+  paint(tab, [29, 30], "Cream")
+  enter(tab, "rows long", 58)
+  expect text_of(tab, "#start").starts_with("Start row 1 at cell 29, with 7 stitches of Cream")
+  brush_first_row(tab, [(7, "Cream"), (8, "Blush")])
+  for target in ["Plan", "Lengthen Cream at cell 1"] { tab.click(target) }
+  expect_even_from(tab, "cell 31, with 7 stitches of Cream left before Blush")
+}
+
+test "the note doesn't promise her start once her color is gone" {
+  tab = open_begun()
+  match each("painted out", "cut off", "another yarn") {
+    "painted out" => paint(tab, [10, 11, 12, 13, 14], "Charcoal")
+    "cut off" => enter(tab, "Stitches in the repeat", 9)
+    else => {
+      // This has Navy in Berry's pot.
+      pick(tab, "Tide pool")
+      enter(tab, "stitches wide", 89)
+    }
+  }
+
+  tab.click("Check my tension")
+  expect not tab.has_text(css("#other-plan"), "where you did")
+  expect tab.has_text(css("#other-plan"), "You began in Berry, which the new yarn doesn't have.")
 }
