@@ -86,6 +86,11 @@ pub fn Work.moved_to(self, plan: Plan) -> Work {
     result.plan.blanket().start == @plan.blanket().start
   }
 
+  // With any yarn that still has her color, she starts with as much of it left as there can be.
+  claim if @fits(plan) and plan.start == @plan.start {
+    is_like_place(plan.yarn, result.plan.blanket().start, @plan.yarn, @plan.blanket().start)
+  }
+
   if not @fits(plan) { return Work.begin(plan) }
   recorded = @recorded.map(record => {
     Recorded { ..record, cell: same_place_in(plan.yarn, @plan.yarn, record.cell) }
@@ -98,6 +103,22 @@ pub fn Work.moved_to(self, plan: Plan) -> Work {
   }
 
   moved
+}
+
+// Whether a place is in the same color as one in the earlier yarn, with as many stitches of it
+// left, or else at the first stitch of a run that's too short for that.
+spec fn is_like_place(yarn: Yarn, place: Int, earlier: Yarn, cell: Int) -> Bool {
+  shade = earlier.dyed(cell)
+  (left, had_left) = (yarn.stitches_left(place), earlier.stitches_left(cell))
+  if yarn.cells.has(shade) {
+    yarn.dyed(place) == shade
+      and (yarn.has_one_color()
+        or earlier.has_one_color()
+        or left == had_left
+        or (left < had_left and yarn.dyed(place - 1) != shade))
+  } else {
+    true
+  }
 }
 
 // Where a cell of the earlier yarn comes in a repainted one. If only the lengths have changed,
