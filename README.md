@@ -133,14 +133,23 @@ right run for each, so that working a recovery adds no slip, is only tested. So 
 forgets the fixes.
 
 **Changing the plan doesn't move the rows that she has worked.**
-It's proved that "Check it against the new plan" keeps her marks. If the yarn is the same, it's also
-proved to keep the start that she used, unless she has chosen another. The plan takes that start,
-and so may be off center. Two parts are only tested, and each has a known bug:
+It's proved that "Check it against the new plan" keeps her marks. Unless she has chosen another
+start, it's also proved that the same yarn keeps the start that she used, and that a corrected one
+starts in the same color, with as many stitches of it left, or at the first stitch of a run that's too
+short for that ([places.stet](site/src/rules/places.stet)). A color that's split between the repeat's
+two ends is one run. The plan takes that start, and so may be off center. The rest is only tested:
 
+- Which run of that color is hers. If only lengths have changed, it has the same place in the order.
+  Otherwise it's the run from which the most colors still come in their old order, and of several,
+  the one that puts her start nearest its old cell, counting from either end of the repeat.
+- That rule can pick the wrong run if the colors come round twice in the repeat, or she adds a run of
+  her color next to her own. If she paints her run out, it picks another of that color. She can then
+  move the start on Plan.
+- If her color is gone, the note says so, and promises nothing. The start keeps its cell's number.
+  A pot that has a new name and a new look, in a yarn with other cells, is said to be gone too, though
+  her start and her marks go by the pot.
 - The work keeps its own copy of the plan. But while nothing is brushed and "Rows finished" is at
   its first value, 8, it may have none, and then her rows move with the plan.
-- A yarn whose lengths are corrected starts at the same place in the same color. This can fail if
-  she began in a color that's split between the two ends of the painted repeat.
 
 **Brushed stitches are read as well as any tension could explain them.**
 The page's *reading* is its guess, from the marks, at how the yarn lay in her finished rows. It's

@@ -6,6 +6,7 @@ import ./changes {
 }
 import ./fold { Blanket, Fold, Row, RowCount, max_rows }
 import ./foundation { ChainCount }
+import ./places { is_like_place, same_place_in }
 import ./plan { Plan }
 import ./recorded { Recorded, slips_among }
 import ./recovery {
@@ -87,7 +88,9 @@ pub fn Work.moved_to(self, plan: Plan) -> Work {
   }
 
   // With any yarn that still has her color, she starts with as much of it left as there can be.
-  claim if @fits(plan) and plan.start == @plan.start {
+  claim if @fits(plan)
+      and plan.start == @plan.start
+      and plan.yarn.cells.has(@plan.yarn.dyed(@plan.blanket().start)) {
     is_like_place(plan.yarn, result.plan.blanket().start, @plan.yarn, @plan.blanket().start)
   }
 
@@ -105,34 +108,15 @@ pub fn Work.moved_to(self, plan: Plan) -> Work {
   moved
 }
 
-// Whether a place is in the same color as one in the earlier yarn, with as many stitches of it
-// left, or else at the first stitch of a run that's too short for that.
-spec fn is_like_place(yarn: Yarn, place: Int, earlier: Yarn, cell: Int) -> Bool {
-  shade = earlier.dyed(cell)
-  (left, had_left) = (yarn.stitches_left(place), earlier.stitches_left(cell))
-  if yarn.cells.has(shade) {
-    yarn.dyed(place) == shade
-      and (yarn.has_one_color()
-        or earlier.has_one_color()
-        or left == had_left
-        or (left < had_left and yarn.dyed(place - 1) != shade))
-  } else {
-    true
-  }
-}
+// The name of the color that she began in, if another plan's yarn doesn't have it. A pot that has
+// both another name and another look holds another color, unless the cells are all as they were.
+pub fn Work.lost_color(self, plan: Plan) -> Text? {
+  claim if result is none { plan.yarn.cells.has(@plan.yarn.dyed(@plan.blanket().start)) }
 
-// Where a cell of the earlier yarn comes in a repainted one. If only the lengths have changed,
-// that's in the same color with as many stitches of it left. Otherwise it's the cell with the same
-// number.
-fn same_place_in(yarn: Yarn, earlier: Yarn, cell: Cell) -> Cell {
-  claim result < yarn.size()
-
-  (before, after) = (runs_of(earlier.cells), runs_of(yarn.cells))
-  if before.map(run => run.shade) != after.map(run => run.shade) { return cell % yarn.size() }
-
-  at = before.find_where(run => cell < run.from + run.length) else panic("a cell is in a run")
-  left = before[at].from + before[at].length - cell
-  after[at].from + max(after[at].length - left, 0)
+  shade = @plan.yarn.shade_at(@plan.blanket().start)
+  (hers, now) = (@plan.palette.dyes[shade], plan.palette.dyes[shade])
+  is_her_pot = plan.yarn == @plan.yarn or now.name == hers.name or now.hex() == hers.hex()
+  if is_her_pot and plan.yarn.cells.has(shade) { none } else { @plan.palette.name(shade) }
 }
 
 // Marks every slot from one to the other, in either order, or with no shade rubs their marks out.

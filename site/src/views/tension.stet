@@ -63,7 +63,10 @@ view OtherPlanNote() {
     <p>
       "The plan has changed since you began. This is still the blanket that you were stitching, "
       "{@work.plan.fold.width} stitches wide."
-      if @work.moved_to(project.plan).plan != project.plan {
+      if @work.fits(project.plan) and @work.lost_color(project.plan) is some(color) {
+        " You began in {color}, which the new yarn doesn't have. So checking it against the new plan "
+        "may move your rows."
+      } else if @work.moved_to(project.plan).plan != project.plan {
         " If you check it against the new plan, that will start where you did, and may be off center."
       }
     </p>

@@ -191,6 +191,14 @@ test "lengthening the split color that she began in doesn't move her start" {
   expect_even_from(tab, "cell 31, with 7 stitches of Cream left before Blush")
 }
 
+test "her color isn't gone because she has renamed it" {
+  tab = open_begun()
+  tab.click("Lengthen Cream at cell 1")
+  tab.click("Paint with Berry")
+  tab.type("Name of this color", "Plum")
+  expect_even_from(tab, "cell 14, with 2 stitches of Plum left before Blush")
+}
+
 test "the note doesn't promise her start once her color is gone" {
   tab = open_begun()
   match each("painted out", "cut off", "another yarn") {
