@@ -1,7 +1,7 @@
 import test_tabs { BrowserTab, css, open_tab }
 import ../helpers {
-  brush_first_row, brush_second_row, enter, open_small_chart, open_with, paint, pick, picture,
-  project_text, saved_in, text_of,
+  brush_first_row, brush_second_row, crochet, rose_garden, starting_at, enter, open_small_chart,
+  open_with, paint, pick, picture, project_text, saved_in, text_of,
 }
 import ../rules/samples { Sample }
 
@@ -214,4 +214,37 @@ test "the note doesn't promise her start once her color is gone" {
   tab.click("Check my tension")
   expect not tab.has_text(css("#other-plan"), "where you did")
   expect tab.has_text(css("#other-plan"), "You began in Berry, which the new yarn doesn't have.")
+}
+
+fn is_following(tab: BrowserTab) -> Bool {
+  text_of(tab, "#following").starts_with("This chart is following the plan.")
+}
+
+fn lengthen_the_plan(tab: BrowserTab) {
+  tab.click("Plan")
+  enter(tab, "rows long", 101)
+  tab.click("Check my tension")
+}
+
+test "typing the 8 that's already in “Rows finished” begins the work" {
+  tab = open_tab("/")
+  tab.click("Check my tension")
+  tab.type("Rows finished", "8")
+  tab.press("enter")
+  lengthen_the_plan(tab)
+  expect text_of(tab, "#other-plan").starts_with("The plan has changed since you began.")
+  brush_first_row(tab, [(1, "Berry"), (2, "Berry"), (3, "Blush")])
+  expect text_of(tab, "#drift") == "No drift so far."
+}
+
+test "until she types or brushes, the chart follows the plan, and says so" {
+  tab = open_tab("/")
+  tab.click("Check my tension")
+  tab.press_in("Rows finished", "enter")
+  lengthen_the_plan(tab)
+  expect picture(tab, "#chart") == crochet(starting_at(7, rose_garden), 89, 2, 8)
+  expect is_following(tab) and not tab.is_visible(css("#other-plan"))
+  tab.press_in(css(".scroller"), "left")
+  tab.press("enter")
+  expect not is_following(tab)
 }
