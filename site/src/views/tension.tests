@@ -1,8 +1,11 @@
+import json
 import test_tabs { BrowserTab, css, open_tab }
 import ../helpers {
-  brush_first_row, brush_second_row, crochet, rose_garden, starting_at, enter, open_small_chart,
-  open_with, paint, pick, picture, project_text, saved_in, text_of,
+  Saved, brush_first_row, brush_second_row, crochet, rose_garden, starting_at, enter,
+  open_small_chart, open_with, paint, pick, picture, project_text, saved_in, text_of,
 }
+import ../rules/fold { Fold }
+import ../rules/plan { Plan }
 import ../rules/samples { Sample }
 
 with test_tabs
@@ -247,4 +250,52 @@ test "until she types or brushes, the chart follows the plan, and says so" {
   tab.press_in(css(".scroller"), "left")
   tab.press("enter")
   expect not is_following(tab)
+}
+
+// Opens the chart of a narrow blanket that hasn't been begun.
+fn open_unbegun(rows: RowCount) -> BrowserTab {
+  plan = Plan { ..Sample.rose_garden.plan(), fold: Fold { width: 14, turn: 2, rows } }
+  tab = open_with(json.encode(Saved { plan }))
+  tab.click("Check my tension")
+  tab
+}
+
+fn leave_the_field(tab: BrowserTab) {
+  match each("Enter", "a click", "a reload") {
+    "Enter" => tab.press("enter")
+    "a click" => tab.click("Eraser")
+    else => tab.reload()
+  }
+
+  tab.click("Check my tension")
+}
+
+test "once she has typed any count, however she goes on, no change of plan moves her rows unsaid" {
+  set_time_limit(120s)
+  (rows, count) = each((20, "1"), (20, "8"), (20, "08"), (20, "20"), (5, "5"))
+  tab = open_unbegun(rows)
+  if each(false, true) { tab.click("Show me an example") }
+  tab.type("Rows finished", count)
+  leave_the_field(tab)
+  if tab.is_visible("Start over") { tab.click("Start over") }
+  hers = picture(tab, "#chart")
+  lengthen_the_plan(tab)
+  expect picture(tab, "#chart") == hers
+  expect tab.is_visible(css("#other-plan")) and not is_following(tab)
+}
+
+test "a count that's refused doesn't begin the work, though its first digits would" {
+  set_time_limit(120s)
+  tab = open_unbegun(20)
+  tab.type("Rows finished", each("0", "21", "80", "800", "8.5", ""))
+  leave_the_field(tab)
+  expect is_following(tab) and saved_in(tab).work is none and tab.is_disabled("Undo")
+}
+
+test "typing a count is one step, which Undo takes back" {
+  tab = open_unbegun(20)
+  enter(tab, "Rows finished", each(8, 12))
+  expect not is_following(tab)
+  tab.click("Undo")
+  expect is_following(tab) and tab.value("Rows finished") == "8" and tab.is_disabled("Undo")
 }
