@@ -148,8 +148,8 @@ two ends is one run. The plan takes that start, and so may be off center. The re
 - If her color is gone, the note says so, and promises nothing. The start keeps its cell's number.
   A pot that has a new name and a new look, in a yarn with other cells, is said to be gone too, though
   her start and her marks go by the pot.
-- The work keeps its own copy of the plan. But while nothing is brushed and "Rows finished" is at
-  its first value, 8, it may have none, and then her rows move with the plan.
+- The work has its own copy of the plan once she brushes a stitch, or types any number that "Rows
+  finished" accepts, even the one that's there. Until then the chart follows the plan, and says so.
 
 **Brushed stitches are read as well as any tension could explain them.**
 The page's *reading* is its guess, from the marks, at how the yarn lay in her finished rows. It's
@@ -203,7 +203,10 @@ That's proved. Which look a width should get is a judgment, and is only tested.
   repeat. "Check it against the new plan" keeps it, though it reads as a slip if that run has been
   repainted. So do fixes that were worked before the page recorded them.
 - The work on the hook keeps its own copy of the plan, so trying other yarns or widths doesn't
-  disturb it. "Start over" only rubs out the marks and forgets the recorded fixes.
+  disturb it. "Start over" only rubs out the marks and forgets the recorded fixes. If that leaves
+  nothing of hers, not even a typed count, the chart follows the plan again.
+- A count begins the work as it's typed, and is taken once it's entered. So a reload in between keeps
+  the work with its old count. A count that's refused begins nothing.
 - Picking the entry for the yarn that you're on does nothing, even if you've changed its width since.
 - If you pick the oldest of eight entries while you're on a ninth yarn, it's the one that's pushed
   out. You have it as your plan, and it's listed again when you leave it.

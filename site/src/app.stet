@@ -27,6 +27,12 @@ view Page() {
   var stage = Stage.planning
   var listener = shortcuts.Listener()
 
+  // What she typed on one stage isn't undone along with what she does on the next.
+  fn go_to(next: Stage) {
+    project.end_gesture()
+    @stage = next
+  }
+
   <div
     class="page"
     on.keydown={if @listener.press(event, commands()) is some(command) { run(command) }}
@@ -42,7 +48,7 @@ view Page() {
         aria-label="Stages"
         items={Stage.all}
         selected={@stage}
-        on.select={@stage = value}
+        on.select={go_to(value)}
       >
         view label(item) { {item.label} }
       </tabs.Tabs>

@@ -42,6 +42,7 @@ pub live plan = @saved.value.plan
 pub live blanket = @plan.blanket()
 pub live skein_count = count_for_plan(@plan)
 pub live work = @saved.value.work else Work.begin(@plan)
+pub live is_begun = @saved.value.work is not none
 pub live stash = @saved.value.stash
 
 live has_open_step = @before_gesture is some(before) and before != @saved.value

@@ -105,8 +105,9 @@ test "what an earlier version saved opens whole, and gives way to newer work" {
   finish_rows(tab, 41)
   for _ in 0..2 { tab.reload() }
   expect rows_finished(tab) == "41"
-  expect saved_in(tab)
-    == json.decode<Saved>(earlier_project.replace(`"rows_done":40`, `"rows_done":41`))
+  expect saved_in(tab) == json.decode<Saved>(
+    earlier_project.replace(`"rows_done":40`, `"rows_done":41,"is_counted":true`)
+  )
 }
 
 test "a tab of the earlier version that's still open can't replace newer work" {

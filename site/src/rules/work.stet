@@ -30,6 +30,8 @@ pub data Work {
   marks: Marks,
   recorded: List<Recorded> = [],
   joined: Joined = Joined {},
+  // Whether she has typed a count of rows, which may be the very one that the work began with.
+  is_counted: Bool = false,
 } where rows_done <= plan.fold.rows
 
 pub Work is Json

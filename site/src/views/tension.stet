@@ -1,4 +1,5 @@
 // Compares the blanket on the hook with its plan.
+import browser
 import widgets/toasts
 import ../project
 import ../rules/fold { RowCount }
@@ -27,16 +28,7 @@ pub view Tension() {
     <section class="card stack step brushing">
       <header>
         <h2>"Brush in what you stitched"</h2>
-        <label class="inline">
-          "Rows finished"
-          <input
-            type="number"
-            min="1"
-            max={@work.plan.fold.rows}
-            value={@work.rows_done}
-            on.change={set_rows_done(value)}
-          />
-        </label>
+        <RowsFinished/>
       </header>
       <p class="hint">
         "Start at the bottom, find the first stitch that differs from your blanket, and brush it the "
@@ -51,11 +43,37 @@ pub view Tension() {
         }
       </div>
       <Chart review={@review}/>
+      // This is below the chart, which would otherwise move from under her first stroke.
+      if not project.is_begun {
+        <p id="following" class="note">
+          "This chart is following the plan. To hold it to the blanket that you've begun, type in "
+          "“Rows finished” or brush a stitch."
+        </p>
+      }
     </section>
     <Findings review={@review}/>
     <Advice review={@review}/>
     <Supply review={@review}/>
   </div>
+}
+
+// The label hears the keys, since a handler of the field's own would put its number back each time.
+view RowsFinished() {
+  <label
+    class="inline"
+    on.focusin={project.end_gesture()}
+    on.input={hear_typing(event.handle)}
+    on.keyup.enter={project.end_gesture()}
+  >
+    "Rows finished"
+    <input
+      type="number"
+      min="1"
+      max={@work.plan.fold.rows}
+      value={@work.rows_done}
+      on.change={set_rows_done(value)}
+    />
+  </label>
 }
 
 view OtherPlanNote() {
@@ -88,11 +106,23 @@ fn show_example() {
   Window.scroll_into_view("first-slip")
 }
 
+// Typing the number that's already there is no change to the browser, so the work begins at the
+// key. A further key that spoils the number takes that back.
+fn hear_typing(event: EventHandle) {
+  field = browser.event_of(event)?.target?.as<HTMLInputElement>() else panic("a field was typed in")
+  if field.value.to_int() is some(rows) and 1 <= rows <= @work.plan.fold.rows {
+    project.adjust_work(Work { ..@work, is_counted: true })
+  } else {
+    project.cancel_gesture()
+  }
+}
+
 // The field itself explains a number that's too large for any blanket.
 fn set_rows_done(rows_done: RowCount) {
   length = @work.plan.fold.rows
   if rows_done <= length {
-    project.set_work(Work { ..@work, rows_done })
+    project.adjust_work(Work { ..@work, rows_done, is_counted: true })
+    project.end_gesture()
   } else {
     toasts.show(
       "This blanket is only {length.with_noun("row", "rows")} long, so “Rows finished” stays at {@work.rows_done}.",

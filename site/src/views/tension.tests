@@ -299,3 +299,32 @@ test "typing a count is one step, which Undo takes back" {
   tab.click("Undo")
   expect is_following(tab) and tab.value("Rows finished") == "8" and tab.is_disabled("Undo")
 }
+
+test "a count that was entered stays, though the next one is refused" {
+  tab = open_unbegun(20)
+  tab.type("Rows finished", "8")
+  leave_the_field(tab)
+  enter(tab, "Rows finished", 800)
+  expect not is_following(tab)
+}
+
+test "a count that's left without Enter isn't undone along with her next change" {
+  tab = open_unbegun(20)
+  tab.type("Rows finished", "8")
+  tab.click("Plan")
+  tab.type("Slide through the widths", "20")
+  tab.click("Undo")
+  expect tab.value("stitches wide") == "14" and saved_in(tab).work is not none
+}
+
+test "a stroke that takes the focus from “Rows finished” is one step" {
+  tab = open_unbegun(20)
+  has_typed = each(true, false)
+  if has_typed { tab.type("Rows finished", "8") } else { tab.focus("Rows finished") }
+  tab.point_at(css("#chart"), 3.5, 2.5)
+  tab.pointer_down()
+  tab.point_at(css("#chart"), 7.5, 2.5)
+  tab.pointer_up()
+  tab.click("Undo")
+  expect tab.is_visible("Show me an example") and is_following(tab) != has_typed
+}
