@@ -1,6 +1,6 @@
 import test_tabs { BrowserTab, css, open_tab }
 import ../helpers {
-  brush_second_row, crochet, open_small_chart, open_work, picture, rose_garden, starting_at,
+  brush_second_row, crochet, enter, open_small_chart, open_work, picture, rose_garden, starting_at,
   text_of,
 }
 import ../rules/fold { Fold }
@@ -275,4 +275,20 @@ test "fixes that were worked before they could be recorded are still slips" {
   expect tab.texts(css("#slips li"))[3]
     == "Row 9, stitch 6: Cream ran 1 stitch short, so it was worked loose."
   expect ringed_rows(tab) == [3, 5, 6, 9, 9, 9]
+}
+
+test "she's warned when she counts a row without its fixes" {
+  tab = open_tab("/")
+  for target in ["Check my tension", "Show me an example"] { tab.click(target) }
+  enter(tab, "Rows finished", 9)
+  expect text_of(tab, "#drift") == "Your colors are coming 3 stitches late."
+  expect text_of(tab, "#unfixed")
+    == "Row 9 was counted without its fixes. If you're working them, Undo, or go back to 8 rows "
+      + "finished, and press the “I've worked” button once its rows are done."
+  tab.click("Undo")
+  expect text_of(tab, "#unfixed") == ""
+  tab.click("I've worked row 9")
+  expect text_of(tab, "#advice, #unfixed") == "There's nothing to fix."
+  enter(tab, "Rows finished", 12)
+  expect text_of(tab, "#advice, #unfixed") == "There's nothing to fix."
 }
