@@ -292,3 +292,51 @@ test "she's warned when she counts a row without its fixes" {
   enter(tab, "Rows finished", 12)
   expect text_of(tab, "#advice, #unfixed") == "There's nothing to fix."
 }
+
+// Two rows are finished, of 12 stitches and a turn of 2, and the first color, of 4, lasted 5.
+fn open_late(letters: Str) -> BrowserTab {
+  fold = Fold { width: 12, turn: 2, rows: 9 }
+  narrow = Plan { ..Sample.sherbet.plan(), yarn: yarn_of(letters), fold, start: :at(0) }
+  tab = open_work(Work { ..Work.begin(narrow), rows_done: 2 }.brushed(4, 4, 0))
+  tab.click("Check my tension")
+  tab
+}
+
+test "she's warned just when a new count takes in a row where a listed fix begins" {
+  set_time_limit(120s)
+
+  // The first fix begins on row 3's first stitch, in its turn, on row 4's first, or in row 5.
+  long = each(23, 35, 37, 55)
+  tab = open_late("aaaa" + "b".repeat(long) + "cccddd")
+  rows = tab.texts(css("#fixes li")).filter_map(fix => fix[4..].cut(',').0.to_int())
+  expect not rows.is_empty()
+  for count in [1, 2, 3, 4, 5, 9, 10] {
+    enter(tab, "Rows finished", count)
+    counted = if count == 3 { "Row 3 was" } else { "Rows 3 to {count} were" }
+    expect if count <= 9 and rows.any(row => row <= count) {
+      text_of(tab, "#unfixed").starts_with("{counted} counted without")
+    } else {
+      text_of(tab, "#unfixed") == ""
+    }
+
+    enter(tab, "Rows finished", 2)
+    expect text_of(tab, "#unfixed") == ""
+  }
+}
+
+test "the warning lasts as long as the count, and goes with the fixes" {
+  tab = open_late("aaaabbbcccddd")
+  enter(tab, "Rows finished", 3)
+  for target in ["Undo", "Redo", "Plan"] { tab.click(target) }
+  tab.reload()
+  tab.click("Check my tension")
+  enter(tab, "Rows finished", 3)
+  expect tab.is_visible(css("#unfixed"))
+  match each("worked", "start over", "shorter") {
+    "worked" => tab.click(css(".step .primary"))
+    "start over" => tab.click("Start over")
+    else => set_length(tab, 2)
+  }
+
+  expect text_of(tab, "#unfixed") == ""
+}
