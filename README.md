@@ -124,6 +124,13 @@ painted length, and that after "There's nothing to fix", even work gives the res
 Keeping the marks is proved, with one exception: marks that no tension explains are painted over if
 they would get the rows misread. That the new rows are then read as the recovery is only tested.
 
+**A recovery is only recorded whole, and she's warned if she counts its rows without it.**
+Only that button records fixes, and it records them all. Rows that she adds to "Rows finished" are read
+as even work. It's proved that raising the count is noted for a warning just when it takes in a row
+where a listed fix begins, and that lowering it never is ([work.stet](site/src/rules/work.stet)). The
+warning itself is only tested. It tells her to Undo, and to press the button once its rows are done. It
+stays until she changes the count, presses that button, or starts over.
+
 **Only a fix that she recorded is called a recovery. Every other change of length is a slip.**
 "I've worked rows 3 to 4" records its fixes. A change of the same run of color, by the same amount,
 is then listed as made "to recover", and gets no ring. It's proved that just those changes are left

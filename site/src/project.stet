@@ -103,7 +103,7 @@ pub fn move_work_to_plan() {
 
 // If nothing of hers is left, as after trying the example, the work follows the plan again.
 pub fn rub_out_marks() {
-  bare = Work { ..@work, marks: Map(), recorded: [] }
+  bare = Work { ..@work, marks: Map(), recorded: [], unfixed_after: none }
   is_unbegun = Work { ..bare, plan: bare.plan.filled_in_from(@plan) } == Work.begin(@plan)
   change(Project { ..@saved.value, work: if is_unbegun { none } else { bare } })
 }

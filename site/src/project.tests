@@ -106,7 +106,7 @@ test "what an earlier version saved opens whole, and gives way to newer work" {
   for _ in 0..2 { tab.reload() }
   expect rows_finished(tab) == "41"
   expect saved_in(tab) == json.decode<Saved>(
-    earlier_project.replace(`"rows_done":40`, `"rows_done":41,"is_counted":true`)
+    earlier_project.replace(`"rows_done":40`, `"rows_done":41,"is_counted":true,"unfixed_after":40`)
   )
 }
 

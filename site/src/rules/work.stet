@@ -32,6 +32,8 @@ pub data Work {
   joined: Joined = Joined {},
   // Whether she has typed a count of rows, which may be the very one that the work began with.
   is_counted: Bool = false,
+  // The count before her latest, if raising it took in a row where a listed fix began.
+  unfixed_after: RowCount? = none,
 } where rows_done <= plan.fold.rows
 
 pub Work is Json
@@ -57,6 +59,24 @@ pub fn Work.begin(plan: Plan) -> Work {
 }
 
 pub fn Work.slots_done(self) -> Int { @rows_done * @plan.fold.stride() }
+
+// The new rows are read as even work, since only "I've worked rows" says that she made their fixes.
+pub fn Work.counted(self, rows_done: RowCount) -> Work {
+  spec takes_in_a_fix = rows_done > @rows_done
+    and any fix in @review().fixes { @plan.fold.row_of(fix.from) < rows_done }
+
+  require rows_done <= @plan.fold.rows
+  claim result == Work { ..self, rows_done, is_counted: true, unfixed_after: result.unfixed_after }
+  claim if rows_done != @rows_done {
+    result.unfixed_after == if takes_in_a_fix { some(@rows_done) } else { none }
+  }
+
+  var work = Work { ..self, rows_done, is_counted: true }
+  if rows_done == @rows_done { return work }
+  is_unfixed = rows_done > @rows_done and @review().fixes.any(fix => fix.from < work.slots_done())
+  work.unfixed_after = if is_unfixed { some(@rows_done) } else { none }
+  work
+}
 
 // Like a mark, a join is hidden while its row isn't finished.
 pub fn Work.shown_joined(self) -> Joined {
@@ -102,6 +122,7 @@ pub fn Work.moved_to(self, plan: Plan) -> Work {
   })
 
   var moved = Work { ..self, plan, rows_done: min(@rows_done, plan.fold.rows), recorded }
+  if @unfixed_after is some(rows) and rows >= moved.rows_done { moved.unfixed_after = none }
   begun_at = same_place_in(plan.yarn, @plan.yarn, @plan.blanket().start)
   if plan.start == @plan.start and plan.blanket().start != begun_at {
     moved.plan.start = :at(begun_at)
@@ -295,6 +316,7 @@ pub fn Work.after_recovery(self) -> Work {
     ..@marked_up(review),
     recorded: @recorded_with(review),
     joined: @shown_joined(),
+    unfixed_after: none,
   }
 
   if work.shows(review.recovery) { return work }

@@ -43,7 +43,8 @@ pub view Tension() {
         }
       </div>
       <Chart review={@review}/>
-      // This is below the chart, which would otherwise move from under her first stroke.
+      // These are below the chart, which would otherwise move from under the pointer.
+      if @work.unfixed_after is some(before) { <UnfixedNote before={before}/> }
       if not project.is_begun {
         <p id="following" class="note">
           "This chart is following the plan. To hold it to the blanket that you've begun, type in "
@@ -74,6 +75,19 @@ view RowsFinished() {
       on.change={set_rows_done(value)}
     />
   </label>
+}
+
+// Undo doesn't outlast a reload, so this gives the count to go back to as well.
+view UnfixedNote(before: RowCount) {
+  <p id="unfixed" class="note" role="alert">
+    if @work.rows_done == before + 1 {
+      "Row {@work.rows_done} was counted without its fixes. "
+    } else {
+      "Rows {before + 1} to {@work.rows_done} were counted without their fixes. "
+    }
+    "If you're working them, Undo, or go back to {before.with_noun("row")} finished, and press the "
+    "“I've worked” button once its rows are done."
+  </p>
 }
 
 view OtherPlanNote() {
@@ -111,7 +125,7 @@ fn show_example() {
 fn hear_typing(event: EventHandle) {
   field = browser.event_of(event)?.target?.as<HTMLInputElement>() else panic("a field was typed in")
   if field.value.to_int() is some(rows) and 1 <= rows <= @work.plan.fold.rows {
-    project.adjust_work(Work { ..@work, is_counted: true })
+    project.adjust_work(@work.counted(@work.rows_done))
   } else {
     project.cancel_gesture()
   }
@@ -121,7 +135,7 @@ fn hear_typing(event: EventHandle) {
 fn set_rows_done(rows_done: RowCount) {
   length = @work.plan.fold.rows
   if rows_done <= length {
-    project.adjust_work(Work { ..@work, rows_done, is_counted: true })
+    project.adjust_work(@work.counted(rows_done))
     project.end_gesture()
   } else {
     toasts.show(
