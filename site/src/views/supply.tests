@@ -1,6 +1,7 @@
 import test_tabs { BrowserTab, css, open_tab }
 import ../helpers {
-  enter, join_places, measure, open_measured, pick, rose_garden_joins, saved_in, text_of,
+  enter, join_places, measure, open_example, open_measured, pick, rose_garden_joins, saved_in,
+  text_of,
 }
 
 with test_tabs
@@ -144,4 +145,36 @@ test "working a recovery keeps a join in a finished row, and drops a hidden one"
   tab.click("Show me an example")
   tab.click("I've worked row 9")
   expect typed(tab).join(",") == if row == 8 { "2,8" } else { "," }
+}
+
+test "a skein that she corrected while a color was longer reaches her work" {
+  tab = open_tab("/")
+  tab.click("Check my tension")
+  enter(tab, "Rows finished", 10)
+  tab.click("Plan")
+  measure(tab, yards: 400)
+  tab.click("Lengthen Cream at cell 1")
+  enter(tab, "A skein holds", 236)
+  for target in ["Shorten Cream at cell 1", "Check my tension"] { tab.click(target) }
+  expect is_as_planned(tab)
+  tab.reload()
+  tab.click("Check my tension")
+  expect is_as_planned(tab)
+  for yarn in ["Woodland", "Rose garden"] {
+    pick(tab, yarn)
+    expect is_as_planned(tab)
+  }
+}
+
+test "chains that she counted while the repeat was longer reach her work" {
+  tab = open_example()
+  measure(tab, yards: 832)
+  enter(tab, "Stitches in the repeat", 31)
+  enter(tab, "One repeat makes", 75)
+  enter(tab, "Stitches in the repeat", 30)
+  for stage in ["Plan", "Check my tension"] {
+    tab.click(stage)
+    expect text_of(tab, "#skeins").ends_with(" 2 skeins, with about 825 yards to spare.")
+    expect join_places(tab) == ["Row 91, stitch 58"]
+  }
 }
