@@ -1,8 +1,16 @@
+import json
 import test_tabs { BrowserTab, css, open_tab }
 import ../helpers {
-  enter, join_places, measure, open_example, open_measured, pick, rose_garden_joins, saved_in,
-  text_of,
+  Saved, open_with, project_text, enter, join_places, measure, open_example, open_measured, pick,
+  rose_garden_joins, saved_in, text_of,
 }
+import ../rules/fold { Fold }
+import ../rules/measures { Measures }
+import ../rules/painting { resized }
+import ../rules/plan { Plan }
+import ../rules/samples { Sample }
+import ../rules/stash { Stash }
+import ../rules/work { Work }
 
 with test_tabs
 
@@ -177,4 +185,86 @@ test "chains that she counted while the repeat was longer reach her work" {
     expect text_of(tab, "#skeins").ends_with(" 2 skeins, with about 825 yards to spare.")
     expect join_places(tab) == ["Row 91, stitch 58"]
   }
+}
+
+table Number | field: Str            | least: Int {
+  inches     | "One repeat measures" | 100
+  yards      | "A skein holds"       | 40
+  chains     | "One repeat makes"    | 70
+}
+
+type Entry = Int where 0 <= it <= 3
+type Step = fill(Number, Entry) | empty(Number) | repaint | pick_sample | pick_hers | reload
+type Steps = List<Step> where it.size <= 10
+
+fn numbers_of(plan: Plan) -> List<Int?> {
+  [
+    plan.measures.repeat_inches.map(n => Int(n)),
+    plan.measures.skein_yards.map(n => Int(n)),
+    plan.chains_a_repeat.map(n => Int(n)),
+  ]
+}
+
+// Her work is of a yarn of her own, of 33 stitches, which is in "Yarns" with its first numbers.
+test "whatever she does on Plan, her work has the last numbers that she gave its yarn" (
+  steps: Steps,
+) {
+  set_time_limit(120s)
+  rose = Sample.rose_garden.plan()
+  hers = Plan {
+    ..rose,
+    yarn: resized(rose.yarn, 33),
+    fold: Fold { width: 14, turn: 2, rows: 9 },
+    measures: Measures { repeat_inches: 108, skein_yards: 400 },
+  }
+
+  tab = open_with(json.encode(Saved {
+    plan: hers,
+    work: Work.begin(hers),
+    stash: Stash { plans: [hers] },
+  }))
+
+  var right = numbers_of(hers)
+  for step in steps {
+    was_hers = tab.value("Stitches in the repeat") == "33"
+    was_filled = Number.all.map(number => tab.value(number.field) != "")
+    match step {
+      :fill(number, entry) => enter(tab, number.field, number.least + entry)
+      :empty(number) => {
+        enter(tab, number.field, none)
+        if was_hers and was_filled[Int(number)] { right[Int(number)] = none }
+      }
+      :repaint => enter(tab, "Stitches in the repeat", if was_hers { 34 } else { 33 })
+      :pick_sample => pick(tab, "Rose garden")
+      :pick_hers => pick(tab, "My yarn, 33 stitches")
+      :reload => tab.reload()
+    }
+
+    // Picking her yarn gives no number, and so mustn't bring back one that she has corrected.
+    if tab.value("Stitches in the repeat") == "33" {
+      for number in Number.all {
+        shown = tab.value(number.field).to_int() else continue
+        if step != :pick_hers { right[Int(number)] = shown }
+        expect right[Int(number)] == shown
+      }
+    }
+
+    expect saved_in(tab).work.map(work => numbers_of(work.plan)) == right
+  }
+}
+
+test "work that was saved with a number that she had corrected opens with the right one" {
+  plan = Plan {
+    ..Sample.rose_garden.plan(),
+    measures: Measures { repeat_inches: 108, skein_yards: 236 },
+  }
+
+  stale = Work.begin(Plan { ..plan, measures: Measures { repeat_inches: 108, skein_yards: 400 } })
+  tab = open_with(project_text(plan, stale))
+  tab.click("Check my tension")
+  expect is_as_planned(tab) and tab.is_disabled("Undo")
+  pick(tab, "Woodland")
+  expect is_as_planned(tab)
+  tab.click("Undo")
+  expect is_as_planned(tab)
 }
