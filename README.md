@@ -55,12 +55,19 @@ color. On the hook, a color uses its painted length of yarn, however many stitch
 All of that is proved, for the plan and for her work as the page reads it, with or without "I'm on
 skein" ([skeins.stet](site/src/rules/skeins.stet), [measures.stet](site/src/rules/measures.stet)).
 So are the yards to spare, and that she's asked to check the measures only if it takes more than 99
-skeins. "That's 1 more than planned" is only tested. The proof has two limits:
+skeins. "That's 1 more than planned" is only tested. The chain is counted only once "One repeat makes"
+is filled. Until then, the first skein can run short.
 
-- The chain is counted only once "One repeat makes" is filled. Until then, the first skein can run
-  short.
-- The work is counted by its own copy of the measures and the number of chains. That it gets the
-  ones she types is only tested, and it misses any that she types while the plan has another yarn.
+**With the same yarn, her work never counts by a number that she has corrected.**
+The work has its own copy of the two measures and the number of chains. Whenever the plan has the
+work's cells and pots, the work takes each of the three that's filled in on Plan, whenever she typed it.
+Otherwise it keeps its own. It's proved that passing them on does just that, and changes nothing else
+about the work ([project.stet](site/src/project.stet)). That it's done at every change, and as a save
+opens, is only tested. So are these:
+
+- Emptying a field while the plan has that yarn empties that one number for the work. Picking a
+  sample again empties none. "Check it against the new plan" gives the work just the plan's.
+- That yarn's entry in "Yarns" takes the numbers too, so picking it can't bring back an old one.
 
 **Each skein takes up at the very cell where the last left off.**
 It's proved that each join in the rows is at the first stitch to use the new skein, and that working
@@ -220,9 +227,7 @@ That's proved. Which look a width should get is a judgment, and is only tested.
 - A yarn that you repainted, and that only your work still has, isn't kept in "Yarns".
 - A repeat measures 6 to 600 inches, and a skein holds 40 to 2,000 yards. Nothing is counted until
   both are filled, or above 99 skeins. They belong to the plan, and repainting leaves them.
-- Typing either measure gives both to the work on the hook, if it has the same cells and pots.
-  Otherwise the work keeps its own, until it takes the new plan. Measures alone never bring up "The
-  plan has changed".
+- The measures and the number of chains never bring up "The plan has changed" by themselves.
 - With "I'm on skein" and "joined in row", that skein is counted from where the color on that row's
   first stitch began, but never from before the blanket's start. They don't affect the plan.
 - While that row isn't finished, both fields are empty and what they had is kept. Typing in either
@@ -237,8 +242,6 @@ That's proved. Which look a width should get is a judgment, and is only tested.
   the number can move the joins, or add a skein.
 - A join that falls in the foundation is listed as "Foundation, chain 34" or "Foundation, in the
   turn", and has no mark on the preview. "I'm on skein" is never counted from inside the foundation.
-- Typing the number gives it to the work on the hook, if that has the same cells and pots. It's
-  given apart from the two measures, and like them never brings up "The plan has changed".
 - A tab that has missed another's changes catches up at its next change, and asks for that again.
 
 ## The code

@@ -5,7 +5,7 @@ import extra/undo
 import widgets/toasts
 import ./rules/fold { Fold }
 import ./rules/foundation { ChainCount }
-import ./rules/measures { Measures }
+import ./rules/measures { Measures, RepeatInches, SkeinYards }
 import ./rules/plan { Plan }
 import ./rules/samples { Sample }
 import ./rules/skeins { count_for_plan }
@@ -15,6 +15,38 @@ import ./rules/work { Work }
 // There's no work until a row has been counted or a stitch brushed.
 data Project { plan: Plan, work: Work? = none, stash: Stash = Stash {} }
 Project is Json
+
+// What she measures is of the yarn, so it goes to each plan that has the same cells and pots.
+fn Project.measured(self, measure: fn(Plan) -> Plan) -> Project {
+  var project = Project { ..self, plan: measure(@plan) }
+  if edit project.work is some(work) and is_same_yarn(work.plan, @plan) {
+    work.plan = measure(work.plan)
+  }
+
+  project.stash.plans =
+    @stash.plans.map(kept => if is_same_yarn(kept, @plan) { measure(kept) } else { kept })
+  project
+}
+
+// Passes on the numbers that are filled in on Plan, whenever they were typed.
+fn Project.in_step(self) -> Project {
+  claim result.plan == @plan and (result.work is none) == (@work is none)
+  claim if (@work, result.work) is (some(before), some(after)) {
+    Work { ..after, plan: after.plan.without_measures() }
+        == Work { ..before, plan: before.plan.without_measures() }
+      and if is_same_yarn(before.plan, @plan) {
+        after.plan.measures.repeat_inches
+            == (@plan.measures.repeat_inches else before.plan.measures.repeat_inches)
+          and after.plan.measures.skein_yards
+            == (@plan.measures.skein_yards else before.plan.measures.skein_yards)
+          and after.plan.chains_a_repeat == (@plan.chains_a_repeat else before.plan.chains_a_repeat)
+      } else {
+        after == before
+      }
+  }
+
+  @measured(other => other.measured_as(@plan))
+}
 
 const first_project = Project { plan: Sample.rose_garden.plan() }
 
@@ -38,26 +70,29 @@ var history = undo.History<Project>.new(max_steps: 200)
 // A gesture is a stroke, a slide or a burst of typing, which is undone as one step.
 var before_gesture: Project? = none
 
-pub live plan = @saved.value.plan
+// An earlier version may have saved work that was out of step with its plan.
+live current = @saved.value.in_step()
+
+pub live plan = @current.plan
 pub live blanket = @plan.blanket()
 pub live skein_count = count_for_plan(@plan)
-pub live work = @saved.value.work else Work.begin(@plan)
-pub live is_begun = @saved.value.work is not none
-pub live stash = @saved.value.stash
+pub live work = @current.work else Work.begin(@plan)
+pub live is_begun = @current.work is not none
+pub live stash = @current.stash
 
 live has_open_step = @before_gesture is some(before) and before != @saved.value
 pub live can_undo = @history.can_undo() or @has_open_step
 pub live can_redo = @history.can_redo() and not @has_open_step
 
 // Changes the plan as a step of its own.
-pub fn set_plan(next: Plan) { change(Project { ..@saved.value, plan: next }) }
+pub fn set_plan(next: Plan) { change(Project { ..@current, plan: next }) }
 
 // Leaves the plan for another, and keeps it in the stash if it's of her own yarn.
 pub fn switch_plan(next: Plan) {
-  var project = Project { ..@saved.value, plan: next }
+  var project = Project { ..@current, plan: next }
   dropped = project.stash.keep(@plan)
   change(project)
-  if dropped is some(oldest) and project == @saved.value {
+  if dropped is some(oldest) and project.in_step() == @current {
     toasts.show(
       "Yarns keeps eight of your own, so the oldest, of {oldest.yarn.size()} stitches, was dropped.",
       kind: :warning,
@@ -68,44 +103,46 @@ pub fn switch_plan(next: Plan) {
 
 pub fn set_fold(fold: Fold) { set_plan(Plan { ..@plan, fold }) }
 
-pub fn set_measures(measures: Measures) { measure_yarn(plan => Plan { ..plan, measures }) }
-
-pub fn set_chains_a_repeat(chains_a_repeat: ChainCount?) {
-  measure_yarn(plan => Plan { ..plan, chains_a_repeat })
+// Emptying a field empties that number for the work too, which `in_step` alone wouldn't.
+pub fn set_repeat_inches(repeat_inches: RepeatInches?) {
+  change(@current.measured(plan => Plan {
+    ..plan,
+    measures: Measures { ..plan.measures, repeat_inches },
+  }))
 }
 
-// What she measures is of the yarn, so the work takes it too if it's of the same one.
-fn measure_yarn(measured: fn(Plan) -> Plan) {
-  var project = Project { ..@saved.value, plan: measured(@plan) }
-  if edit project.work is some(work) and is_same_yarn(work.plan, @plan) {
-    work.plan = measured(work.plan)
-  }
+pub fn set_skein_yards(skein_yards: SkeinYards?) {
+  change(@current.measured(plan => Plan {
+    ..plan,
+    measures: Measures { ..plan.measures, skein_yards },
+  }))
+}
 
-  change(project)
+pub fn set_chains_a_repeat(chains_a_repeat: ChainCount?) {
+  change(@current.measured(plan => Plan { ..plan, chains_a_repeat }))
 }
 
 // Changes the plan as part of a gesture.
-pub fn adjust_plan(next: Plan) { adjust(Project { ..@saved.value, plan: next }) }
+pub fn adjust_plan(next: Plan) { adjust(Project { ..@current, plan: next }) }
 
 pub fn set_work(next: Work) {
-  if next != @work { change(Project { ..@saved.value, work: next }) }
+  if next != @work { change(Project { ..@current, work: next }) }
 }
 
 pub fn adjust_work(next: Work) {
-  if next != @work { adjust(Project { ..@saved.value, work: next }) }
+  if next != @work { adjust(Project { ..@current, work: next }) }
 }
 
 // The plan takes the work's start, so that the written rows are the ones that she's stitching.
 pub fn move_work_to_plan() {
   moved = @work.moved_to(@plan)
-  change(Project { ..@saved.value, plan: moved.plan, work: moved })
+  change(Project { ..@current, plan: moved.plan, work: moved })
 }
 
 // If nothing of hers is left, as after trying the example, the work follows the plan again.
 pub fn rub_out_marks() {
   bare = Work { ..@work, marks: Map(), recorded: [], unfixed_after: none }
-  is_unbegun = Work { ..bare, plan: bare.plan.filled_in_from(@plan) } == Work.begin(@plan)
-  change(Project { ..@saved.value, work: if is_unbegun { none } else { bare } })
+  change(Project { ..@current, work: if bare == Work.begin(@plan) { none } else { bare } })
 }
 
 pub fn end_gesture() {
@@ -137,9 +174,9 @@ fn change(next: Project) {
 }
 
 fn adjust(next: Project) {
-  if next == @saved.value { return }
+  if next == @current { return }
   if @before_gesture is none { @before_gesture = @saved.value }
-  save(next)
+  save(next.in_step())
 }
 
 // A tab that was asleep may have missed another's changes. Then `next` was made from an old copy of

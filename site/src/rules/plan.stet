@@ -34,16 +34,16 @@ pub fn Plan.without_measures(self) -> Plan {
   Plan { ..self, measures: Measures {}, chains_a_repeat: none }
 }
 
-// Fills in the measures, and the chains that a repeat makes, where this plan has none of its own.
-pub fn Plan.filled_in_from(self, other: Plan) -> Plan {
+// Takes each of the measures, and the number of chains, that the other plan has filled in.
+pub fn Plan.measured_as(self, other: Plan) -> Plan {
+  (mine, theirs) = (@measures, other.measures)
   Plan {
     ..self,
-    measures: if @measures == Measures {} { other.measures } else { @measures },
-    chains_a_repeat: if @chains_a_repeat is none {
-      other.chains_a_repeat
-    } else {
-      @chains_a_repeat
+    measures: Measures {
+      repeat_inches: theirs.repeat_inches else mine.repeat_inches,
+      skein_yards: theirs.skein_yards else mine.skein_yards,
     },
+    chains_a_repeat: other.chains_a_repeat else @chains_a_repeat,
   }
 }
 

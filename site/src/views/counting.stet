@@ -1,7 +1,6 @@
 // How long the yarn is, and how many skeins of it to buy.
 import ../project
 import ../rules/fold { Fold }
-import ../rules/measures { Measures }
 import ../rules/skeins { Shorter, with_fewer_skeins }
 import ./joins { Joins }
 
@@ -23,7 +22,7 @@ pub view Counting() {
           min="6"
           max="600"
           value={@measures.repeat_inches}
-          on.change={project.set_measures(Measures { ..@measures, repeat_inches: value })}
+          on.change={project.set_repeat_inches(value)}
         />
         <span id="inches">"inches"</span>
       </label>
@@ -36,7 +35,7 @@ pub view Counting() {
           min="40"
           max="2000"
           value={@measures.skein_yards}
-          on.change={project.set_measures(Measures { ..@measures, skein_yards: value })}
+          on.change={project.set_skein_yards(value)}
         />
         <span id="yards">"yards"</span>
       </label>

@@ -3,6 +3,7 @@ import ../helpers {
   enter, join_places, measure, open_example, open_measured, open_with, pick, rose_garden_joins,
   saved_in, text_of,
 }
+import ../rules/measures { Measures }
 
 with test_tabs
 

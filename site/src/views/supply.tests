@@ -1,4 +1,5 @@
 import json
+import random
 import test_tabs { BrowserTab, css, open_tab }
 import ../helpers {
   Saved, open_with, project_text, enter, join_places, measure, open_example, open_measured, pick,
@@ -193,9 +194,7 @@ table Number | field: Str            | least: Int {
   chains     | "One repeat makes"    | 70
 }
 
-type Entry = Int where 0 <= it <= 3
-type Step = fill(Number, Entry) | empty(Number) | repaint | pick_sample | pick_hers | reload
-type Steps = List<Step> where it.size <= 10
+type Step = fill | empty | repaint | pick_sample | pick_hers | reload
 
 fn numbers_of(plan: Plan) -> List<Int?> {
   [
@@ -206,9 +205,7 @@ fn numbers_of(plan: Plan) -> List<Int?> {
 }
 
 // Her work is of a yarn of her own, of 33 stitches, which is in "Yarns" with its first numbers.
-test "whatever she does on Plan, her work has the last numbers that she gave its yarn" (
-  steps: Steps,
-) {
+test "whatever she does on Plan, her work has the last numbers that she gave its yarn" {
   set_time_limit(120s)
   rose = Sample.rose_garden.plan()
   hers = Plan {
@@ -224,15 +221,17 @@ test "whatever she does on Plan, her work has the last numbers that she gave its
     stash: Stash { plans: [hers] },
   }))
 
-  var right = numbers_of(hers)
-  for step in steps {
+  var right = numbers_of(hers), dice = random.new(each(1, 2, 3))
+  for _ in 0..50 {
+    step = (Step.all[..] + [Step.fill, :fill, :repaint])[dice.below(9)]
+    number = Number.all[dice.below(3)]
     was_hers = tab.value("Stitches in the repeat") == "33"
-    was_filled = Number.all.map(number => tab.value(number.field) != "")
+    was_filled = tab.value(number.field) != ""
     match step {
-      :fill(number, entry) => enter(tab, number.field, number.least + entry)
-      :empty(number) => {
+      :fill => enter(tab, number.field, number.least + dice.below(30))
+      :empty => {
         enter(tab, number.field, none)
-        if was_hers and was_filled[Int(number)] { right[Int(number)] = none }
+        if was_hers and was_filled { right[Int(number)] = none }
       }
       :repaint => enter(tab, "Stitches in the repeat", if was_hers { 34 } else { 33 })
       :pick_sample => pick(tab, "Rose garden")
@@ -242,10 +241,10 @@ test "whatever she does on Plan, her work has the last numbers that she gave its
 
     // Picking her yarn gives no number, and so mustn't bring back one that she has corrected.
     if tab.value("Stitches in the repeat") == "33" {
-      for number in Number.all {
-        shown = tab.value(number.field).to_int() else continue
-        if step != :pick_hers { right[Int(number)] = shown }
-        expect right[Int(number)] == shown
+      for at, other in Number.all {
+        shown = tab.value(other.field).to_int() else continue
+        if step != :pick_hers { right[at] = shown }
+        expect right[at] == shown
       }
     }
 
