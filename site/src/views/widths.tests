@@ -1,4 +1,4 @@
-import test_tabs { BrowserTab, css, open_tab, role }
+import test_tabs { BrowserTab, css, open_blank_tab, open_tab, role }
 import ../helpers { crochet, picture, rose_garden, starting_at, text_of }
 
 with test_tabs
@@ -86,4 +86,29 @@ test "edges aren't said to match when one has a color that the other misses" {
   expect List.filled_by(rows.size - 2, at => right[at..at + 3].has(left[at + 1])).has(false)
   expect tab.name_of(css(".thumbnail[aria-pressed=true]")) == "90 stitches"
   expect tab.is_visible("93 stitches, edges match")
+}
+
+const slider = "Slide through the widths"
+
+// Opens Plan on a phone, scrolled to the slider.
+fn open_phone() -> BrowserTab {
+  tab = open_blank_tab()
+  tab.add_touch_screen()
+  tab.resize(390, 800)
+  tab.visit("/")
+  tab.hover(slider)
+  tab
+}
+
+test "a swipe up from the slider only scrolls" {
+  tab = open_phone()
+  before = tab.bounding_box(slider)
+  (x, y) = (before.width * 0.75, before.height / 2.0)
+  tab.finger_down(slider, x, y)
+  tab.finger_move(slider, x, y - 150.0)
+  tab.finger_up()
+  expect tab.bounding_box(slider).y < before.y - 50.0
+  expect text_of(tab, "#verdict") == "Diamonds at 89 stitches" and tab.is_disabled("Undo")
+  tab.reload()
+  expect text_of(tab, "#verdict") == "Diamonds at 89 stitches"
 }
