@@ -112,3 +112,72 @@ test "a swipe up from the slider only scrolls" {
   tab.reload()
   expect text_of(tab, "#verdict") == "Diamonds at 89 stitches"
 }
+
+// Puts a finger this far along the slider, and moves it by some pixels.
+fn touch(tab: BrowserTab, along: F64, right: F64, down: F64) {
+  box = tab.bounding_box(slider)
+  (x, y) = (box.width * along, box.height / 2.0)
+  tab.finger_down(slider, x, y)
+  if (right, down) != (0.0, 0.0) { tab.finger_move(slider, x + right, y + down) }
+}
+
+test "no swipe up or down from the slider changes anything, even for a moment" {
+  set_time_limit(120s)
+  tab = open_phone()
+  for target in ["102 stitches", "Undo"] { tab.click(target) }
+  saved = tab.stored(:unsent, "project")
+
+  // The thumb is at 0.41.
+  for along in [0.05, 0.41, 0.75] {
+    for (right, down) in [(0.0, -90.0), (0.0, 90.0), (30.0, -90.0), (-10.0, 40.0)] {
+      tab.hover(slider)
+      top = tab.bounding_box(slider).y
+      always(
+        () => tab.stored(:unsent, "project") == saved,
+        () => {
+          touch(tab, along, right, down)
+          tab.finger_up()
+        },
+      )
+
+      expect (tab.bounding_box(slider).y - top) * down > 0.0 and tab.value(slider) == "89"
+    }
+  }
+
+  expect tab.is_disabled("Undo") and not tab.is_disabled("Redo")
+}
+
+test "a tap, a slide, the mouse and the keys each set the width as one step, even after a swipe" {
+  set_time_limit(120s)
+  tab = open_phone()
+  if each(false, true) {
+    touch(tab, 0.1, 0.0, -60.0)
+    tab.finger_up()
+  }
+
+  box = tab.bounding_box(slider)
+  way = each("tap", "slide", "mouse", "key")
+  match way {
+    "tap" => {
+      touch(tab, 0.75, 0.0, 0.0)
+      tab.finger_up()
+    }
+    "slide" => {
+      touch(tab, 0.25, box.width / 2.0, 0.0)
+      expect text_of(tab, "#verdict") == "Scatter at 156 stitches"
+      tab.finger_up()
+    }
+    "mouse" => {
+      tab.point_at(slider, box.width * 0.25, box.height / 2.0)
+      tab.pointer_down()
+      tab.point_at(slider, box.width * 0.75, box.height / 2.0)
+      tab.pointer_up()
+    }
+    else => tab.press_in(slider, "right")
+  }
+
+  width = if way == "key" { "90" } else { "156" }
+  expect [slider, "stitches wide"].all(field => tab.value(field) == width)
+  tab.click("Undo")
+  expect tab.value("stitches wide") == "89" and tab.is_disabled("Undo")
+}
