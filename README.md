@@ -242,6 +242,8 @@ That's proved. Which look a width should get is a judgment, and is only tested.
   the number can move the joins, or add a skein.
 - A join that falls in the foundation is listed as "Foundation, chain 34" or "Foundation, in the
   turn", and has no mark on the preview. "I'm on skein" is never counted from inside the foundation.
+- A swipe up or down from the width slider only scrolls. A finger sets the width as it lifts from a
+  tap, or once it has slid along. That's tested with Chromium's emulated touch, and not on a real phone.
 - A tab that has missed another's changes catches up at its next change, and asks for that again.
 
 ## The code

@@ -10,6 +10,9 @@ import ./fabric { Stitches }
 
 const shelf_size = 10
 
+// A finger can move this far, and still be tapping.
+const tap_pixels = 16.0
+
 live yarn = project.plan.yarn
 live fold = project.plan.fold
 
@@ -63,18 +66,7 @@ view Ruler() {
           <path class={look.name} d={ticks(@sorted_widths[Int(look)], look)}/>
         }
       </svg>
-      <input
-        type="range"
-        aria-label="Slide through the widths"
-        min={min_width}
-        max={max_width}
-        value={@fold.width}
-        on.input={project.adjust_plan(Plan {
-          ..project.plan,
-          fold: Fold { ..@fold, width: value },
-        })}
-        on.change={project.end_gesture()}
-      />
+      <Slider/>
     </div>
     <label class="inline">
       <input
@@ -87,6 +79,65 @@ view Ruler() {
       "stitches wide"
     </label>
   </div>
+}
+
+type Finger = free | landed(x: F64, y: F64) | scrolling
+
+// A browser moves the thumb as soon as a finger lands, though that may be the start of a scroll. So
+// a finger's width is held back until it lifts, or has moved along the slider.
+view Slider() {
+  var finger = Finger.free
+  var held: Width? = none
+
+  fn press(event: PointerEvent) {
+    project.end_gesture()
+    @finger = if event.touch or event.pen { :landed(event.client_x, event.client_y) } else { :free }
+    @held = none
+  }
+
+  fn follow(event: PointerEvent) {
+    :landed(x, y) = @finger else return
+    (along, across) = ((event.client_x - x).abs(), (event.client_y - y).abs())
+    if max(along, across) <= tap_pixels { return }
+    if along > across { let_through() } else { @finger = :scrolling }
+  }
+
+  fn let_through() {
+    if @finger is :landed(_, _) and @held is some(width) { slide_to(width) }
+    @finger = :free
+  }
+
+  fn lift() {
+    let_through()
+    project.end_gesture()
+  }
+
+  // The browser has taken the finger to scroll, but may go on moving the thumb until it lifts.
+  fn give_up() {
+    @finger = :scrolling
+    project.cancel_gesture()
+  }
+
+  <input
+    type="range"
+    aria-label="Slide through the widths"
+    min={min_width}
+    max={max_width}
+    value={@fold.width}
+    on.pointerdown={press(event)}
+    on.pointermove={follow(event)}
+    on.pointerup={lift()}
+    on.pointercancel={give_up()}
+    on.touchend={@finger = :free}
+    on.touchcancel={@finger = :free}
+    on.keydown={@finger = :free}
+    on.input={if @finger is :free { slide_to(value) } else { @held = value }}
+    on.change={project.end_gesture()}
+  />
+}
+
+fn slide_to(width: Width) {
+  project.adjust_plan(Plan { ..project.plan, fold: Fold { ..@fold, width } })
 }
 
 fn ticks(widths: [Width], look: Look) -> Text {

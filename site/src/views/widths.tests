@@ -90,14 +90,18 @@ test "edges aren't said to match when one has a color that the other misses" {
 
 const slider = "Slide through the widths"
 
-// Opens Plan on a phone, scrolled to the slider.
 fn open_phone() -> BrowserTab {
   tab = open_blank_tab()
   tab.add_touch_screen()
   tab.resize(390, 800)
   tab.visit("/")
-  tab.hover(slider)
+  center_the_slider(tab)
   tab
+}
+
+fn center_the_slider(tab: BrowserTab) {
+  tab.hover(slider)
+  tab.scroll_by(slider, 0, tab.bounding_box(slider).y - 400.0)
 }
 
 test "a swipe up from the slider only scrolls" {
@@ -130,7 +134,7 @@ test "no swipe up or down from the slider changes anything, even for a moment" {
   // The thumb is at 0.41.
   for along in [0.05, 0.41, 0.75] {
     for (right, down) in [(0.0, -90.0), (0.0, 90.0), (30.0, -90.0), (-10.0, 40.0)] {
-      tab.hover(slider)
+      center_the_slider(tab)
       top = tab.bounding_box(slider).y
       always(
         () => tab.stored(:unsent, "project") == saved,
@@ -145,6 +149,20 @@ test "no swipe up or down from the slider changes anything, even for a moment" {
   }
 
   expect tab.is_disabled("Undo") and not tab.is_disabled("Redo")
+}
+
+test "a swipe that sets off sideways, and so drags the thumb as it scrolls, changes nothing" {
+  tab = open_phone()
+  box = tab.bounding_box(slider)
+  (x, y) = (box.width * 0.75, box.height / 2.0)
+  tab.finger_down(slider, x, y)
+  for (right, up) in [(10.0, 10.0), (12.0, 12.0), (40.0, 150.0)] {
+    tab.finger_move(slider, x + right, y - up)
+  }
+
+  tab.finger_up()
+  expect tab.bounding_box(slider).y < box.y - 50.0
+  expect tab.value(slider) == "89" and tab.is_disabled("Undo")
 }
 
 test "a tap, a slide, the mouse and the keys each set the width as one step, even after a swipe" {
