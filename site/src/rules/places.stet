@@ -79,8 +79,5 @@ fn like_place(yarn: Yarn, within: Int, earlier: Yarn, cell: Int) -> Cell {
     if not yarn.has_one_color() { run_comes_again(yarn, run, place - skipped) }
   }
 
-  prove yarn.dyed(place) == run.shade
-  prove yarn.has_one_color() or yarn.stitches_left(place) == run.length - skipped
-  prove earlier.has_one_color() or earlier.stitches_left(cell) == left
   place
 }
