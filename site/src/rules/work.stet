@@ -121,14 +121,17 @@ pub fn Work.moved_to(self, plan: Plan) -> Work {
     Recorded { ..record, cell: same_place_in(plan.yarn, @plan.yarn, record.cell) }
   })
 
-  var moved = Work { ..self, plan, rows_done: min(@rows_done, plan.fold.rows), recorded }
-  if @unfixed_after is some(rows) and rows >= moved.rows_done { moved.unfixed_after = none }
-  begun_at = same_place_in(plan.yarn, @plan.yarn, @plan.blanket().start)
-  if plan.start == @plan.start and plan.blanket().start != begun_at {
-    moved.plan.start = :at(begun_at)
-  }
-
+  rows_done = min(@rows_done, plan.fold.rows)
+  var moved = Work { ..self, plan: @with_her_start(plan), rows_done, recorded }
+  if @unfixed_after is some(rows) and rows >= rows_done { moved.unfixed_after = none }
   moved
+}
+
+// Another plan, made to start where she did, unless she has chosen another start for it.
+pub fn Work.with_her_start(self, plan: Plan) -> Plan {
+  begun_at = same_place_in(plan.yarn, @plan.yarn, @plan.blanket().start)
+  if plan.start != @plan.start or plan.blanket().start == begun_at { return plan }
+  Plan { ..plan, start: :at(begun_at) }
 }
 
 // The name of the color that she began in, if another plan's yarn doesn't have it. A pot that has

@@ -95,12 +95,7 @@ view OtherPlanNote() {
     <p>
       "The plan has changed since you began. This is still the blanket that you were stitching, "
       "{@work.plan.fold.width} stitches wide."
-      if @work.fits(project.plan) and @work.lost_color(project.plan) is some(color) {
-        " You began in {color}, which the new yarn doesn't have. So checking it against the new plan "
-        "may move your rows."
-      } else if @work.moved_to(project.plan).plan != project.plan {
-        " If you check it against the new plan, that will start where you did, and may be off center."
-      }
+      if @work.fits(project.plan) { {about_her_start()} }
     </p>
     <button class="small" on.click={project.switch_plan(@work.plan)}>"Go back to its plan"</button>
     if @work.fits(project.plan) {
@@ -112,6 +107,16 @@ view OtherPlanNote() {
       "Start over with the new plan"
     </button>
   </div>
+}
+
+fn about_her_start() -> Text {
+  if @work.lost_color(project.plan) is some(color) {
+    " You began in {color}, which the new yarn doesn't have. So checking it against the new plan may move your rows."
+  } else if @work.with_her_start(project.plan) != project.plan {
+    " If you check it against the new plan, that will start where you did, and may be off center."
+  } else {
+    ""
+  }
 }
 
 // The chart is wider than a phone, and so the rings may all be out of sight.
