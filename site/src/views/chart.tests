@@ -143,3 +143,17 @@ test "on a phone, the example scrolls the chart to its first ring" {
     and ring.y + ring.height <= min(frame.y + frame.height, F64(height))
   expect not tab.overflows_horizontally(css("html"))
 }
+
+test "the chart stays put at her first stroke, though the page is scrolled to its end" {
+  tab = open_tab("/")
+  tab.resize(each(320, 1280), 700)
+  tab.click("Check my tension")
+  tab.scroll_by(css("#following"), 0, 2000)
+
+  // This stitch is Berry already, so no slip is listed to make the page longer.
+  tab.point_at(css("#chart"), 0.5, 7.5 * row_height)
+  before = tab.bounding_box(css("#chart"))
+  tab.pointer_down()
+  expect tab.bounding_box(css("#chart")) == before and not tab.is_visible(css("#following"))
+  expect text_of(tab, "#drift") == "No drift so far."
+}

@@ -5,6 +5,11 @@
   gap: 1rem;
 }
 
+/* Her first stroke takes that note away, and a shorter page could scroll the chart from under it. */
+.tension:not(:has(#following)) {
+  padding-bottom: 8rem;
+}
+
 .brushing,
 .note {
   grid-column: 1 / -1;
