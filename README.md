@@ -66,7 +66,8 @@ about the work ([project.stet](site/src/project.stet)). That it's done at every 
 opens, is only tested. So are these:
 
 - Emptying a field while the plan has that yarn empties that one number for the work. Picking a
-  sample again empties none. "Check it against the new plan" gives the work just the plan's.
+  sample again empties none. "Check it against the new plan" takes the plan's numbers as they are,
+  even if they're empty.
 - That yarn's entry in "Yarns" takes the numbers too, so picking it can't bring back an old one.
 
 **Each skein takes up at the very cell where the last left off.**
@@ -136,7 +137,8 @@ Only that button records fixes, and it records them all. Rows that she adds to "
 as even work. It's proved that raising the count is noted for a warning just when it takes in a row
 where a listed fix begins, and that lowering it never is ([work.stet](site/src/rules/work.stet)). The
 warning itself is only tested. It tells her to Undo, and to press the button once its rows are done. It
-stays until she changes the count, presses that button, or starts over.
+stays, even over a reload, until she changes the count, presses that button, starts over, or takes a
+plan that's too short for those rows.
 
 **Only a fix that she recorded is called a recovery. Every other change of length is a slip.**
 "I've worked rows 3 to 4" records its fixes. A change of the same run of color, by the same amount,
@@ -149,9 +151,10 @@ forgets the fixes.
 **Changing the plan doesn't move the rows that she has worked.**
 It's proved that "Check it against the new plan" keeps her marks. Unless she has chosen another
 start, it's also proved that the same yarn keeps the start that she used, and that a corrected one
-starts in the same color, with as many stitches of it left, or at the first stitch of a run that's too
-short for that ([places.stet](site/src/rules/places.stet)). A color that's split between the repeat's
-two ends is one run. The plan takes that start, and so may be off center. The rest is only tested:
+starts in the same color if it still has it. Unless either yarn is all one color, that's with as many
+stitches of it left, or at the first stitch of a run that's too short for that
+([places.stet](site/src/rules/places.stet)). A color that's split between the repeat's two ends is one
+run. The plan takes that start, and so may be off center. The rest is only tested:
 
 - Which run of that color is hers. If only lengths have changed, it has the same place in the order.
   Otherwise it's the run from which the most colors still come in their old order, and of several,

@@ -1,5 +1,8 @@
 # Reviews
 
+Of the bugs below, 3 and 6 are still open, and 1, 2, 4 and 5 are fixed. Of the owner's questions, two
+are settled in README.md: the work's old measures, and the recovery that's asked for again.
+
 ## 2027-01-09, of d7eb9a0
 
 I drove the built page in Chromium with a real mouse and keys. I tried the foundation at its limits
