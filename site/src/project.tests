@@ -1,11 +1,15 @@
 import json
 import test_tabs { BrowserTab, TabStorageArea, css, open_blank_tab, open_tab }
-import ./helpers { Saved, project_text, saved_in, text_of }
+import ./helpers { Saved, open_with, pick, project_text, saved_in, text_of }
 
 with test_tabs
 
 // What an earlier version saved: a repeat of 33, with 40 rows finished and three marks.
 const earlier_project: Str = embed "earlier_project.json"
+
+// A save from January 2027 that uses every field. The plan, the work and the entry in "Yarns" each
+// have their own numbers.
+const full_project: Str = embed "full_project.json"
 
 // A tab that's frozen in the background doesn't hear of what another one saves.
 fn save_unheard(tab: BrowserTab, area: TabStorageArea = :unsent) -> Work {
@@ -43,6 +47,15 @@ test "nothing that's done to an old copy of the project is saved over a newer on
   for target in steps.split('|') { tab.click(target) }
   expect saved_in(tab) == Saved { plan: theirs.plan, work: theirs }
   expect tab.is_disabled("Undo") and tab.is_disabled("Redo")
+}
+
+test "a yarn that's picked in a tab that was asleep is only called ready if she's now on it" {
+  yarn = each("Woodland", "Tide pool")
+  tab = open_tab("/")
+  _ = save_unheard(tab)
+  pick(tab, yarn)
+  expect tab.has_text(css("body"), "changed in another tab")
+  expect tab.has_text(css("body"), "{yarn} is ready") == (yarn == "Tide pool")
 }
 
 test "she can go on working while the browser's storage is full" {
@@ -139,4 +152,20 @@ test "newer work that can't be read doesn't bring back the earlier copy" {
   tab.store(:unsent, "project", "damaged")
   tab.reload()
   expect tab.value("Stitches in the repeat") == "30"
+}
+
+test "a save that uses every field opens whole, and is written back to the letter" {
+  tab = open_with(full_project)
+  expect tab.value("One repeat makes") == "80" and tab.value("A skein holds") == ""
+  pick(tab, "My yarn, 31 stitches")
+  expect ["One repeat measures", "A skein holds", "One repeat makes"].map(field => tab.value(field))
+    == ["108", "236", "75"]
+  expect rows_finished(tab) == "14"
+  expect text_of(tab, "#unfixed").starts_with("Rows 12 to 14 were counted without their fixes.")
+  expect tab.count(css("#slips li")) == 7 and tab.count(css(".slip")) == 4
+  expect text_of(tab, "#skeins")
+    == "This blanket takes 5 skeins, with about 53 yards to spare. That's 1 more than planned."
+  expect tab.stored(:unsent, "project") != full_project
+  tab.click("Undo")
+  expect tab.stored(:unsent, "project") == full_project
 }

@@ -139,6 +139,19 @@ test "picking the oldest from a ninth yarn loses neither, nor any other" {
   expect menu(tab) == entries([39, 38, 37, 36, 35, 34, 33, 32]) + sample_items
 }
 
+test "a tab that was asleep only says that a yarn was dropped if her pick is what's now saved" {
+  tab = open_stash(39, [38, 37, 36, 35, 34, 33, 32, 31])
+  before = tab.stored(:unsent, "project") else panic("a project is saved")
+  other_tab_picked = each("Sherbet", "Woodland")
+  pick(tab, other_tab_picked)
+  theirs = tab.stored(:unsent, "project") else panic("a project is saved")
+  asleep = open_with(before)
+  asleep.store(:unsent, "project", theirs, is_heard: false)
+  pick(asleep, "Sherbet")
+  expect asleep.has_text(css("body"), "changed in another tab")
+  expect warnings(asleep).contains("was dropped") == (other_tab_picked == "Sherbet")
+}
+
 test "going back to the work's plan keeps her yarn, and picking it leaves the work alone" {
   tab = open_tab("/")
   tab.click("Check my tension")
