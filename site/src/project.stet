@@ -4,8 +4,7 @@ import storage
 import extra/undo
 import widgets/toasts
 import ./rules/fold { Fold }
-import ./rules/foundation { ChainCount }
-import ./rules/measures { Measures, RepeatInches, SkeinYards }
+import ./rules/measures { Measures }
 import ./rules/plan { Plan }
 import ./rules/samples { Sample }
 import ./rules/skeins { count_for_plan }
@@ -17,14 +16,17 @@ data Project { plan: Plan, work: Work? = none, stash: Stash = Stash {} }
 Project is Json
 
 // What she measures is of the yarn, so it goes to each plan that has the same cells and pots.
-fn Project.measured(self, measure: fn(Plan) -> Plan) -> Project {
-  var project = Project { ..self, plan: measure(@plan) }
+fn Project.measured(self, measure: fn(Measures) -> Measures) -> Project {
+  var project = self
+  project.plan.measures = measure(@plan.measures)
   if edit project.work is some(work) and is_same_yarn(work.plan, @plan) {
-    work.plan = measure(work.plan)
+    work.plan.measures = measure(work.plan.measures)
   }
 
-  project.stash.plans =
-    @stash.plans.map(kept => if is_same_yarn(kept, @plan) { measure(kept) } else { kept })
+  for edit kept in project.stash.plans {
+    if is_same_yarn(kept, @plan) { kept.measures = measure(kept.measures) }
+  }
+
   project
 }
 
@@ -35,17 +37,13 @@ fn Project.in_step(self) -> Project {
     Work { ..after, plan: after.plan.without_measures() }
         == Work { ..before, plan: before.plan.without_measures() }
       and if is_same_yarn(before.plan, @plan) {
-        after.plan.measures.repeat_inches
-            == (@plan.measures.repeat_inches else before.plan.measures.repeat_inches)
-          and after.plan.measures.skein_yards
-            == (@plan.measures.skein_yards else before.plan.measures.skein_yards)
-          and after.plan.chains_a_repeat == (@plan.chains_a_repeat else before.plan.chains_a_repeat)
+        after.plan.measures == before.plan.measures.corrected_by(@plan.measures)
       } else {
         after == before
       }
   }
 
-  @measured(other => other.measured_as(@plan))
+  @measured(other => other.corrected_by(@plan.measures))
 }
 
 const first_project = Project { plan: Sample.rose_garden.plan() }
@@ -104,23 +102,7 @@ pub fn switch_plan(next: Plan) {
 pub fn set_fold(fold: Fold) { set_plan(Plan { ..@plan, fold }) }
 
 // Emptying a field empties that number for the work too, which `in_step` alone wouldn't.
-pub fn set_repeat_inches(repeat_inches: RepeatInches?) {
-  change(@current.measured(plan => Plan {
-    ..plan,
-    measures: Measures { ..plan.measures, repeat_inches },
-  }))
-}
-
-pub fn set_skein_yards(skein_yards: SkeinYards?) {
-  change(@current.measured(plan => Plan {
-    ..plan,
-    measures: Measures { ..plan.measures, skein_yards },
-  }))
-}
-
-pub fn set_chains_a_repeat(chains_a_repeat: ChainCount?) {
-  change(@current.measured(plan => Plan { ..plan, chains_a_repeat }))
-}
+pub fn change_measures(measure: fn(Measures) -> Measures) { change(@current.measured(measure)) }
 
 // Changes the plan as part of a gesture.
 pub fn adjust_plan(next: Plan) { adjust(Project { ..@current, plan: next }) }

@@ -1,8 +1,7 @@
 // The chain that row 1 is worked into, which comes from the same unbroken strand.
 import ./fold { Width }
+import ./measures { ChainCount }
 import ./yarn { Yarn }
-
-pub type ChainCount = Int where 10 <= it <= 500, "Choose from 10 to 500 chains."
 
 // Whether `cells` is the nearest whole number to what the chains use, with a half going up.
 pub spec fn chains_use(yarn: Yarn, width: Int, chains_a_repeat: Int, cells: Int) -> Bool {

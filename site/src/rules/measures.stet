@@ -1,5 +1,4 @@
-// How long the yarn really is.
-import json { Json }
+// How long the yarn really is, in inches and in chains.
 import ./yarn { Yarn }
 
 const inches_a_yard = 36
@@ -7,10 +6,27 @@ const tail_inches = 12
 
 pub type RepeatInches = Int where 6 <= it <= 600, "Choose from 6 to 600 inches."
 pub type SkeinYards = Int where 40 <= it <= 2000, "Choose from 40 to 2,000 yards."
+pub type ChainCount = Int where 10 <= it <= 500, "Choose from 10 to 500 chains."
 
-// What she has typed so far.
-pub data Measures { repeat_inches: RepeatInches? = none, skein_yards: SkeinYards? = none }
-pub Measures is Json
+// What she has typed so far. None of it changes a stitch.
+pub data Measures {
+  repeat_inches: RepeatInches? = none,
+  skein_yards: SkeinYards? = none,
+  chains_a_repeat: ChainCount? = none,
+}
+
+// Takes each number that the newer measures have filled in, and keeps the others.
+pub fn Measures.corrected_by(self, newer: Measures) -> Measures {
+  claim result.repeat_inches == (newer.repeat_inches else @repeat_inches)
+  claim result.skein_yards == (newer.skein_yards else @skein_yards)
+  claim result.chains_a_repeat == (newer.chains_a_repeat else @chains_a_repeat)
+
+  Measures {
+    repeat_inches: newer.repeat_inches else @repeat_inches,
+    skein_yards: newer.skein_yards else @skein_yards,
+    chains_a_repeat: newer.chains_a_repeat else @chains_a_repeat,
+  }
+}
 
 pub data Skein { repeat_inches: RepeatInches, yards: SkeinYards }
 

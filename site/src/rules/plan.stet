@@ -2,10 +2,12 @@
 import json { Json }
 import ./design { edges_match, is_centered, look_of, start_to_center, step_of, widths_that_make }
 import ./fold { Blanket, Fold, Width }
-import ./foundation { ChainCount, cells_in_chains, chain_at, chains_use }
-import ./measures { Measures }
+import ./foundation { cells_in_chains, chain_at, chains_use }
+import ./measures { ChainCount, Measures, RepeatInches, SkeinYards }
 import ./palette { Palette }
 import ./yarn { Cell, Shade, Yarn }
+
+part saved_plan
 
 pub type Start = centered_on(shade: Shade) | at(cell: Cell)
 pub Start is Json
@@ -23,29 +25,10 @@ pub data Plan {
   start: Start,
   gauge: Gauge,
   measures: Measures = Measures {},
-  chains_a_repeat: ChainCount? = none,
 }
 
-pub Plan is Json
-
-// Measuring the yarn, in inches or in chains, changes no stitch. So plans that differ only in that
-// are of the same blanket.
-pub fn Plan.without_measures(self) -> Plan {
-  Plan { ..self, measures: Measures {}, chains_a_repeat: none }
-}
-
-// Takes each of the measures, and the number of chains, that the other plan has filled in.
-pub fn Plan.measured_as(self, other: Plan) -> Plan {
-  (mine, theirs) = (@measures, other.measures)
-  Plan {
-    ..self,
-    measures: Measures {
-      repeat_inches: theirs.repeat_inches else mine.repeat_inches,
-      skein_yards: theirs.skein_yards else mine.skein_yards,
-    },
-    chains_a_repeat: other.chains_a_repeat else @chains_a_repeat,
-  }
-}
+// Measuring the yarn changes no stitch. So plans that differ only in that are of the same blanket.
+pub fn Plan.without_measures(self) -> Plan { Plan { ..self, measures: Measures {} } }
 
 // Whether a blanket is of this plan's yarn, and starts where the plan asks.
 pub spec fn Plan.asks_for(self, blanket: Blanket) -> Bool {
@@ -119,12 +102,12 @@ fn Plan.describe_cell(self, cell: Cell) -> Text {
 // makes.
 pub fn Plan.foundation_cells(self) -> Int {
   claim result >= 0
-  claim match @chains_a_repeat {
+  claim match @measures.chains_a_repeat {
     some(chains) => chains_use(@yarn, @fold.width, chains, result - @fold.turn)
     none => result == 0
   }
 
-  chains = @chains_a_repeat else return 0
+  chains = @measures.chains_a_repeat else return 0
   cells_in_chains(@yarn, @fold.width, chains) + @fold.turn
 }
 
@@ -138,7 +121,7 @@ fn Plan.chain_start(self) -> Cell {
 
 pub fn Plan.how_to_chain(self) -> Text? {
   spec cell = @chain_start()
-  claim (result is none) == (@chains_a_repeat is none)
+  claim (result is none) == (@measures.chains_a_repeat is none)
   claim if result is some(words) and @yarn.has_one_color() {
     words == "Begin the chain anywhere. Chain {@fold.width}, and turn."
   }
@@ -153,7 +136,7 @@ pub fn Plan.how_to_chain(self) -> Text? {
     }
   }
 
-  if @chains_a_repeat is none { return none }
+  if @measures.chains_a_repeat is none { return none }
   place = if @yarn.is_solid() { "anywhere" } else { "at {@describe_cell(@chain_start())}" }
   "Begin the chain {place}. Chain {@fold.width}, and turn."
 }
@@ -169,7 +152,8 @@ pub proof fn foundation_leads_into_row_1(
 ) {
   spec used = cells + plan.fold.turn
 
-  require plan.chains_a_repeat == chains and chains_use(plan.yarn, plan.fold.width, chains, cells)
+  require plan.measures.chains_a_repeat == chains
+    and chains_use(plan.yarn, plan.fold.width, chains, cells)
   require 0 <= row < plan.fold.rows and 0 <= stitch < plan.fold.width
 
   claim (plan.chain_start() + used) % plan.yarn.size() == plan.blanket().start
@@ -181,7 +165,7 @@ pub proof fn foundation_leads_into_row_1(
 pub fn Plan.place_of(self, slot: Int) -> Text {
   if slot >= 0 { return @fold.place_of(slot) }
   if slot >= -@fold.turn { return "Foundation, in the turn" }
-  chains = @chains_a_repeat else panic("only a foundation that's counted has slots")
+  chains = @measures.chains_a_repeat else panic("only a foundation that's counted has slots")
   "Foundation, chain {chain_at(@yarn, chains, @foundation_cells() + slot)}"
 }
 

@@ -40,7 +40,14 @@ test "a foundation that's begun where she's told ends where row 1 starts" (
   start: Start,
   chains: ChainCount,
 ) {
-  plan = Plan { ..Sample.sherbet.plan(), yarn, fold, start, chains_a_repeat: chains }
+  plan = Plan {
+    ..Sample.sherbet.plan(),
+    yarn,
+    fold,
+    start,
+    measures: Measures { chains_a_repeat: chains },
+  }
+
   words = plan.how_to_chain() else panic("the number is filled in")
   if yarn.is_solid() { return }
   told =

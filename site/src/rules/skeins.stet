@@ -225,13 +225,6 @@ pub proof fn joining_changes_no_stitch(
   prove join.position == plan.blanket().start + join.slot
 }
 
-// Nothing that she types about skeins moves the blanket's start, or changes the recovery.
-pub proof fn counting_changes_no_recovery(work: Work) {
-  spec bare = Work { ..work, plan: work.plan.without_measures(), joined: Joined {} }
-  claim bare.plan.blanket() == work.plan.blanket()
-  claim bare.review().recovery == work.review().recovery
-}
-
 // Whether so many skeins will do for a blanket and the cells of its foundation, and no fewer.
 pub spec fn takes(blanket: Blanket, foundation: Int, skein: Skein, skeins: Int) -> Bool {
   (from, to) = (blanket.start - foundation, blanket.start + blanket.fold.slots())

@@ -1,6 +1,5 @@
 import ./fold { Fold, Turn }
-import ./foundation { ChainCount }
-import ./measures { Measures, RepeatInches }
+import ./measures { ChainCount, Measures, RepeatInches }
 import ./samples { Sample }
 import ./work { JoinRow, SkeinNumber }
 import ./yarn { Cell, Shade, runs_of }
@@ -27,7 +26,7 @@ fn unwind(cells: [Shade], repeat: [Shade], inches: Int, yards: Int) -> (List<Int
 
 // The foundation's cells, found by winding back from row 1 until the chains have enough.
 fn foundation_of(plan: Plan) -> List<Shade> {
-  chains = plan.chains_a_repeat else return []
+  chains = plan.measures.chains_a_repeat else return []
   var cells = 0
   while (F64(cells) + 0.5) * F64(chains) <= F64(plan.fold.width * plan.yarn.size()) { cells += 1 }
   start = plan.blanket().start
@@ -36,7 +35,7 @@ fn foundation_of(plan: Plan) -> List<Shade> {
 
 fn unwind_plan(plan: Plan) -> (List<Int>, Int) {
   cells = foundation_of(plan) + plan.blanket().rows().flat_map(row => row.stitches + row.turn)
-  Measures { repeat_inches: some(inches), skein_yards: some(yards) } =
+  Measures { repeat_inches: some(inches), skein_yards: some(yards), .. } =
     plan.measures else panic("it's measured")
   unwind(cells, plan.yarn.cells, inches, yards)
 }
@@ -63,8 +62,7 @@ fn Small.plan(self) -> Plan {
     yarn: Yarn { cells: @cells.map(pot => Shade(pot)) },
     fold: Fold { width: 13, turn: @turn, rows: @rows },
     start: if @start is some(cell) { :at(cell) } else { :centered_on(1) },
-    measures: Measures { repeat_inches: @inches, skein_yards: @yards },
-    chains_a_repeat: @chains,
+    measures: Measures { repeat_inches: @inches, skein_yards: @yards, chains_a_repeat: @chains },
   }
 }
 

@@ -5,7 +5,7 @@ import ./changes {
   is_worked_by_the_fixes,
 }
 import ./fold { Blanket, Fold, Row, RowCount, max_rows }
-import ./foundation { ChainCount }
+import ./measures { Measures }
 import ./places { is_like_place, same_place_in }
 import ./plan { Plan }
 import ./recorded { Recorded, slips_among }
@@ -254,14 +254,15 @@ pub proof fn nothing_to_fix_means_on_plan(work: Work, row: Int) {
   same_colors_make_same_row(blanket, positions, row)
 }
 
-// Whatever she says a repeat makes, the blanket and its recovery stay as they were.
-pub proof fn chains_change_no_stitch(work: Work, chains_a_repeat: ChainCount?) {
-  spec chained = Work { ..work, plan: Plan { ..work.plan, chains_a_repeat } }
-  claim chained.plan.blanket() == work.plan.blanket()
-  claim chained.review().recovery == work.review().recovery
+// Whatever she measures, or says about the skein that she's on, the blanket and its recovery stay
+// as they were.
+pub proof fn measuring_changes_no_stitch(work: Work, measures: Measures, joined: Joined) {
+  spec measured = Work { ..work, plan: Plan { ..work.plan, measures }, joined }
+  claim measured.plan.blanket() == work.plan.blanket()
+  claim measured.review().recovery == work.review().recovery
 
   // This is what's compared for "The plan has changed".
-  claim chained.plan.without_measures() == work.plan.without_measures()
+  claim measured.plan.without_measures() == work.plan.without_measures()
 }
 
 fn strays_in(yarn: Yarn, marks: Marks, positions: [Int]) -> List<Int> {

@@ -3,6 +3,7 @@ import icons { Icon }
 import ../project
 import ../rules/design { feature_run, is_lopsided }
 import ../rules/fold { Fold, max_rows }
+import ../rules/measures { Measures }
 import ../rules/plan { Gauge, PerSwatch, Plan, Start }
 import ../rules/yarn { Cell }
 import ./pots { Swatch }
@@ -82,8 +83,8 @@ view ChainsField() {
         aria-describedby="chains"
         min="10"
         max="500"
-        value={@plan.chains_a_repeat}
-        on.change={project.set_chains_a_repeat(value)}
+        value={@plan.measures.chains_a_repeat}
+        on.change={project.change_measures(it => Measures { ..it, chains_a_repeat: value })}
       />
       <span id="chains">"chains"</span>
     </label>

@@ -93,7 +93,7 @@ test "the number of chains is saved, can be emptied, and comes back with one Und
   tab.reload()
   expect chains(tab) == "75" and saved_in(tab).work is none
   enter(tab, "One repeat makes", none)
-  expect saved_in(tab).plan.chains_a_repeat is none
+  expect saved_in(tab).plan.measures.chains_a_repeat is none
   expect text_of(tab, "#chain, #yarn-used") == "277 repeats of yarn"
   tab.click("Undo")
   expect chains(tab) == "75" and text_of(tab, "#chain") == rose_garden_chain
@@ -106,7 +106,8 @@ test "a number of chains that's out of range or isn't whole is refused, and she'
   tab.type("One repeat makes", entry)
   tab.press("tab")
   expect text_of(tab, ".toast, [role=alert]").contains(reason) and chains(tab) == "75"
-  expect saved_in(tab).plan.chains_a_repeat == 75 and text_of(tab, "#chain") == rose_garden_chain
+  expect saved_in(tab).plan.measures.chains_a_repeat == 75
+    and text_of(tab, "#chain") == rose_garden_chain
 }
 
 test "the number of chains outlasts repainting, and is kept in Yarns" {
@@ -133,7 +134,7 @@ test "the number of chains doesn't change the plan, the slips or the fixes" {
   pick(tab, "Rose garden")
   expect not tab.is_visible(css("#other-plan"))
   tab.click("Start over")
-  expect saved_in(tab).work?.plan.chains_a_repeat == 75
+  expect saved_in(tab).work?.plan.measures.chains_a_repeat == 75
 }
 
 test "the work takes the number of chains only if it has the same cells and pots" {
@@ -142,9 +143,9 @@ test "the work takes the number of chains only if it has the same cells and pots
     each(("stitches wide", 20, true), ("Stitches in the repeat", 33, false))
   enter(tab, field, entry)
   enter(tab, "One repeat makes", 75)
-  expect (saved_in(tab).work?.plan.chains_a_repeat == 75) == is_same_yarn
+  expect (saved_in(tab).work?.plan.measures.chains_a_repeat == 75) == is_same_yarn
   tab.click("Undo")
-  expect saved_in(tab).work?.plan.chains_a_repeat is none
+  expect saved_in(tab).work?.plan.measures.chains_a_repeat is none
 }
 
 test "the number of chains and the measures don't take each other from the work" {
@@ -155,7 +156,7 @@ test "the number of chains and the measures don't take each other from the work"
   expect saved_in(tab).work?.plan.measures.skein_yards == 236
   pick(tab, "Rose garden")
   measure(tab)
-  expect saved_in(tab).work?.plan.chains_a_repeat == 75
+  expect saved_in(tab).work?.plan.measures.chains_a_repeat == 75
 }
 
 test "after starting over, work that only lacked the number of chains follows the plan again" {

@@ -1,6 +1,7 @@
 // How long the yarn is, and how many skeins of it to buy.
 import ../project
 import ../rules/fold { Fold }
+import ../rules/measures { Measures }
 import ../rules/skeins { Shorter, with_fewer_skeins }
 import ./joins { Joins }
 
@@ -22,7 +23,7 @@ pub view Counting() {
           min="6"
           max="600"
           value={@measures.repeat_inches}
-          on.change={project.set_repeat_inches(value)}
+          on.change={project.change_measures(it => Measures { ..it, repeat_inches: value })}
         />
         <span id="inches">"inches"</span>
       </label>
@@ -35,7 +36,7 @@ pub view Counting() {
           min="40"
           max="2000"
           value={@measures.skein_yards}
-          on.change={project.set_skein_yards(value)}
+          on.change={project.change_measures(it => Measures { ..it, skein_yards: value })}
         />
         <span id="yards">"yards"</span>
       </label>

@@ -200,7 +200,7 @@ fn numbers_of(plan: Plan) -> List<Int?> {
   [
     plan.measures.repeat_inches.map(n => Int(n)),
     plan.measures.skein_yards.map(n => Int(n)),
-    plan.chains_a_repeat.map(n => Int(n)),
+    plan.measures.chains_a_repeat.map(n => Int(n)),
   ]
 }
 
