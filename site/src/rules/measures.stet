@@ -4,9 +4,16 @@ import ./yarn { Yarn }
 const inches_a_yard = 36
 const tail_inches = 12
 
-pub type RepeatInches = Int where 6 <= it <= 600, "Choose from 6 to 600 inches."
-pub type SkeinYards = Int where 40 <= it <= 2000, "Choose from 40 to 2,000 yards."
-pub type ChainCount = Int where 10 <= it <= 500, "Choose from 10 to 500 chains."
+pub const min_inches = 6
+pub const max_inches = 600
+pub const min_yards = 40
+pub const max_yards = 2000
+pub const min_chains = 10
+pub const max_chains = 500
+
+pub type RepeatInches = Int where min_inches <= it <= max_inches, "Choose from 6 to 600 inches."
+pub type SkeinYards = Int where min_yards <= it <= max_yards, "Choose from 40 to 2,000 yards."
+pub type ChainCount = Int where min_chains <= it <= max_chains, "Choose from 10 to 500 chains."
 
 // What she has typed so far. None of it changes a stitch.
 pub data Measures {

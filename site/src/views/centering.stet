@@ -3,9 +3,10 @@ import icons { Icon }
 import ../project
 import ../rules/design { feature_run, is_lopsided }
 import ../rules/fold { Fold, max_rows }
-import ../rules/measures { Measures }
+import ../rules/measures { Measures, max_chains, min_chains }
 import ../rules/plan { Gauge, PerSwatch, Plan, Start }
 import ../rules/yarn { Cell }
+import ./measure_field { MeasureField }
 import ./pots { Swatch }
 
 live plan = project.plan
@@ -45,7 +46,16 @@ pub view Centering() {
         </button>
       }
     </div>
-    <ChainsField/>
+    <div class="row fields">
+      <MeasureField
+        label="One repeat makes"
+        unit="chains"
+        min={min_chains}
+        max={max_chains}
+        value={@plan.measures.chains_a_repeat}
+        on.change={project.change_measures(it => Measures { ..it, chains_a_repeat: value })}
+      />
+    </div>
     <div class="start">
       <button
         class="icon"
@@ -71,24 +81,6 @@ pub view Centering() {
     <LopsidedNote/>
     <GaugeFields/>
   </section>
-}
-
-view ChainsField() {
-  <div class="row fields">
-    <label class="inline">
-      "One repeat makes"
-      <input
-        type="number"
-        aria-label="One repeat makes"
-        aria-describedby="chains"
-        min="10"
-        max="500"
-        value={@plan.measures.chains_a_repeat}
-        on.change={project.change_measures(it => Measures { ..it, chains_a_repeat: value })}
-      />
-      <span id="chains">"chains"</span>
-    </label>
-  </div>
 }
 
 view LopsidedNote() {

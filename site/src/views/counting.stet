@@ -1,9 +1,10 @@
 // How long the yarn is, and how many skeins of it to buy.
 import ../project
 import ../rules/fold { Fold }
-import ../rules/measures { Measures }
+import ../rules/measures { Measures, max_inches, max_yards, min_inches, min_yards }
 import ../rules/skeins { Shorter, with_fewer_skeins }
 import ./joins { Joins }
+import ./measure_field { MeasureField }
 
 live measures = project.plan.measures
 
@@ -14,32 +15,22 @@ pub view Counting() {
       "Lay one repeat along a tape, and read the yards from the label. Buy them all from one dye lot."
     </p>
     <div class="row fields">
-      <label class="inline">
-        "One repeat measures"
-        <input
-          type="number"
-          aria-label="One repeat measures"
-          aria-describedby="inches"
-          min="6"
-          max="600"
-          value={@measures.repeat_inches}
-          on.change={project.change_measures(it => Measures { ..it, repeat_inches: value })}
-        />
-        <span id="inches">"inches"</span>
-      </label>
-      <label class="inline">
-        "A skein holds"
-        <input
-          type="number"
-          aria-label="A skein holds"
-          aria-describedby="yards"
-          min="40"
-          max="2000"
-          value={@measures.skein_yards}
-          on.change={project.change_measures(it => Measures { ..it, skein_yards: value })}
-        />
-        <span id="yards">"yards"</span>
-      </label>
+      <MeasureField
+        label="One repeat measures"
+        unit="inches"
+        min={min_inches}
+        max={max_inches}
+        value={@measures.repeat_inches}
+        on.change={project.change_measures(it => Measures { ..it, repeat_inches: value })}
+      />
+      <MeasureField
+        label="A skein holds"
+        unit="yards"
+        min={min_yards}
+        max={max_yards}
+        value={@measures.skein_yards}
+        on.change={project.change_measures(it => Measures { ..it, skein_yards: value })}
+      />
     </div>
     <Joins plan={project.plan} count={project.skein_count} verb="Buy"/>
     <Offer/>
