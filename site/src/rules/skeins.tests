@@ -1,4 +1,5 @@
 import ./fold { Fold, Turn }
+import ./helpers { Letters, Near, Pot }
 import ./measures { ChainCount, Measures, RepeatInches }
 import ./samples { Sample }
 import ./work { JoinRow, SkeinNumber }
@@ -40,8 +41,6 @@ fn unwind_plan(plan: Plan) -> (List<Int>, Int) {
   unwind(cells, plan.yarn.cells, inches, yards)
 }
 
-type Pot = Int where 0 <= it <= 2
-type Letters = List<Pot> where 1 <= it.size <= 14
 type Rows = Int where 1 <= it <= 30
 type FewYards = Int where 40 <= it <= 90
 
@@ -102,8 +101,6 @@ test "the offer is the longest shorter plan that unwinds fewer skeins" (small: S
     else => none
   }
 }
-
-type Near = Int where 0 <= it < 60
 
 fn Small.work(self, marks: [(Near, Pot)]) -> Work {
   brushed = Map.of(marks, ((slot, pot)) => (Int(slot), Shade(pot)))

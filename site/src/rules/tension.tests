@@ -1,5 +1,5 @@
 import ./fold { Fold }
-import ./helpers { shades, spell, yarn_of }
+import ./helpers { Length, shades, spell, yarn_of }
 
 fn blanket_of(letters: Str, start: Int = 0) -> Blanket {
   Blanket { yarn: yarn_of(letters), fold: Fold { width: 12, turn: 0, rows: 20 }, start }
@@ -67,8 +67,6 @@ test "any uneven crochet that's brushed in full is read back, with its drift" (
   expect spell(positions.map(at => blanket.yarn.shade_at(at))) == stitched
   expect positions.last() == stitched.size - 1 - wobbles.sum(wobble => Int(wobble))
 }
-
-type Length = Int where 1 <= it <= 9
 
 test "true marks are all agreed with, whatever the yarn, the tension and the stitches brushed" (
   painted: [Length; 4],
