@@ -123,7 +123,7 @@ pub fn move_work_to_plan() {
 
 // If nothing of hers is left, as after trying the example, the work follows the plan again.
 pub fn rub_out_marks() {
-  bare = Work { ..@work, marks: Map(), recorded: [], unfixed_after: none }
+  bare = Work { ..@work.without_warning(), marks: Map(), recorded: [] }
   change(Project { ..@current, work: if bare == Work.begin(@plan) { none } else { bare } })
 }
 

@@ -16,7 +16,7 @@ import ./recovery {
 import ./tension { Marks, follow_marks, goes_against, is_best_reading }
 import ./yarn { Cell, Shade, Yarn, runs_of, whole_periods_change_nothing }
 
-part work/example, work/moving, work/recording, work/review
+part work/example, work/moving, work/recording, work/review, work/warning
 
 pub type SkeinNumber = Int where 2 <= it <= 99, "Choose from 2 to 99."
 pub type JoinRow = Int where 2 <= it <= max_rows, "Choose a finished row, from row 2 on."
@@ -34,7 +34,7 @@ pub data Work {
   joined: Joined = Joined {},
   // Whether she has typed a count of rows, which may be the very one that the work began with.
   is_counted: Bool = false,
-  // The count before her latest, if raising it took in a row where a listed fix began.
+  // work/warning.stet looks after this.
   unfixed_after: RowCount? = none,
 } where rows_done <= plan.fold.rows
 
@@ -48,24 +48,6 @@ pub fn Work.begin(plan: Plan) -> Work {
 }
 
 pub fn Work.slots_done(self) -> Int { @rows_done * @plan.fold.stride() }
-
-// The new rows are read as even work, since only "I've worked rows" says that she made their fixes.
-pub fn Work.counted(self, rows_done: RowCount) -> Work {
-  spec takes_in_a_fix = rows_done > @rows_done
-    and any fix in @review().fixes { @plan.fold.row_of(fix.from) < rows_done }
-
-  require rows_done <= @plan.fold.rows
-  claim result == Work { ..self, rows_done, is_counted: true, unfixed_after: result.unfixed_after }
-  claim if rows_done != @rows_done {
-    result.unfixed_after == if takes_in_a_fix { some(@rows_done) } else { none }
-  }
-
-  var work = Work { ..self, rows_done, is_counted: true }
-  if rows_done == @rows_done { return work }
-  is_unfixed = rows_done > @rows_done and @review().fixes.any(fix => fix.from < work.slots_done())
-  work.unfixed_after = if is_unfixed { some(@rows_done) } else { none }
-  work
-}
 
 // Like a mark, a join is hidden while its row isn't finished.
 pub fn Work.shown_joined(self) -> Joined {

@@ -130,7 +130,7 @@ fn show_example() {
 fn hear_typing(event: EventHandle) {
   field = browser.event_of(event)?.target?.as<HTMLInputElement>() else panic("a field was typed in")
   if field.value.to_int() is some(rows) and 1 <= rows <= @work.plan.fold.rows {
-    project.adjust_work(@work.counted(@work.rows_done))
+    project.adjust_work(@work.recounted(@work.rows_done))
   } else {
     project.cancel_gesture()
   }
@@ -140,7 +140,7 @@ fn hear_typing(event: EventHandle) {
 fn set_rows_done(rows_done: RowCount) {
   length = @work.plan.fold.rows
   if rows_done <= length {
-    project.adjust_work(@work.counted(rows_done))
+    project.adjust_work(@work.recounted(rows_done))
     project.end_gesture()
   } else {
     toasts.show(

@@ -35,9 +35,7 @@ pub fn Work.moved_to(self, plan: Plan) -> Work {
   })
 
   rows_done = min(@rows_done, plan.fold.rows)
-  var moved = Work { ..self, plan: @with_her_start(plan), rows_done, recorded }
-  if @unfixed_after is some(rows) and rows >= rows_done { moved.unfixed_after = none }
-  moved
+  Work { ..self, plan: @with_her_start(plan), rows_done, recorded }.without_warning_of_lost_rows()
 }
 
 // Another plan, made to start where she did, unless she has chosen another start for it.

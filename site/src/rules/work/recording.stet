@@ -38,10 +38,9 @@ pub fn Work.after_recovery(self) -> Work {
 
   review = @review()
   var work = Work {
-    ..@marked_up(review),
+    ..@marked_up(review).without_warning(),
     recorded: @recorded_with(review),
     joined: @shown_joined(),
-    unfixed_after: none,
   }
 
   if work.shows(review.recovery) { return work }
