@@ -1,9 +1,9 @@
 // Reads drawings back from the page. A picture is a list of rows from the bottom up, each spelled
 // from left to right, where "a" is the first paint pot.
-import json { Json }
+import json
 import test_tabs { BrowserTab, css, open_tab }
 import ./rules/plan { Plan }
-import ./rules/stash { Stash }
+import ./rules/project { Project }
 import ./rules/work { Work }
 
 // Only a tab that has the page open can reach :unsent.
@@ -20,11 +20,8 @@ pub fn project_text(plan: Plan, work: Work) -> Text {
 
 pub fn open_work(work: Work) -> BrowserTab { open_with(project_text(work.plan, work)) }
 
-pub data Saved { plan: Plan, work: Work? = none, stash: Stash = Stash {} }
-pub Saved is Json
-
-pub fn saved_in(tab: BrowserTab) -> Saved {
-  json.try_decode<Saved>(tab.stored(:unsent, "project") else "") else panic("a project is saved")
+pub fn saved_in(tab: BrowserTab) -> Project {
+  json.try_decode<Project>(tab.stored(:unsent, "project") else "") else panic("a project is saved")
 }
 
 pub fn text_of(tab: BrowserTab, selector: Str) -> Text { tab.texts(css(selector)).join("|") }

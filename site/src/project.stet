@@ -1,50 +1,14 @@
-// What's saved in the browser, and the history of changes to it.
-import json { Json }
+// Saves the project, and keeps its history for Undo. rules/project.stet has its rules.
 import storage
 import extra/undo
 import widgets/toasts
 import ./rules/fold { Fold }
 import ./rules/measures { Measures }
 import ./rules/plan { Plan }
+import ./rules/project { Project }
 import ./rules/samples { Sample }
 import ./rules/skeins { count_for_plan }
-import ./rules/stash { Stash, is_same_yarn }
 import ./rules/work { Work }
-
-// There's no work until a row has been counted or a stitch brushed.
-data Project { plan: Plan, work: Work? = none, stash: Stash = Stash {} }
-Project is Json
-
-// What she measures is of the yarn, so it goes to each plan that has the same cells and pots.
-fn Project.measured(self, measure: fn(Measures) -> Measures) -> Project {
-  var project = self
-  project.plan.measures = measure(@plan.measures)
-  if edit project.work is some(work) and is_same_yarn(work.plan, @plan) {
-    work.plan.measures = measure(work.plan.measures)
-  }
-
-  for edit kept in project.stash.plans {
-    if is_same_yarn(kept, @plan) { kept.measures = measure(kept.measures) }
-  }
-
-  project
-}
-
-// Passes on the numbers that are filled in on Plan, whenever they were typed.
-fn Project.in_step(self) -> Project {
-  claim result.plan == @plan and (result.work is none) == (@work is none)
-  claim if (@work, result.work) is (some(before), some(after)) {
-    Work { ..after, plan: after.plan.without_measures() }
-        == Work { ..before, plan: before.plan.without_measures() }
-      and if is_same_yarn(before.plan, @plan) {
-        after.plan.measures == before.plan.measures.corrected_by(@plan.measures)
-      } else {
-        after == before
-      }
-  }
-
-  @measured(other => other.corrected_by(@plan.measures))
-}
 
 const first_project = Project { plan: Sample.rose_garden.plan() }
 
@@ -74,7 +38,7 @@ live current = @saved.value.in_step()
 pub live plan = @current.plan
 pub live blanket = @plan.blanket()
 pub live skein_count = count_for_plan(@plan)
-pub live work = @current.work else Work.begin(@plan)
+pub live work = @current.shown_work()
 pub live is_begun = @current.work is not none
 pub live stash = @current.stash
 
@@ -101,7 +65,6 @@ pub fn switch_plan(next: Plan) {
 
 pub fn set_fold(fold: Fold) { set_plan(Plan { ..@plan, fold }) }
 
-// Emptying a field empties that number for the work too, which `in_step` alone wouldn't.
 pub fn change_measures(measure: fn(Measures) -> Measures) { change(@current.measured(measure)) }
 
 // Changes the plan as part of a gesture.
@@ -115,17 +78,9 @@ pub fn adjust_work(next: Work) {
   if next != @work { adjust(Project { ..@current, work: next }) }
 }
 
-// The plan takes the work's start, so that the written rows are the ones that she's stitching.
-pub fn move_work_to_plan() {
-  moved = @work.moved_to(@plan)
-  change(Project { ..@current, plan: moved.plan, work: moved })
-}
+pub fn move_work_to_plan() { change(@current.with_work_moved_to_plan()) }
 
-// If nothing of hers is left, as after trying the example, the work follows the plan again.
-pub fn rub_out_marks() {
-  bare = Work { ..@work.without_warning(), marks: Map(), recorded: [] }
-  change(Project { ..@current, work: if bare == Work.begin(@plan) { none } else { bare } })
-}
+pub fn start_over() { change(@current.started_over()) }
 
 pub fn end_gesture() {
   if @before_gesture is some(before) and @has_open_step { @history.record(before) }

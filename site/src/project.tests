@@ -1,6 +1,6 @@
 import json
 import test_tabs { BrowserTab, TabStorageArea, css, open_blank_tab, open_tab }
-import ./helpers { Saved, open_with, pick, project_text, saved_in, text_of }
+import ./helpers { open_with, pick, project_text, saved_in, text_of }
 
 with test_tabs
 
@@ -45,7 +45,7 @@ test "nothing that's done to an old copy of the project is saved over a newer on
   for target in ["Start a stitch later", "Start a stitch later", "Undo"] { tab.click(target) }
   theirs = save_unheard(tab)
   for target in steps.split('|') { tab.click(target) }
-  expect saved_in(tab) == Saved { plan: theirs.plan, work: theirs }
+  expect saved_in(tab) == Project { plan: theirs.plan, work: theirs }
   expect tab.is_disabled("Undo") and tab.is_disabled("Redo")
 }
 
@@ -118,7 +118,7 @@ test "what an earlier version saved opens whole, and gives way to newer work" {
   finish_rows(tab, 41)
   for _ in 0..2 { tab.reload() }
   expect rows_finished(tab) == "41"
-  expect saved_in(tab) == json.decode<Saved>(
+  expect saved_in(tab) == json.decode<Project>(
     earlier_project.replace(`"rows_done":40`, `"rows_done":41,"is_counted":true,"unfixed_after":40`)
   )
 }

@@ -2,13 +2,14 @@ import json
 import random
 import test_tabs { BrowserTab, css, open_tab }
 import ../helpers {
-  Saved, open_with, project_text, enter, join_places, measure, open_example, open_measured, pick,
+  open_with, project_text, enter, join_places, measure, open_example, open_measured, pick,
   rose_garden_joins, saved_in, text_of,
 }
 import ../rules/fold { Fold }
 import ../rules/measures { Measures }
 import ../rules/painting { resized }
 import ../rules/plan { Plan }
+import ../rules/project as project_rules { Project }
 import ../rules/samples { Sample }
 import ../rules/stash { Stash }
 import ../rules/work { Work }
@@ -215,7 +216,7 @@ test "whatever she does on Plan, her work has the last numbers that she gave its
     measures: Measures { repeat_inches: 108, skein_yards: 400 },
   }
 
-  tab = open_with(json.encode(Saved {
+  tab = open_with(json.encode(Project {
     plan: hers,
     work: Work.begin(hers),
     stash: Stash { plans: [hers] },

@@ -39,7 +39,7 @@ pub view Tension() {
         if @work.marks.is_empty() {
           <button class="end" on.click={show_example()}>"Show me an example"</button>
         } else {
-          <button class="end" on.click={project.rub_out_marks()}>"Start over"</button>
+          <button class="end" on.click={project.start_over()}>"Start over"</button>
         }
       </div>
       <Chart review={@review}/>

@@ -1,11 +1,12 @@
 import json
 import test_tabs { BrowserTab, css, open_tab }
 import ../helpers {
-  Saved, brush_first_row, brush_second_row, crochet, rose_garden, starting_at, enter,
-  open_small_chart, open_with, paint, pick, picture, project_text, saved_in, text_of,
+  brush_first_row, brush_second_row, crochet, rose_garden, starting_at, enter, open_small_chart,
+  open_with, paint, pick, picture, project_text, saved_in, text_of,
 }
 import ../rules/fold { Fold }
 import ../rules/plan { Plan }
+import ../rules/project as project_rules { Project }
 import ../rules/samples { Sample }
 
 with test_tabs
@@ -255,7 +256,7 @@ test "until she types or brushes, the chart follows the plan, and says so" {
 // Opens the chart of a narrow blanket that hasn't been begun.
 fn open_unbegun(rows: RowCount) -> BrowserTab {
   plan = Plan { ..Sample.rose_garden.plan(), fold: Fold { width: 14, turn: 2, rows } }
-  tab = open_with(json.encode(Saved { plan }))
+  tab = open_with(json.encode(Project { plan }))
   tab.click("Check my tension")
   tab
 }

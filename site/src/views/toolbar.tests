@@ -1,9 +1,10 @@
 import json
 import test_tabs { BrowserTab, css, open_tab }
-import ../helpers { Saved, enter, open_with, open_work, pick, saved_in, text_of }
+import ../helpers { enter, open_with, open_work, pick, saved_in, text_of }
 import ../rules/fold { Fold }
 import ../rules/painting { RepeatSize, resized }
 import ../rules/plan { Gauge }
+import ../rules/project as project_rules { Project }
 import ../rules/stash { Stash }
 import ../rules/work { Work }
 
@@ -99,7 +100,7 @@ test "samples and blank yarns aren't kept, and a yarn that's left again goes to 
 fn open_stash(size: Int, sizes: [Int]) -> BrowserTab {
   rose = Sample.rose_garden.plan()
   plans = ([size] + sizes).map(each => Plan { ..rose, yarn: resized(rose.yarn, RepeatSize(each)) })
-  open_with(json.encode(Saved { plan: plans[0], stash: Stash { plans: plans[1..] } }))
+  open_with(json.encode(Project { plan: plans[0], stash: Stash { plans: plans[1..] } }))
 }
 
 fn warnings(tab: BrowserTab) -> Text { text_of(tab, ".toast[data-kind=warning]") }
@@ -189,7 +190,7 @@ test "an entry has a swatch for each color, and they stay clear of its name on a
     yarn: Yarn { cells: List.filled_by(96, at => Shade(at % 8)) },
   }
 
-  tab = open_with(json.encode(Saved { plan: speckled }))
+  tab = open_with(json.encode(Project { plan: speckled }))
   tab.resize(360, 740)
   pick(tab, "Sherbet")
   tab.click("Yarns")
