@@ -50,7 +50,7 @@ test "a saved project that breaks the rules gives way to the sample" {
 test "the smallest project shows in every stage" {
   fold = Fold { width: 12, turn: 0, rows: 1 }
   plan = Plan { ..Sample.sherbet.plan(), yarn: Yarn { cells: [0] }, fold }
-  tab = open_work(Work.begin(plan))
+  tab = open_work(Work.fresh(plan))
   expect text_of(tab, "#verdict") == "Stripes at 12 stitches"
   tab.click("Row by row")
   expect text_of(tab, ".written") == "Row 1 ← 12 Lemon 12 sts"
@@ -63,7 +63,7 @@ test "the largest project can be painted and brushed" {
   yarn = Yarn { cells: List.filled_by(96, cell => Shade(cell / 4 % 7)) }
   fold = Fold { width: 200, turn: 4, rows: 240 }
   plan = Plan { ..Sample.sherbet.plan(), yarn, fold, start: :at(0) }
-  tab = open_work(Work { ..Work.begin(plan), rows_done: 239 })
+  tab = open_work(Work { ..Work.fresh(plan), rows_done: 239 })
   tab.click("Cell 1, Lemon")
   tab.click("Undo")
   tab.click("Check my tension")
@@ -81,7 +81,7 @@ test "the largest project's skeins are counted in every stage" {
   yarn = Yarn { cells: List.filled_by(96, cell => Shade(cell / 4 % 7)) }
   fold = Fold { width: 200, turn: 4, rows: 240 }
   plan = Plan { ..Sample.sherbet.plan(), yarn, fold, start: :at(0) }
-  tab = open_work(Work { ..Work.begin(plan), rows_done: 240 })
+  tab = open_work(Work { ..Work.fresh(plan), rows_done: 240 })
 
   // A skein is good for 501 cells, and reaches the change at 500. There are 48,960 in all.
   measure(tab, 600, 104)
@@ -104,7 +104,7 @@ test "the largest project's longest foundation is counted in every stage" {
   yarn = Yarn { cells: List.filled_by(96, cell => Shade(cell / 4 % 7)) }
   fold = Fold { width: 200, turn: 4, rows: 240 }
   plan = Plan { ..Sample.sherbet.plan(), yarn, fold, start: :at(0) }
-  tab = open_work(Work { ..Work.begin(plan), rows_done: 240 })
+  tab = open_work(Work { ..Work.fresh(plan), rows_done: 240 })
 
   // The foundation uses 1,924 cells, which makes 50,884 in all. Each skein reaches 516 of them.
   measure(tab, 600, 107)
@@ -146,7 +146,7 @@ test "a number that's too large for any field changes nothing, and she's told th
 
   // The work has its own length, which isn't the plan's.
   plan = Plan { ..Sample.sherbet.plan(), fold: Fold { width: 12, turn: 0, rows: 23 } }
-  work = Work.begin(Plan { ..plan, fold: Fold { ..plan.fold, rows: 17 } })
+  work = Work.fresh(Plan { ..plan, fold: Fold { ..plan.fold, rows: 17 } })
   tab = open_with(project_text(plan, work))
   tab.click(stage)
   for number in [

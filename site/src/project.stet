@@ -2,7 +2,7 @@
 import storage
 import extra/undo
 import widgets/toasts
-import ./rules/fold { Fold }
+import ./rules/fold { Fold, RowCount }
 import ./rules/measures { Measures }
 import ./rules/plan { Plan }
 import ./rules/project { Project }
@@ -39,7 +39,7 @@ pub live plan = @current.plan
 pub live blanket = @plan.blanket()
 pub live skein_count = count_for_plan(@plan)
 pub live work = @current.shown_work()
-pub live is_begun = @current.work is not none
+pub live is_begun = @current.is_begun()
 pub live stash = @current.stash
 
 live has_open_step = @before_gesture is some(before) and before != @saved.value
@@ -71,11 +71,19 @@ pub fn change_measures(measure: fn(Measures) -> Measures) { change(@current.meas
 pub fn adjust_plan(next: Plan) { adjust(Project { ..@current, plan: next }) }
 
 pub fn set_work(next: Work) {
-  if next != @work { change(Project { ..@current, work: next }) }
+  if @current.with_work(next) is some(project) { change(project) }
 }
 
 pub fn adjust_work(next: Work) {
-  if next != @work { adjust(Project { ..@current, work: next }) }
+  if @current.with_work(next) is some(project) { adjust(project) }
+}
+
+// Typing a count is a gesture, which entering it ends.
+pub fn begin_by_typing() { adjust(@current.begun_by_typing()) }
+
+pub fn enter_count(rows_done: RowCount) {
+  adjust(@current.with_count(rows_done))
+  end_gesture()
 }
 
 pub fn move_work_to_plan() { change(@current.with_work_moved_to_plan()) }

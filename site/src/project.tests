@@ -13,7 +13,7 @@ const full_project: Str = embed "full_project.json"
 
 // A tab that's frozen in the background doesn't hear of what another one saves.
 fn save_unheard(tab: BrowserTab, area: TabStorageArea = :unsent) -> Work {
-  theirs = Work { ..Work.begin(Sample.tide_pool.plan()), rows_done: 40 }.brushed(5, 5, 0)
+  theirs = Work { ..Work.fresh(Sample.tide_pool.plan()), rows_done: 40 }.brushed(5, 5, 0)
   tab.store(area, "project", project_text(theirs.plan, theirs), is_heard: false)
   theirs
 }

@@ -72,7 +72,7 @@ test "a corrected yarn starts in the same color, with as many stitches of it lef
 
   plan = Plan { ..small_plan(), yarn: yarns[0], start: :centered_on(Shade(shade)) }
   changed = Plan { ..plan, yarn: yarns[1], fold: Fold { ..plan.fold, rows } }
-  (before, after) = (plan.blanket(), Work.begin(plan).moved_to(changed).plan.blanket())
+  (before, after) = (plan.blanket(), Work.fresh(plan).moved_to(changed).plan.blanket())
   color = before.yarn.cells[before.start]
   left = before.yarn.cells[before.start..].count(cell => cell == color)
   expect after.yarn.cells[after.start] == color
@@ -82,7 +82,7 @@ test "a corrected yarn starts in the same color, with as many stitches of it lef
 // Where she starts in a corrected yarn, if she began at `cell` of the earlier one.
 fn start_after(earlier: Yarn, cell: Int, corrected: Yarn) -> Int {
   plan = Plan { ..small_plan(), yarn: earlier, start: :at(Cell(cell)) }
-  Work.begin(plan).moved_to(Plan { ..plan, yarn: corrected }).plan.blanket().start
+  Work.fresh(plan).moved_to(Plan { ..plan, yarn: corrected }).plan.blanket().start
 }
 
 // The same yarn, painted from another cell.

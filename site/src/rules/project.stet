@@ -1,11 +1,14 @@
 // All that she has: the plan, the work and her other yarns, and the rules that tie them together.
 import json { Json }
+import ./fold { RowCount }
 import ./measures { Measures }
 import ./plan { Plan }
 import ./stash { Stash, is_same_yarn }
 import ./work { Work }
 
-// There's no work until a row has been counted or a stitch brushed.
+part beginning
+
+// There's no work until she has begun.
 pub data Project { plan: Plan, work: Work? = none, stash: Stash = Stash {} }
 pub Project is Json
 
@@ -45,12 +48,4 @@ pub fn Project.in_step(self) -> Project {
 pub fn Project.with_work_moved_to_plan(self) -> Project {
   moved = @shown_work().moved_to(@plan)
   Project { ..self, plan: moved.plan, work: moved }
-}
-
-pub fn Project.shown_work(self) -> Work { @work else Work.begin(@plan) }
-
-// If nothing of hers is left, as after trying the example, the work follows the plan again.
-pub fn Project.started_over(self) -> Project {
-  bare = Work { ..@shown_work().without_warning(), marks: Map(), recorded: [] }
-  Project { ..self, work: if bare == Work.begin(@plan) { none } else { bare } }
 }

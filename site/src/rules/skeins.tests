@@ -213,7 +213,7 @@ test "a skein isn't counted from before the blanket began" {
   // Row 1 starts 5 cells into a color of 20, which is still going as row 2 begins.
   yarn = Yarn { cells: List.filled_by(40, cell => Shade(cell / 20)) }
   measured = Small { cells: [0], turn: 0, rows: 4, start: 5, inches: 600, yards: 90 }.plan()
-  work = Work.begin(Plan { ..measured, yarn }).with_joined(Joined { skein: 2, row: 2 })
+  work = Work.fresh(Plan { ..measured, yarn }).with_joined(Joined { skein: 2, row: 2 })
 
   // It's good for 175 cells and 52 are used. The other 123 are 15 inches each.
   expect count_of(work) == :counted(Tally { skeins: 2, spare_yards: 51, joins: [] })

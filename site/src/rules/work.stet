@@ -32,18 +32,18 @@ pub data Work {
   marks: Marks,
   recorded: List<Recorded> = [],
   joined: Joined = Joined {},
-  // Whether she has typed a count of rows, which may be the very one that the work began with.
-  is_counted: Bool = false,
+  // beginning.stet looks after this.
+  has_typed_count: Bool = false,
   // work/warning.stet looks after this.
   unfixed_after: RowCount? = none,
 } where rows_done <= plan.fold.rows
 
-pub Work is Json
+pub Work is Json { has_typed_count as "is_counted" }
 
 // What "Rows finished" shows until she changes it.
 const first_rows_done = 8
 
-pub fn Work.begin(plan: Plan) -> Work {
+pub fn Work.fresh(plan: Plan) -> Work {
   Work { plan, rows_done: min(first_rows_done, plan.fold.rows), marks: Marks() }
 }
 

@@ -123,7 +123,7 @@ test "she isn't asked to change a color that outlasts the blanket" {
   yarn = yarn_of("a".repeat(4) + "b".repeat(10) + "c".repeat(14))
   fold = Fold { width: 12, turn: 0, rows: 2 }
   long_colors = Plan { ..Sample.sherbet.plan(), yarn, fold, start: :at(0) }
-  tab = open_work(Work { ..Work.begin(long_colors), rows_done: 1 }.brushed(4, 4, 0))
+  tab = open_work(Work { ..Work.fresh(long_colors), rows_done: 1 }.brushed(4, 4, 0))
   tab.click("Check my tension")
   expect text_of(tab, "#promise") == ""
   expect text_of(tab, ".lede")
@@ -269,7 +269,7 @@ test "a color that she stretched to recover is said to be longer" {
 }
 
 test "fixes that were worked before they could be recorded are still slips" {
-  worked = Work.begin(Sample.rose_garden.plan()).with_example().after_recovery()
+  worked = Work.fresh(Sample.rose_garden.plan()).with_example().after_recovery()
   tab = open_work(Work { ..worked, recorded: [] })
   tab.click("Check my tension")
   expect tab.texts(css("#slips li"))[3]
@@ -297,7 +297,7 @@ test "she's warned when she counts a row without its fixes" {
 fn open_late(letters: Str) -> BrowserTab {
   fold = Fold { width: 12, turn: 2, rows: 9 }
   narrow = Plan { ..Sample.sherbet.plan(), yarn: yarn_of(letters), fold, start: :at(0) }
-  tab = open_work(Work { ..Work.begin(narrow), rows_done: 2 }.brushed(4, 4, 0))
+  tab = open_work(Work { ..Work.fresh(narrow), rows_done: 2 }.brushed(4, 4, 0))
   tab.click("Check my tension")
   tab
 }

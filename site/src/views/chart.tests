@@ -89,7 +89,7 @@ fn shows_the_cursor(tab: BrowserTab) -> Bool {
 
 test "the chart scrolls to wherever the arrow keys go" {
   wide = Plan { ..Sample.sherbet.plan(), fold: Fold { width: 200, turn: 2, rows: 50 } }
-  tab = open_work(Work { ..Work.begin(wide), rows_done: 25 })
+  tab = open_work(Work { ..Work.fresh(wide), rows_done: 25 })
   tab.click("Check my tension")
   tab.press_in(css(".scroller"), "left")
   expect shows_the_cursor(tab)
@@ -115,7 +115,7 @@ test "the chart stays put while it's brushed, whatever the window and the number
   set_time_limit(120s)
   yarn = Yarn { cells: List.filled_by(each(8, 24, 32), cell => Shade(cell / 4)) }
   small = Plan { ..Sample.sherbet.plan(), yarn, fold: Fold { width: 14, turn: 2, rows: 9 } }
-  tab = open_work(Work { ..Work.begin(small), rows_done: 2 })
+  tab = open_work(Work { ..Work.fresh(small), rows_done: 2 })
   tab.click("Check my tension")
   for width in 320..640 by 50 {
     tab.resize(width, 900)
@@ -131,7 +131,7 @@ test "the chart stays put while it's brushed, whatever the window and the number
 test "on a phone, the example scrolls the chart to its first ring" {
   set_time_limit(120s)
   (rows, height) = each((8, 800), (8, 420), (41, 800))
-  tab = open_work(Work { ..Work.begin(Sample.rose_garden.plan()), rows_done: rows })
+  tab = open_work(Work { ..Work.fresh(Sample.rose_garden.plan()), rows_done: rows })
   tab.resize(390, height)
   tab.click("Check my tension")
   tab.scroll_by(css(".scroller"), 0, 2000)

@@ -47,7 +47,7 @@ test "the reason goes by the half of a repeat whose halves are nearly alike" {
     ("aaaaabbbbbaaaabbbbbb", 88, "Every second row is the same"),
   )
   fold = Fold { width, turn: 2, rows: 9 }
-  tab = open_work(Work.begin(Plan { ..Sample.sherbet.plan(), yarn: yarn_of(painted), fold }))
+  tab = open_work(Work.fresh(Plan { ..Sample.sherbet.plan(), yarn: yarn_of(painted), fold }))
   expect text_of(tab, "#reason").starts_with(opening)
 }
 

@@ -218,7 +218,7 @@ test "whatever she does on Plan, her work has the last numbers that she gave its
 
   tab = open_with(json.encode(Project {
     plan: hers,
-    work: Work.begin(hers),
+    work: Work.fresh(hers),
     stash: Stash { plans: [hers] },
   }))
 
@@ -259,7 +259,7 @@ test "work that was saved with a number that she had corrected opens with the ri
     measures: Measures { repeat_inches: 108, skein_yards: 236 },
   }
 
-  stale = Work.begin(Plan { ..plan, measures: Measures { repeat_inches: 108, skein_yards: 400 } })
+  stale = Work.fresh(Plan { ..plan, measures: Measures { repeat_inches: 108, skein_yards: 400 } })
   tab = open_with(project_text(plan, stale))
   tab.click("Check my tension")
   expect is_as_planned(tab) and tab.is_disabled("Undo")

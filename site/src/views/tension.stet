@@ -103,7 +103,7 @@ view OtherPlanNote() {
         "Check it against the new plan"
       </button>
     }
-    <button class="small" on.click={project.set_work(Work.begin(project.plan))}>
+    <button class="small" on.click={project.set_work(Work.fresh(project.plan))}>
       "Start over with the new plan"
     </button>
   </div>
@@ -130,7 +130,7 @@ fn show_example() {
 fn hear_typing(event: EventHandle) {
   field = browser.event_of(event)?.target?.as<HTMLInputElement>() else panic("a field was typed in")
   if field.value.to_int() is some(rows) and 1 <= rows <= @work.plan.fold.rows {
-    project.adjust_work(@work.recounted(@work.rows_done))
+    project.begin_by_typing()
   } else {
     project.cancel_gesture()
   }
@@ -140,8 +140,7 @@ fn hear_typing(event: EventHandle) {
 fn set_rows_done(rows_done: RowCount) {
   length = @work.plan.fold.rows
   if rows_done <= length {
-    project.adjust_work(@work.recounted(rows_done))
-    project.end_gesture()
+    project.enter_count(rows_done)
   } else {
     toasts.show(
       "This blanket is only {length.with_noun("row", "rows")} long, so “Rows finished” stays at {@work.rows_done}.",

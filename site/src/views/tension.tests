@@ -97,7 +97,7 @@ test "the example keeps her count of rows, and shows in the newest of them" {
 }
 
 test "a button only changes her plan or her count of rows if it says so" {
-  begun = Work { ..Work.begin(Sample.tide_pool.plan()), rows_done: 11 }
+  begun = Work { ..Work.fresh(Sample.tide_pool.plan()), rows_done: 11 }
   hers = each(begun, begun.brushed(5, 5, 0))
   tab = open_with(project_text(Sample.woodland.plan(), hers))
   tab.click("Check my tension")

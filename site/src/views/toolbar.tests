@@ -52,7 +52,7 @@ test "however she paints a yarn and leaves it, she can pick it again, whole" {
     gauge: Gauge { stitches: 15, rows: 9 },
   }
 
-  tab = open_work(Work.begin(small))
+  tab = open_work(Work.fresh(small))
   match each("cell", "length", "name", "color") {
     "cell" => tab.press_in("Cell 1, Cream", "enter")
     "length" => tab.click("Shorten Sage at cell 24")

@@ -29,7 +29,7 @@ pub fn Work.moved_to(self, plan: Plan) -> Work {
     is_like_place(plan.yarn, result.plan.blanket().start, @plan.yarn, @plan.blanket().start)
   }
 
-  if not @fits(plan) { return Work.begin(plan) }
+  if not @fits(plan) { return Work.fresh(plan) }
   recorded = @recorded.map(record => {
     Recorded { ..record, cell: same_place_in(plan.yarn, @plan.yarn, record.cell) }
   })

@@ -10,12 +10,12 @@ pub fn Work.recounted(self, rows_done: RowCount) -> Work {
     and any fix in @review().fixes { @plan.fold.row_of(fix.from) < rows_done }
 
   require rows_done <= @plan.fold.rows
-  claim result == Work { ..self, rows_done, is_counted: true, unfixed_after: result.unfixed_after }
+  claim result == Work { ..self, rows_done, unfixed_after: result.unfixed_after }
   claim if rows_done != @rows_done {
     result.unfixed_after == if takes_in_a_fix { some(@rows_done) } else { none }
   }
 
-  var work = Work { ..self, rows_done, is_counted: true }
+  var work = Work { ..self, rows_done }
   if rows_done == @rows_done { return work }
   is_unfixed = rows_done > @rows_done and @review().fixes.any(fix => fix.from < work.slots_done())
   work.unfixed_after = if is_unfixed { some(@rows_done) } else { none }
