@@ -49,18 +49,22 @@ pub live can_redo = @history.can_redo() and not @has_open_step
 // Changes the plan as a step of its own.
 pub fn set_plan(next: Plan) { change(Project { ..@current, plan: next }) }
 
-// Leaves the plan for another, and keeps it in the stash if it's of her own yarn.
-pub fn switch_plan(next: Plan) {
+// Leaves the plan for another, and keeps it in the stash if it's of her own yarn. Returns whether
+// she's now on the new one.
+pub fn switch_plan(next: Plan) -> ignorable Bool {
   var project = Project { ..@current, plan: next }
   dropped = project.stash.keep(@plan)
-  change(project)
-  if dropped is some(oldest) and project.in_step() == @current {
+  was_taken = change(project)
+  if was_taken and dropped is some(oldest) {
     toasts.show(
       "Yarns keeps eight of your own, so the oldest, of {oldest.yarn.size()} stitches, was dropped.",
       kind: :warning,
       duration: 15s,
     )
   }
+
+  // Another tab that got in first may have picked the same plan.
+  was_taken or @plan == next
 }
 
 pub fn set_fold(fold: Fold) { set_plan(Plan { ..@plan, fold }) }
@@ -112,21 +116,23 @@ pub fn go_forward() {
   if @history.redo(edit project) { save(project) }
 }
 
-fn change(next: Project) {
+// This and `adjust` return what `save` does.
+fn change(next: Project) -> ignorable Bool {
   end_gesture()
-  adjust(next)
+  was_taken = adjust(next)
   end_gesture()
+  was_taken
 }
 
-fn adjust(next: Project) {
-  if next == @current { return }
+fn adjust(next: Project) -> ignorable Bool {
+  if next == @current { return true }
   if @before_gesture is none { @before_gesture = @saved.value }
   save(next.in_step())
 }
 
 // A tab that was asleep may have missed another's changes. Then `next` was made from an old copy of
-// the project, and saving it would erase them.
-fn save(next: Project) {
+// the project, and saving it would erase them. Returns whether `next` is what's now saved.
+fn save(next: Project) -> ignorable Bool {
   seen = copy @saved.value
   @earlier.read_again()  // The other tab may be of an earlier version.
   was_current = @saved.change(newest => {
@@ -139,6 +145,8 @@ fn save(next: Project) {
     forget_history()
     toasts.show("This blanket was changed in another tab. It's up to date now, so try that again.")
   }
+
+  was_current or @current == next
 }
 
 // Undoing past another tab's change would erase it.

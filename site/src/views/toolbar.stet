@@ -61,8 +61,7 @@ view Swatches(plan: Plan) {
 
 fn load(plan: Plan, name: Str) {
   if plan == project.plan { return }
-  project.switch_plan(plan)
-  if plan == project.plan {
+  if project.switch_plan(plan) {
     toasts.show("{name} is ready. Undo brings back the yarn that you had.")
   }
 }
