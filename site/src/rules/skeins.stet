@@ -2,6 +2,9 @@
 //
 // Yarn is counted by positions and not by slots, so a color uses its painted length however many
 // stitches it made. The foundation comes from the same skeins, and its slots are those before 0.
+//
+// Throughout, `start` is the position at which row 1 is planned to begin. Counting sets out from
+// the skein with some `number`, which begins at the position `from`.
 import ./fold { Blanket, Fold, RowCount }
 import ./measures { Skein }
 import ./plan { Plan }
@@ -79,31 +82,32 @@ pub spec fn Join.is_placed(self, positions: [Int], start: Int) -> Bool {
     and every slot, position in positions { (slot < @slot) == (position < @position) }
 }
 
-// Whether this is the count for slots at `positions`, if the skein numbered `first` begins at
-// `from`, and row 1 is planned to begin at `start`.
+// Whether this is the count for slots at `positions`.
 pub spec fn is_count(
   count: SkeinCount,
   yarn: Yarn,
   skein: Skein,
   positions: [Int],
-  first: Int,
+  number: Int,
   from: Int,
   start: Int,
 ) -> Bool {
   to = positions[positions.size - 1] + 1
+  used_up = number - 1
   match count {
     :unmeasured => false
-    :too_many => needs_at_least(yarn, skein, 101 - first, from, to)
+    // With the skeins that she has used up, it comes to more than 99.
+    :too_many => needs_at_least(yarn, skein, 100 - used_up, from, to)
     :counted(tally) => {
       starts = [from] + tally.joins.map(join => join.position)
       will_do(yarn, skein, starts, from, to)
         and go_furthest(yarn, skein, starts, to)
         and needs_at_least(yarn, skein, starts.size, from, to)
-        and tally.skeins == first + tally.joins.size
+        and tally.skeins == number + tally.joins.size
         and tally.skeins <= 99
         and skein.has_left(yarn, to - starts[starts.size - 1], tally.spare_yards)
         and every at, join in tally.joins {
-          join.skein == first + at + 1 and join.is_placed(positions, start)
+          join.skein == number + at + 1 and join.is_placed(positions, start)
         }
     }
   }
@@ -150,24 +154,23 @@ fn skein_starts(yarn: Yarn, skein: Skein, from: Int, to: Int) -> List<Int> {
   starts
 }
 
-// `positions` has the position of each slot, and the skein numbered `first` begins at `from`.
-// Any yarn before `start` goes into the foundation.
+// `positions` has the position of each slot. Any yarn before `start` goes into the foundation.
 fn count_along(
   yarn: Yarn,
   skein: Skein,
   positions: [Int],
-  first: Int,
+  number: Int,
   from: Int,
   start: Int,
 ) -> SkeinCount {
   require positions.size > 0
   claim if follows(yarn, positions, start) {
-    is_count(result, yarn, skein, positions, first, from, start)
+    is_count(result, yarn, skein, positions, number, from, start)
   }
 
   to = positions[positions.size - 1] + 1
   starts = skein_starts(yarn, skein, from, to)
-  skeins = first + starts.size - 1
+  skeins = number + starts.size - 1
   if skeins > max_skeins { return :too_many }
   joins = List.filled_by(starts.size - 1, at => {
     position = starts[at + 1]
@@ -177,7 +180,7 @@ fn count_along(
       positions.partition_point(it => it < position)
     }
 
-    Join { skein: first + at + 1, slot, position }
+    Join { skein: number + at + 1, slot, position }
   })
 
   prove [from] + joins.map(join => join.position) == starts
@@ -192,11 +195,11 @@ fn count_along(
 }
 
 pub fn count_for_plan(plan: Plan) -> SkeinCount {
-  spec first_cell = plan.blanket().start
-  spec even = range_list(first_cell, first_cell + plan.fold.slots())
+  spec blanket = plan.blanket()
+  spec even = range_list(blanket.start, blanket.start + plan.fold.slots())
+  spec from = blanket.start - plan.foundation_cells()
   claim match plan.measures.skein() {
-    some(skein) =>
-      is_count(result, plan.yarn, skein, even, 1, first_cell - plan.foundation_cells(), first_cell)
+    some(skein) => is_count(result, plan.yarn, skein, even, 1, from, blanket.start)
     none => result == :unmeasured
   }
 
@@ -278,38 +281,49 @@ pub fn with_fewer_skeins(plan: Plan) -> Shorter? {
   none
 }
 
-// `positions` follows her stitches as they're read, and then the recovery.
-pub fn count_for_work(work: Work, positions: [Int]) -> SkeinCount {
-  spec yarn = work.plan.yarn
-  spec planned = work.plan.blanket().start
-  spec first_cell = min(planned, positions[0])
-  spec first_chain = min(planned - work.plan.foundation_cells(), positions[0])
-  require positions.size == work.plan.fold.slots()
-  claim positions != work.review().recovery.positions
-    or match (work.plan.measures.skein(), work.joined) {
-      (none, _) => result == :unmeasured
-      (some(skein), Joined { skein: some(number), row: some(row) })
-        if row <= work.rows_done => any began: Int {
-          is_last_match(yarn, began, positions[(row - 1) * work.plan.fold.stride()])
-            and is_count(result, yarn, skein, positions, number, max(began, first_cell), planned)
-        }
-      (some(skein), _) => is_count(result, yarn, skein, positions, 1, first_chain, planned)
+// Whether this is the count for her work, if its slots are at `positions`.
+spec fn is_count_for_work(count: SkeinCount, work: Work, positions: [Int]) -> Bool {
+  (yarn, start) = (work.plan.yarn, work.plan.blanket().start)
+  match (work.plan.measures.skein(), work.joined) {
+    (none, _) => count == :unmeasured
+    (some(skein), Joined { skein: some(number), row: some(row) })
+      if row <= work.rows_done => any color_start: Int {
+        from = max(color_start, min(start, positions[0]))
+        is_last_match(yarn, color_start, positions[(row - 1) * work.plan.fold.stride()])
+          and is_count(count, yarn, skein, positions, number, from, start)
+      }
+    (some(skein), _) => {
+      from = min(start - work.plan.foundation_cells(), positions[0])
+      is_count(count, yarn, skein, positions, 1, from, start)
     }
+  }
+}
+
+// `positions` follows her stitches as they're read, and then the recovery. The caller has them from
+// the review already, and that's slow to work out again.
+pub fn count_for_work(work: Work, positions: [Int]) -> SkeinCount {
+  require positions.size == work.plan.fold.slots()
+
+  // Nothing is promised of other positions, which needn't follow the yarn. A `require` would say
+  // that too, but its guard would make the review again at each call.
+  claim if positions == work.review().recovery.positions {
+    is_count_for_work(result, work, positions)
+  }
 
   proof her_stitches_follow_the_yarn(work)
   skein = work.plan.measures.skein() else return :unmeasured
+  (yarn, start) = (work.plan.yarn, work.plan.blanket().start)
 
-  // Her very first stitch may be of the color before the start.
-  start = work.plan.blanket().start
-  earliest = min(start, positions[0])
-  Joined { skein: some(number), row: some(row) } = work.shown_joined() else {
-    from = min(start - work.plan.foundation_cells(), earliest)
-    return count_along(work.plan.yarn, skein, positions, 1, from, start)
+  // Her very first stitch, at `positions[0]`, may be of the color before the start.
+  if work.shown_joined() is Joined { skein: some(number), row: some(row) } {
+    // A long color may reach back to before the blanket began.
+    color_start = last_match(yarn, positions[(row - 1) * work.plan.fold.stride()])
+    from = max(color_start, min(start, positions[0]))
+    count_along(yarn, skein, positions, number, from, start)
+  } else {
+    from = min(start - work.plan.foundation_cells(), positions[0])
+    count_along(yarn, skein, positions, 1, from, start)
   }
-
-  // A long color may reach back to before the blanket began.
-  began = last_match(work.plan.yarn, positions[(row - 1) * work.plan.fold.stride()])
-  count_along(work.plan.yarn, skein, positions, number, max(began, earliest), start)
 }
 
 // How many more skeins it takes because of the one that she says she's on.
