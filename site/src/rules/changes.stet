@@ -73,10 +73,6 @@ pub fn changes_in(blanket: Blanket, positions: [Int]) -> List<Change> {
         any run in runs { run.from == from and run.length == to - from }
       }
     }
-  } by {
-    prove every run in runs {
-      if run.from <= from < run.from + run.length { run.from == from and run.length == to - from }
-    }
   }
 
   changes

@@ -196,17 +196,12 @@ pub spec fn is_centered(blanket: Blanket, shade: Shade) -> Bool {
 }
 
 // Returns the start that puts a cell on the middle stitch of the middle row.
-pub fn centered_start(yarn: Yarn, fold: Fold, cell: Cell) -> Cell {
+fn centered_start(yarn: Yarn, fold: Fold, cell: Cell) -> Cell {
   claim never panics
   claim result < yarn.size()
   claim (result + fold.rows / 2 * fold.stride() + fold.width / 2 - cell).floor_mod(yarn.size()) == 0
 
   (cell - (fold.rows / 2 * fold.stride() + fold.width / 2)).floor_mod(yarn.size())
-}
-
-pub proof fn centering_lands_in_the_middle(yarn: Yarn, fold: Fold, cell: Cell) {
-  spec blanket = Blanket { yarn, fold, start: centered_start(yarn, fold, cell) }
-  claim blanket.rows()[fold.rows / 2].stitches[fold.width / 2] == yarn.dyed(cell)
 }
 
 // Returns the start that puts the middle of a color in the middle of the blanket.

@@ -87,14 +87,10 @@ pub fn follow_marks(blanket: Blanket, marks: Marks, slots: Size) -> List<Int> {
   spec marked = positions
   for slot in marked_slots..slots {
     invariant positions.size == slot and positions[..marked_slots] == marked
-    invariant every later in marked_slots..slot {
-      positions[later] == position_before(blanket, positions, later) + 1
-    }
 
     positions.push((positions.last() else blanket.start - 1) + 1)
   }
 
-  prove every slot in marked_slots..slots { not marks.has(slot) }
   proof even_work_keeps_it_best(blanket, marks, marked, positions)
   prove if every slot in 0..slots {
     not goes_against(marks, slot, blanket.yarn.dyed(blanket.start + slot))

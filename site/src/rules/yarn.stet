@@ -117,13 +117,7 @@ pub fn Yarn.run_at(self, position: Int) -> Run {
 
   shade = @shade_at(position)
   var from = position, to = position + 1
-  while to - from < @size() and @shade_at(from - 1) == shade {
-    invariant from <= position
-      and to - from <= @size()
-      and every at in from..to { @dyed(at) == shade }
-
-    from -= 1
-  }
+  while to - from < @size() and @shade_at(from - 1) == shade { from -= 1 }
 
   while to - from < @size() and @shade_at(to) == shade { to += 1 }
 

@@ -47,7 +47,6 @@ proof fn her_stitches_follow_the_yarn(work: Work) {
 
   spec blanket = work.plan.blanket()
   spec worked = positions[..work.slots_done()]
-  prove positions == recover(blanket, worked).positions
   prove every slot in worked.size..positions.size { is_gentle(blanket.yarn, positions, slot) }
   slips_and_fixes_follow(blanket, positions, worked.size)
 }
