@@ -1,7 +1,8 @@
 import json
 import test_tabs { css, open_tab }
 import ./helpers {
-  enter, join_places, measure, open_measured, open_with, open_work, project_text, text_of,
+  enter, enter_text, join_places, measure, open_measured, open_with, open_work, project_text,
+  text_of,
 }
 import ./rules/fold { Fold }
 import ./rules/plan { Plan }
@@ -157,8 +158,7 @@ test "a number that's too large for any field changes nothing, and she's told th
     "1e3",
     "9".repeat(25),
   ] {
-    tab.type(field, number)
-    tab.press("enter")
+    enter_text(tab, field, number)
     expect text_of(tab, ".toast, [role=alert]").contains(" {limit}") and tab.is_disabled("Undo")
     tab.click("Dismiss")
   }

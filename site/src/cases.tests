@@ -1,12 +1,11 @@
 // Whole visits to the page, each from a fresh one with Rose garden.
 import test_tabs { BrowserTab, css, open_tab, role }
-import ./helpers { enter, join_places, measure, open_chained, paint, text_of }
+import ./helpers { enter, finish_rows, join_places, measure, open_chained, paint, text_of }
 
 with test_tabs
 
 fn begin(tab: BrowserTab) {
-  tab.click("Check my tension")
-  enter(tab, "Rows finished", 10)
+  finish_rows(tab, 10)
   tab.click("Plan")
 }
 
@@ -109,8 +108,7 @@ test "a repeat of two stitches makes stripes at every width, and the other shelv
 
 test "with one row finished, a join in row 2 is refused and the count stays" {
   tab = open_tab("/")
-  tab.click("Check my tension")
-  enter(tab, "Rows finished", 1)
+  finish_rows(tab, 1)
   tab.click("Plan")
   measure_all(tab)
   tab.click("Check my tension")

@@ -26,9 +26,25 @@ pub fn saved_in(tab: BrowserTab) -> Project {
 
 pub fn text_of(tab: BrowserTab, selector: Str) -> Text { tab.texts(css(selector)).join("|") }
 
-pub fn enter(tab: BrowserTab, field: Str, number: Int?) {
-  tab.type(field, if number is some(typed) { "{typed}" } else { "" })
+pub fn enter_text(tab: BrowserTab, field: Str, text: Str) {
+  tab.type(field, text)
   tab.press("enter")
+}
+
+pub fn enter(tab: BrowserTab, field: Str, number: Int?) {
+  enter_text(tab, field, if number is some(typed) { "{typed}" } else { "" })
+}
+
+// These two set out from any stage, and end on "Check my tension".
+pub fn finish_rows(tab: BrowserTab, rows: Int) {
+  tab.click("Check my tension")
+  enter(tab, "Rows finished", rows)
+}
+
+pub fn change_length(tab: BrowserTab, rows: Int) {
+  tab.click("Plan")
+  enter(tab, "rows long", rows)
+  tab.click("Check my tension")
 }
 
 pub fn pick(tab: BrowserTab, yarn: Str) {
@@ -122,11 +138,8 @@ pub fn starting_at(cell: Int, yarn: Str) -> Text { yarn[cell..] + yarn[..cell] }
 // begin "abbbbcccccbbbb" and "aaadddddddaaaa", and they turn with "aa" and "ab".
 pub fn open_small_chart() -> BrowserTab {
   tab = open_tab("/")
-  tab.type("stitches wide", "14")
-  tab.press("enter")
-  tab.click("Check my tension")
-  tab.type("Rows finished", "2")
-  tab.press("enter")
+  enter(tab, "stitches wide", 14)
+  finish_rows(tab, 2)
   tab
 }
 

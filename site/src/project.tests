@@ -1,6 +1,6 @@
 import json
 import test_tabs { BrowserTab, TabStorageArea, css, open_blank_tab, open_tab }
-import ./helpers { open_with, pick, project_text, saved_in, text_of }
+import ./helpers { finish_rows, open_with, pick, project_text, saved_in, text_of }
 
 with test_tabs
 
@@ -98,12 +98,6 @@ fn open_earlier_project() -> BrowserTab {
 fn rows_finished(tab: BrowserTab) -> Text {
   tab.click("Check my tension")
   tab.value("Rows finished")
-}
-
-fn finish_rows(tab: BrowserTab, rows: Int) {
-  tab.click("Check my tension")
-  tab.type("Rows finished", "{rows}")
-  tab.press("enter")
 }
 
 test "what an earlier version saved opens whole, and gives way to newer work" {

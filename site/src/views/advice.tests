@@ -1,7 +1,7 @@
 import test_tabs { BrowserTab, css, open_tab }
 import ../helpers {
-  brush_second_row, crochet, enter, open_small_chart, open_work, picture, rose_garden, starting_at,
-  text_of,
+  brush_second_row, change_length, crochet, enter, finish_rows, open_small_chart, open_work,
+  picture, rose_garden, starting_at, text_of,
 }
 import ../rules/fold { Fold }
 import ../rules/helpers as letters { yarn_of }
@@ -11,14 +11,6 @@ import ../rules/work { Work }
 import ../rules/yarn { Shade }
 
 with test_tabs
-
-fn set_length(tab: BrowserTab, rows: Int) {
-  tab.click("Plan")
-  tab.type("rows long", "{rows}")
-  tab.press("enter")
-  tab.click("Check my tension")
-  tab.click("Check it against the new plan")
-}
 
 test "even work needs no recovery" {
   tab = open_small_chart()
@@ -84,16 +76,19 @@ test "once the recovery is worked, there's nothing left to fix" {
 test "it says when the blanket ends too soon" {
   tab = open_small_chart()
   brush_second_row(tab, 15, "Sage")
-  set_length(tab, 3)
+  change_length(tab, 3)
+  tab.click("Check it against the new plan")
   expect text_of(tab, "#promise").ends_with("the blanket ends before they're back in step.")
-  set_length(tab, 2)
+  change_length(tab, 2)
+  tab.click("Check it against the new plan")
   expect text_of(tab, "#advice") == "There's no room left in this blanket to make that up."
 }
 
 test "fixes that end in the last row aren't said to come too late" {
   tab = open_small_chart()
   brush_second_row(tab, 12, "Sage")
-  set_length(tab, 3)
+  change_length(tab, 3)
+  tab.click("Check it against the new plan")
   expect text_of(tab, "#promise")
     == "Every row keeps its 14 stitches. The colors come back in step during the last row."
 }
@@ -144,8 +139,7 @@ test "a color that isn't in the yarn is pointed out" {
 test "far up the blanket, the pictures show the rows round the hook" {
   tab = open_small_chart()
   brush_second_row(tab, 12, "Sage")
-  tab.type("Rows finished", "60")
-  tab.press("enter")
+  enter(tab, "Rows finished", 60)
   expect picture(tab, "#carried-on") == crochet(starting_at(2, rose_garden), 14, 2, 91)[46..]
   expect tab.attribute(css("#carried-on .hook"), "d") == "M-3 31h20"
 }
@@ -329,13 +323,15 @@ test "the warning lasts as long as the count, and goes with the fixes" {
   enter(tab, "Rows finished", 3)
   for target in ["Undo", "Redo", "Plan"] { tab.click(target) }
   tab.reload()
-  tab.click("Check my tension")
-  enter(tab, "Rows finished", 3)
+  finish_rows(tab, 3)
   expect tab.is_visible(css("#unfixed"))
   match each("worked", "start over", "shorter") {
     "worked" => tab.click(css(".step .primary"))
     "start over" => tab.click("Start over")
-    else => set_length(tab, 2)
+    else => {
+      change_length(tab, 2)
+      tab.click("Check it against the new plan")
+    }
   }
 
   expect text_of(tab, "#unfixed") == ""

@@ -22,8 +22,7 @@ test "the start that's given is the one that's drawn and marked" {
 
 test "the design stays centered when the length changes" {
   tab = open_tab("/")
-  tab.type("rows long", "53")
-  tab.press("enter")
+  enter(tab, "rows long", 53)
   rows = picture(tab, "#blanket")
   expect rows.size == 53
 
@@ -53,15 +52,13 @@ test "a width that can't be made even says so, and offers one that can" {
 
 test "edges that look alike aren't said to differ, though the row is half a repeat over" {
   tab = open_tab("/")
-  tab.type("Stitches in the repeat", "21")
-  tab.press("enter")
+  enter(tab, "Stitches in the repeat", 21)
   for cell, letter in "aaaaabbbbbaaaaabbbbbb".bytes {
     tab.click(if letter == 'a' { "Paint with Cream" } else { "Paint with Blush" })
     tab.click(css(".cell:nth-of-type({cell + 1})"))
   }
 
-  tab.type("stitches wide", "71")
-  tab.press("enter")
+  enter(tab, "stitches wide", 71)
   expect text_of(tab, "#verdict") == "Diamonds at 71 stitches"
   expect text_of(tab, ".lengths li") == "5 Cream|5 Blush|5 Cream|6 Blush"
   expect not tab.is_visible(css("#lopsided"))
@@ -70,8 +67,7 @@ test "edges that look alike aren't said to differ, though the row is half a repe
 test "the gauge sets the size and the shape" {
   tab = open_tab("/")
   tab.type("stitches", "20")
-  tab.type("rows", "7")
-  tab.press("enter")
+  enter(tab, "rows", 7)
   expect text_of(tab, "#size") == "18 × 52 in 45 × 132 cm"
   expect tab.attribute(css("#blanket > g"), "transform")?.starts_with("scale(1 2.857") == true
 }

@@ -1,5 +1,5 @@
 import test_tabs { BrowserTab, css, open_tab }
-import ../helpers { brush_second_row, open_small_chart, open_work, picture, text_of }
+import ../helpers { brush_second_row, enter, open_small_chart, open_work, picture, text_of }
 import ../rules/plan { Plan }
 import ../rules/samples { Sample }
 import ../rules/yarn { Shade, Yarn }
@@ -67,8 +67,7 @@ test "the keys reach the turn, and the eraser takes a mark off" {
 test "the cursor goes with its row when there are fewer rows" {
   tab = open_small_chart()
   brush_second_row(tab, 11, "Sage")
-  tab.type("Rows finished", "1")
-  tab.press("enter")
+  enter(tab, "Rows finished", 1)
   tab.press_in(css(".scroller"), "enter")
   expect picture(tab, "#chart") == as_planned[..1] and tab.count(css("#cursor")) == 0
 }

@@ -1,7 +1,7 @@
 import test_tabs { BrowserTab, css, open_tab }
 import ../helpers {
-  enter, join_places, measure, open_example, open_measured, open_with, pick, rose_garden_joins,
-  saved_in, text_of,
+  enter, enter_text, join_places, measure, open_example, open_measured, open_with, pick,
+  rose_garden_joins, saved_in, text_of,
 }
 import ../rules/measures { Measures }
 
@@ -75,8 +75,7 @@ test "the work takes the measures if it has the same cells and pots, however it'
     ("Stitches in the repeat", "33", false),
     ("Name of this color", "Plum", false),
   )
-  tab.type(field, entry)
-  tab.press("enter")
+  enter_text(tab, field, entry)
   measure(tab)
   expect on_the_hook(tab) == if is_same_yarn { saved_in(tab).plan.measures } else { Measures {} }
   tab.click("Undo")

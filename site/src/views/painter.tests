@@ -1,5 +1,5 @@
 import test_tabs { BrowserTab, css, open_tab }
-import ../helpers { crochet, picture, starting_at, text_of }
+import ../helpers { crochet, enter, enter_text, pick, picture, starting_at, text_of }
 
 with test_tabs
 
@@ -66,11 +66,9 @@ test "the blanket follows a color that's made longer or shorter" {
 
 test "a repeat of an impossible size is refused" {
   tab = open_tab("/")
-  tab.type("Stitches in the repeat", each("0", "97", "", "ten"))
-  tab.press("enter")
+  enter_text(tab, "Stitches in the repeat", each("0", "97", "", "ten"))
   expect lengths(tab) == opening
-  tab.type("Stitches in the repeat", "7")
-  tab.press("enter")
+  enter(tab, "Stitches in the repeat", 7)
   expect lengths(tab) == "5 Cream|2 Blush"
 }
 
@@ -86,8 +84,7 @@ test "a pot can be renamed and given another color" {
 
 test "a blank yarn asks for a second color, and Undo brings back the old one" {
   tab = open_tab("/")
-  tab.click("Yarns")
-  tab.click("Start from a blank yarn")
+  pick(tab, "Start from a blank yarn")
   expect lengths(tab) == "30 Cream" and tab.has_text(css("#reason"), "Paint a second")
   tab.click("Undo")
   expect lengths(tab) == opening

@@ -1,6 +1,6 @@
 import test_tabs { css, open_tab }
 import ../helpers {
-  crochet, join_places, open_chained, open_measured, picture, rose_garden, rose_garden_chain,
+  crochet, enter, join_places, open_chained, open_measured, picture, rose_garden, rose_garden_chain,
   rose_garden_joins, starting_at, text_of,
 }
 
@@ -8,8 +8,7 @@ with test_tabs
 
 test "the pattern spells out one repeat of rows, with their turns" {
   tab = open_tab("/")
-  tab.type("stitches wide", "14")
-  tab.press("enter")
+  enter(tab, "stitches wide", 14)
   tab.click("Row by row")
 
   // The middle stitch is 45 * 16 + 7 = 727 along, which is 7 cells into a repeat.
@@ -28,8 +27,7 @@ test "the directions add up to the blanket's length" {
     (8, 8, "Finish after row 8."),
   )
   tab = open_tab("/")
-  tab.type("rows long", "{rows}")
-  tab.press("enter")
+  enter(tab, "rows long", rows)
   tab.click("Row by row")
   expect text_of(tab, "#directions").ends_with(ending)
   expect tab.count(css(".written")) == written

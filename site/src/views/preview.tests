@@ -29,8 +29,7 @@ test "the figures describe the blanket" {
 test "the arrowheads point at the middle stitch" {
   tab = open_tab("/")
   tab.type("stitches wide", "20")
-  tab.type("rows long", "8")
-  tab.press("enter")
+  enter(tab, "rows long", 8)
 
   // That's stitch 11 of row 5, which is worked from the right and has three rows above it.
   expect tab.attribute(css(".middle"), "d")

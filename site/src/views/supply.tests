@@ -2,8 +2,8 @@ import json
 import random
 import test_tabs { BrowserTab, css, open_tab }
 import ../helpers {
-  open_with, project_text, enter, join_places, measure, open_example, open_measured, pick,
-  rose_garden_joins, saved_in, text_of,
+  change_length, enter, enter_text, finish_rows, join_places, measure, open_example, open_measured,
+  open_with, pick, project_text, rose_garden_joins, saved_in, text_of,
 }
 import ../rules/fold { Fold }
 import ../rules/measures { Measures }
@@ -56,8 +56,7 @@ test "the joins follow her slips, and then the recovery" {
 // She has finished 30 rows, and is on skein 2.
 fn open_joined(row: Int) -> BrowserTab {
   tab = open_measured()
-  tab.click("Check my tension")
-  enter(tab, "Rows finished", 30)
+  finish_rows(tab, 30)
   enter(tab, "I'm on skein", 2)
   expect is_as_planned(tab)
   enter(tab, "joined in row", row)
@@ -106,8 +105,7 @@ test "a row that isn't finished, or a skein that can't be, is refused with its l
     ("I'm on skein", "100", " 99"),
   )
   tab = open_joined(30)
-  tab.type(field, entry)
-  tab.press("enter")
+  enter_text(tab, field, entry)
   expect text_of(tab, ".toast, [role=alert]").contains(limit)
   expect saved_in(tab).work?.joined == Joined { skein: 2, row: 30 }
 }
@@ -122,9 +120,7 @@ test "a join is hidden and kept while its row isn't finished, and goes with a ne
   enter(tab, "joined in row", none)
   enter(tab, "Rows finished", 30)
   expect text_of(tab, "#skeins") == joined_in_row_24 and typed(tab) == ["2", "24"]
-  tab.click("Plan")
-  enter(tab, "rows long", 101)
-  tab.click("Check my tension")
+  change_length(tab, 101)
   tab.click("Start over with the new plan")
   enter(tab, "Rows finished", 30)
   expect typed(tab) == ["", ""]
@@ -159,8 +155,7 @@ test "working a recovery keeps a join in a finished row, and drops a hidden one"
 
 test "a skein that she corrected while a color was longer reaches her work" {
   tab = open_tab("/")
-  tab.click("Check my tension")
-  enter(tab, "Rows finished", 10)
+  finish_rows(tab, 10)
   tab.click("Plan")
   measure(tab, yards: 400)
   tab.click("Lengthen Cream at cell 1")

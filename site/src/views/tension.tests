@@ -1,8 +1,8 @@
 import json
 import test_tabs { BrowserTab, css, open_tab }
 import ../helpers {
-  brush_first_row, brush_second_row, crochet, rose_garden, starting_at, enter, open_small_chart,
-  open_with, paint, pick, picture, project_text, saved_in, text_of,
+  brush_first_row, brush_second_row, change_length, crochet, enter, finish_rows, open_small_chart,
+  open_with, paint, pick, picture, project_text, rose_garden, saved_in, starting_at, text_of,
 }
 import ../rules/fold { Fold }
 import ../rules/plan { Plan }
@@ -52,8 +52,7 @@ test "a corrected yarn is checked against the same brushed stitches" {
 
 test "more rows than the blanket has are refused" {
   tab = open_small_chart()
-  tab.type("Rows finished", each("92", "0"))
-  tab.press("enter")
+  enter(tab, "Rows finished", each(92, 0))
   expect picture(tab, "#chart").size == 2
 }
 
@@ -77,8 +76,7 @@ test "starting over keeps her yarn, though she has looked at another since" {
   tab = open_small_chart()
   planned = picture(tab, "#chart")
   brush_second_row(tab, 11, "Sage")
-  tab.click("Yarns")
-  tab.click("Woodland")
+  pick(tab, "Woodland")
   tab.click("Start over")
   tab.reload()
   tab.click("Check my tension")
@@ -86,13 +84,11 @@ test "starting over keeps her yarn, though she has looked at another since" {
 }
 
 test "the example keeps her count of rows, and shows in the newest of them" {
-  (rows, first_slip) = each(("41", "Row 36,"), ("8", "Row 3,"), ("1", "Row 1,"))
+  (rows, first_slip) = each((41, "Row 36,"), (8, "Row 3,"), (1, "Row 1,"))
   tab = open_tab("/")
-  tab.click("Check my tension")
-  tab.type("Rows finished", rows)
-  tab.press("enter")
+  finish_rows(tab, rows)
   tab.click("Show me an example")
-  expect tab.value("Rows finished") == rows
+  expect tab.value("Rows finished") == "{rows}"
   expect text_of(tab, "#slips li").starts_with(first_slip) and tab.count(css("#slips li")) == 3
 }
 
@@ -123,10 +119,7 @@ test "making the blanket longer doesn't change the rows that she has worked" {
   tab = open_small_chart()
   brush_second_row(tab, 11, "Sage")
   worked = picture(tab, "#chart")
-  tab.click("Plan")
-  tab.type("rows long", "101")
-  tab.press("enter")
-  tab.click("Check my tension")
+  change_length(tab, 101)
   expect tab.has_text(css("#other-plan"), "will start where you did")
   tab.click("Check it against the new plan")
   expect text_of(tab, "#drift") == "Your colors are coming 1 stitch late."
@@ -139,15 +132,13 @@ test "making the blanket longer doesn't change the rows that she has worked" {
 test "a count above the blanket's length is refused with a message that names the length" {
   tab = open_tab("/")
   tab.click("Check my tension")
-  for rows in ["92", "100"] {
-    tab.type("Rows finished", rows)
-    tab.press("enter")
+  for rows in [92, 100] {
+    enter(tab, "Rows finished", rows)
     expect text_of(tab, ".toast").contains("91") and picture(tab, "#chart").size == 8
     tab.click("Dismiss")
   }
 
-  tab.type("Rows finished", "91")
-  tab.press("enter")
+  enter(tab, "Rows finished", 91)
   expect text_of(tab, ".toast") == "" and picture(tab, "#chart").size == 91
 }
 
@@ -224,18 +215,10 @@ fn is_following(tab: BrowserTab) -> Bool {
   text_of(tab, "#following").starts_with("This chart is following the plan.")
 }
 
-fn lengthen_the_plan(tab: BrowserTab) {
-  tab.click("Plan")
-  enter(tab, "rows long", 101)
-  tab.click("Check my tension")
-}
-
 test "typing the 8 that's already in “Rows finished” begins the work" {
   tab = open_tab("/")
-  tab.click("Check my tension")
-  tab.type("Rows finished", "8")
-  tab.press("enter")
-  lengthen_the_plan(tab)
+  finish_rows(tab, 8)
+  change_length(tab, 101)
   expect text_of(tab, "#other-plan").starts_with("The plan has changed since you began.")
   brush_first_row(tab, [(1, "Berry"), (2, "Berry"), (3, "Blush")])
   expect text_of(tab, "#drift") == "No drift so far."
@@ -245,7 +228,7 @@ test "until she types or brushes, the chart follows the plan, and says so" {
   tab = open_tab("/")
   tab.click("Check my tension")
   tab.press_in("Rows finished", "enter")
-  lengthen_the_plan(tab)
+  change_length(tab, 101)
   expect picture(tab, "#chart") == crochet(starting_at(7, rose_garden), 89, 2, 8)
   expect is_following(tab) and not tab.is_visible(css("#other-plan"))
   tab.press_in(css(".scroller"), "left")
@@ -280,7 +263,7 @@ test "once she has typed any count, however she goes on, no change of plan moves
   leave_the_field(tab)
   if tab.is_visible("Start over") { tab.click("Start over") }
   hers = picture(tab, "#chart")
-  lengthen_the_plan(tab)
+  change_length(tab, 101)
   expect picture(tab, "#chart") == hers
   expect tab.is_visible(css("#other-plan")) and not is_following(tab)
 }

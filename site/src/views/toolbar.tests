@@ -1,6 +1,6 @@
 import json
 import test_tabs { BrowserTab, css, open_tab }
-import ../helpers { enter, open_with, open_work, pick, saved_in, text_of }
+import ../helpers { enter, finish_rows, open_with, open_work, pick, saved_in, text_of }
 import ../rules/fold { Fold }
 import ../rules/painting { RepeatSize, resized }
 import ../rules/plan { Gauge }
@@ -155,8 +155,7 @@ test "a tab that was asleep only says that a yarn was dropped if her pick is wha
 
 test "going back to the work's plan keeps her yarn, and picking it leaves the work alone" {
   tab = open_tab("/")
-  tab.click("Check my tension")
-  enter(tab, "Rows finished", 40)
+  finish_rows(tab, 40)
   tab.click("Show me an example")
   work = saved_in(tab).work
   tab.click("Plan")

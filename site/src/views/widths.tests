@@ -1,5 +1,5 @@
 import test_tabs { BrowserTab, css, open_blank_tab, open_tab, role }
-import ../helpers { crochet, picture, rose_garden, starting_at, text_of }
+import ../helpers { crochet, enter, enter_text, pick, picture, rose_garden, starting_at, text_of }
 
 with test_tabs
 
@@ -60,24 +60,20 @@ test "the shelf can be paged, and goes back to the width when that changes" {
 
 test "a width that's out of range is refused" {
   tab = open_tab("/")
-  tab.type("stitches wide", each("11", "201", "-5", "8.5"))
-  tab.press("enter")
+  enter_text(tab, "stitches wide", each("11", "201", "-5", "8.5"))
   expect text_of(tab, "#verdict") == "Diamonds at 89 stitches"
 }
 
 test "an empty shelf says why" {
   tab = open_tab("/")
-  tab.type("Stitches in the repeat", "4")
-  tab.press("enter")
+  enter(tab, "Stitches in the repeat", 4)
   expect tab.is_visible("A yarn of one color looks the same at every width.")
 }
 
 test "edges aren't said to match when one has a color that the other misses" {
   tab = open_tab("/")
-  tab.click("Yarns")
-  tab.click("Woodland")
-  tab.type("stitches wide", "90")
-  tab.press("enter")
+  pick(tab, "Woodland")
+  enter(tab, "stitches wide", 90)
 
   // Rows 1, 3 and so on have their turn on the left, and the others on the right.
   rows = picture(tab, "#blanket")
