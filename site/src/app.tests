@@ -1,9 +1,6 @@
 import json
 import test_tabs { css, open_tab }
-import ./helpers {
-  enter, enter_text, join_places, measure, open_measured, open_with, open_work, project_text,
-  text_of,
-}
+import ./helpers { enter, enter_text, join_places, measure, open_measured, open_with, open_work, project_text, text_of }
 import ./rules/fold { Fold }
 import ./rules/plan { Plan }
 import ./rules/samples { Sample }

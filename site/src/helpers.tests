@@ -143,24 +143,47 @@ pub fn open_small_chart() -> BrowserTab {
   tab
 }
 
-// Brushes a stitch of the small chart's second row, or its turn, with the keys.
-pub fn brush_second_row(tab: BrowserTab, stitch: Int, color: Str) {
+fn numbers_in(tab: BrowserTab, selector: Str, attribute: Str) -> List<F64> {
+  text = tab.attribute(css(selector), attribute) else panic("{selector} has no {attribute}")
+  text.words().list().filter_map(word => word.to_float())
+}
+
+// The middle of a stitch on whatever chart is shown, in the chart's own units. Rows and stitches
+// count from 1, as she counts them, and a turn comes after its row's last stitch.
+fn middle_of_stitch(tab: BrowserTab, row: Int, stitch: Int) -> (F64, F64) {
+  [left, _, across, height] = numbers_in(tab, "#chart", "viewBox") else panic("it has four numbers")
+  (width, rows) = (across + 2.0 * left, F64(tab.count(css("#chart .row-number"))))
+  along = F64(stitch) - 0.5
+  (if row % 2 == 1 { width - along } else { along }, (rows - F64(row) + 0.5) * height / rows)
+}
+
+pub fn point_at_stitch(tab: BrowserTab, row: Int, stitch: Int) {
+  (x, y) = middle_of_stitch(tab, row, stitch)
+  tab.point_at(css("#chart"), x, y)
+}
+
+pub fn brush_by_mouse(tab: BrowserTab, row: Int, stitch: Int, color: Str) {
   tab.click("Paint with {color}")
-  tab.focus(css(".scroller"))
-  for _ in 0..17 { tab.press("left") }
-  for _ in 1..stitch { tab.press("right") }
+  point_at_stitch(tab, row, stitch)
+  tab.pointer_down()
+  tab.pointer_up()
+}
+
+// This uses the keys, which don't need Chromium. The first press brings up the cursor.
+pub fn brush(tab: BrowserTab, row: Int, stitch: Int, color: Str) {
+  tab.click("Paint with {color}")
+  tab.press_in(css(".scroller"), "left")
+  (x, y) = middle_of_stitch(tab, row, stitch)
+  move_cursor(tab, y, "y", "height", ("up", "down"))
+  move_cursor(tab, x, "x", "width", ("left", "right"))
   tab.press("enter")
 }
 
-// Opens the chart, and brushes stitches of row 1 on a blanket that's 89 wide with 8 rows finished.
-pub fn brush_first_row(tab: BrowserTab, marks: [(Int, Str)]) {
-  tab.click("Check my tension")
-  for (stitch, color) in marks {
-    tab.click("Paint with {color}")
-    tab.point_at(css("#chart"), F64(89 - stitch) + 0.5, 7.5 * 1.7)
-    tab.pointer_down()
-    tab.pointer_up()
-  }
+// Moves it along one axis, until it covers `place`.
+fn move_cursor(tab: BrowserTab, place: F64, axis: Str, size: Str, keys: (Str, Str)) {
+  away = (place - numbers_in(tab, "#cursor", axis)[0]) / numbers_in(tab, "#cursor", size)[0]
+  presses = away.floor().to_int() else panic("the cursor has a size")
+  for _ in 0..presses.abs() { tab.press(if presses < 0 { keys.0 } else { keys.1 }) }
 }
 
 // Paints cells of the repeat, which count from 1.

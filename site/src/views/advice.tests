@@ -1,7 +1,7 @@
 import test_tabs { BrowserTab, css, open_tab }
 import ../helpers {
-  brush_second_row, change_length, crochet, enter, finish_rows, open_small_chart, open_work,
-  picture, rose_garden, starting_at, text_of,
+  brush, change_length, crochet, enter, finish_rows, open_small_chart, open_work, picture,
+  rose_garden, starting_at, text_of,
 }
 import ../rules/fold { Fold }
 import ../rules/helpers as letters { yarn_of }
@@ -19,7 +19,7 @@ test "even work needs no recovery" {
 
 test "tight work is found, and is made up by shortening the next colors" {
   tab = open_small_chart()
-  brush_second_row(tab, 12, "Sage")
+  brush(tab, row: 2, stitch: 12, color: "Sage")
   expect text_of(tab, ".lede")
     == "Your colors are coming 2 stitches late.|Work 2 colors a little looser."
   expect text_of(tab, "#slips li")
@@ -43,12 +43,12 @@ test "tight work is found, and is made up by shortening the next colors" {
 
 test "loose work is made up by stretching colors, which may run through a turn" {
   tab = open_small_chart()
-  brush_second_row(tab, 9, "Cream")
+  brush(tab, row: 2, stitch: 9, color: "Cream")
   expect text_of(tab, ".lede")
     == "Your colors are coming 2 stitches early.|Work 2 colors a little tighter."
   expect text_of(tab, "#slips li")
     == "Row 2, stitch 9: Sage ran 2 stitches short, so it was worked loose."
-  brush_second_row(tab, 8, "Cream")
+  brush(tab, row: 2, stitch: 8, color: "Cream")
   expect tab.texts(css("#fixes li")) == [
     "Row 3, stitch 1: make Berry last 6 stitches instead of 5.",
     "Row 3, stitch 7: make Blush last 5 stitches instead of 4.",
@@ -75,7 +75,7 @@ test "once the recovery is worked, there's nothing left to fix" {
 
 test "it says when the blanket ends too soon" {
   tab = open_small_chart()
-  brush_second_row(tab, 15, "Sage")
+  brush(tab, row: 2, stitch: 15, color: "Sage")
   change_length(tab, 3)
   tab.click("Check it against the new plan")
   expect text_of(tab, "#promise").ends_with("the blanket ends before they're back in step.")
@@ -86,7 +86,7 @@ test "it says when the blanket ends too soon" {
 
 test "fixes that end in the last row aren't said to come too late" {
   tab = open_small_chart()
-  brush_second_row(tab, 12, "Sage")
+  brush(tab, row: 2, stitch: 12, color: "Sage")
   change_length(tab, 3)
   tab.click("Check it against the new plan")
   expect text_of(tab, "#promise")
@@ -138,7 +138,7 @@ test "a color that isn't in the yarn is pointed out" {
 
 test "far up the blanket, the pictures show the rows round the hook" {
   tab = open_small_chart()
-  brush_second_row(tab, 12, "Sage")
+  brush(tab, row: 2, stitch: 12, color: "Sage")
   enter(tab, "Rows finished", 60)
   expect picture(tab, "#carried-on") == crochet(starting_at(2, rose_garden), 14, 2, 91)[46..]
   expect tab.attribute(css("#carried-on .hook"), "d") == "M-3 31h20"
@@ -159,7 +159,7 @@ test "doing just what the list says turns the drifting blanket into the recovere
   (stitch, color) =
     each((11, "Sage"), (14, "Sage"), (16, "Sage"), (10, "Cream"), (5, "Cream"), (3, "Berry"))
   tab = open_small_chart()
-  brush_second_row(tab, stitch, color)
+  brush(tab, row: 2, stitch: stitch, color: color)
   var fixes = tab.texts(css("#fixes li")), made = ""
   expect not fixes.is_empty()
 
@@ -224,17 +224,9 @@ test "the fixes that she worked are listed as a recovery, and only her slips are
   expect ringed_rows(tab) == [3, 5, 6]
 }
 
-// The first press of an arrow goes to the first stitch of row 9, which is worked leftward.
-fn brush_ninth_row(tab: BrowserTab, stitch: Int, color: Str) {
-  tab.click("Paint with {color}")
-  tab.focus(css(".scroller"))
-  for _ in 0..stitch { tab.press("left") }
-  tab.press("enter")
-}
-
 test "a fix that she brushes to another length is a slip again" {
   tab = open_recovered_example()
-  brush_ninth_row(tab, 15, "Blush")
+  brush(tab, row: 9, stitch: 15, color: "Blush")
   expect tab.texts(css("#slips li"))[..6]
     == example_slips
       + example_fixes[..2]
@@ -246,7 +238,7 @@ test "starting over forgets the recorded fixes" {
   tab = open_recovered_example()
   tab.click("Start over")
   expect tab.value("Rows finished") == "9"
-  brush_ninth_row(tab, 3, "Sage")
+  brush(tab, row: 9, stitch: 3, color: "Sage")
   expect text_of(tab, "#slips li")
     == "Row 9, stitch 3: Cream ran 1 stitch short, so it was worked loose."
   expect ringed_rows(tab) == [9]
@@ -254,7 +246,7 @@ test "starting over forgets the recorded fixes" {
 
 test "a color that she stretched to recover is said to be longer" {
   tab = open_small_chart()
-  brush_second_row(tab, 10, "Cream")
+  brush(tab, row: 2, stitch: 10, color: "Cream")
   tab.click("I've worked row 3")
   expect tab.texts(css("#slips li")) == [
     "Row 2, stitch 10: Sage ran 1 stitch short, so it was worked loose.",

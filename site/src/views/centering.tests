@@ -1,8 +1,5 @@
 import test_tabs { BrowserTab, css, open_tab }
-import ../helpers {
-  crochet, enter, measure, open_chained, open_example, open_with, pick, picture, rose_garden,
-  rose_garden_chain, saved_in, starting_at, text_of,
-}
+import ../helpers { crochet, enter, measure, open_chained, open_example, open_with, pick, picture, rose_garden, rose_garden_chain, saved_in, starting_at, text_of }
 
 with test_tabs
 

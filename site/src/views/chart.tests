@@ -1,5 +1,5 @@
 import test_tabs { BrowserTab, css, open_tab }
-import ../helpers { brush_second_row, enter, open_small_chart, open_work, picture, text_of }
+import ../helpers { brush, enter, open_small_chart, open_work, picture, point_at_stitch, text_of }
 import ../rules/plan { Plan }
 import ../rules/samples { Sample }
 import ../rules/yarn { Shade, Yarn }
@@ -8,16 +8,11 @@ with test_tabs
 
 const as_planned: List<Text> = ["aabbbbcccccbbbba", "aaadddddddaaaaab"]
 
-// Rows count from 1 at the bottom, and columns from 0 at the left edge.
-fn point(tab: BrowserTab, row: Int, column: Int) {
-  tab.point_at(css("#chart"), F64(column) + 0.5, (F64(2 - row) + 0.5) * row_height)
-}
-
 test "a click brushes the stitch under it, and the stitches after it move along" {
   tab = open_small_chart()
   expect picture(tab, "#chart") == as_planned
   expect text_of(tab, ".row-number") == "1←|2→"
-  point(tab, 1, 3)
+  point_at_stitch(tab, row: 1, stitch: 11)
   expect text_of(tab, "#readout") == "Row 1, stitch 11: Blush, as planned."
   tab.pointer_down()
   tab.pointer_up()
@@ -32,12 +27,12 @@ test "a click brushes the stitch under it, and the stitches after it move along"
 test "a drag brushes every stitch that it passes, even if it ends off the chart" {
   tab = open_small_chart()
   tab.click("Paint with Cream")
-  point(tab, 2, 10)
+  point_at_stitch(tab, row: 2, stitch: 11)
   tab.pointer_down()
-  point(tab, 2, 7)
-  point(tab, 5, 7)
+  point_at_stitch(tab, row: 2, stitch: 8)
+  point_at_stitch(tab, row: 5, stitch: 7)
   tab.pointer_up()
-  point(tab, 2, 4)
+  point_at_stitch(tab, row: 2, stitch: 5)
   expect picture(tab, "#chart")[1] == "aaaddddaaaaabbbb"
   expect text_of(tab, ".lead") == "3 early"
   tab.click("Undo")
@@ -56,7 +51,7 @@ test "a tap brushes a stitch, and a finger that scrolls doesn't" {
 
 test "the keys reach the turn, and the eraser takes a mark off" {
   tab = open_small_chart()
-  brush_second_row(tab, 16, "Cream")
+  brush(tab, row: 2, stitch: 16, color: "Cream")
   expect text_of(tab, "#readout") == "Row 2, in the turn: Cream, where the plan has Blush."
   expect picture(tab, "#chart")[1] == "aaadddddddaaaaaa"
   tab.click("Eraser")
@@ -66,7 +61,7 @@ test "the keys reach the turn, and the eraser takes a mark off" {
 
 test "the cursor goes with its row when there are fewer rows" {
   tab = open_small_chart()
-  brush_second_row(tab, 11, "Sage")
+  brush(tab, row: 2, stitch: 11, color: "Sage")
   enter(tab, "Rows finished", 1)
   tab.press_in(css(".scroller"), "enter")
   expect picture(tab, "#chart") == as_planned[..1] and tab.count(css("#cursor")) == 0
@@ -74,7 +69,7 @@ test "the cursor goes with its row when there are fewer rows" {
 
 test "the key to the chart comes back when the pointer leaves" {
   tab = open_small_chart()
-  point(tab, 2, 0)
+  point_at_stitch(tab, row: 2, stitch: 1)
   expect text_of(tab, "#readout") == "Row 2, stitch 1: Cream, as planned."
   tab.hover("Eraser")
   expect text_of(tab, "#readout").starts_with("A dot is a stitch that you brushed")
@@ -118,7 +113,7 @@ test "the chart stays put while it's brushed, whatever the window and the number
   tab.click("Check my tension")
   for width in 320..640 by 50 {
     tab.resize(width, 900)
-    point(tab, 2, 3)
+    point_at_stitch(tab, row: 2, stitch: 4)
     before = tab.bounding_box(css("#chart"))
     tab.pointer_down()
     expect tab.bounding_box(css("#chart")) == before and tab.is_visible("Start over")
@@ -150,7 +145,7 @@ test "the chart stays put at her first stroke, though the page is scrolled to it
   tab.scroll_by(css("#following"), 0, 2000)
 
   // This stitch is Berry already, so no slip is listed to make the page longer.
-  tab.point_at(css("#chart"), 0.5, 7.5 * row_height)
+  point_at_stitch(tab, row: 1, stitch: 89)
   before = tab.bounding_box(css("#chart"))
   tab.pointer_down()
   expect tab.bounding_box(css("#chart")) == before and not tab.is_visible(css("#following"))

@@ -1,8 +1,5 @@
 import test_tabs { BrowserTab, css, open_tab }
-import ../helpers {
-  enter, enter_text, join_places, measure, open_example, open_measured, open_with, pick,
-  rose_garden_joins, saved_in, text_of,
-}
+import ../helpers { enter, enter_text, join_places, measure, open_example, open_measured, open_with, pick, rose_garden_joins, saved_in, text_of }
 import ../rules/measures { Measures }
 
 with test_tabs

@@ -1,8 +1,8 @@
 import json
 import test_tabs { BrowserTab, css, open_tab }
 import ../helpers {
-  brush_first_row, brush_second_row, change_length, crochet, enter, finish_rows, open_small_chart,
-  open_with, paint, pick, picture, project_text, rose_garden, saved_in, starting_at, text_of,
+  brush, brush_by_mouse, change_length, crochet, enter, finish_rows, open_small_chart, open_with,
+  paint, pick, picture, point_at_stitch, project_text, rose_garden, saved_in, starting_at, text_of,
 }
 import ../rules/fold { Fold }
 import ../rules/plan { Plan }
@@ -13,7 +13,7 @@ with test_tabs
 
 test "brushed stitches outlast a look at other widths, and a reload" {
   tab = open_small_chart()
-  brush_second_row(tab, 11, "Sage")
+  brush(tab, row: 2, stitch: 11, color: "Sage")
   brushed = picture(tab, "#chart")
   tab.click("Plan")
   tab.click("27 stitches, edges match")
@@ -29,7 +29,7 @@ test "brushed stitches outlast a look at other widths, and a reload" {
 
 test "starting over with another width can be undone" {
   tab = open_small_chart()
-  brush_second_row(tab, 11, "Sage")
+  brush(tab, row: 2, stitch: 11, color: "Sage")
   tab.click("Plan")
   tab.click("27 stitches, edges match")
   tab.click("Check my tension")
@@ -42,7 +42,7 @@ test "starting over with another width can be undone" {
 
 test "a corrected yarn is checked against the same brushed stitches" {
   tab = open_small_chart()
-  brush_second_row(tab, 11, "Sage")
+  brush(tab, row: 2, stitch: 11, color: "Sage")
   tab.click("Plan")
   tab.click("Lengthen Sage at cell 24")
   tab.click("Check my tension")
@@ -75,7 +75,7 @@ test "erasing nothing leaves nothing to undo" {
 test "starting over keeps her yarn, though she has looked at another since" {
   tab = open_small_chart()
   planned = picture(tab, "#chart")
-  brush_second_row(tab, 11, "Sage")
+  brush(tab, row: 2, stitch: 11, color: "Sage")
   pick(tab, "Woodland")
   tab.click("Start over")
   tab.reload()
@@ -117,7 +117,7 @@ test "after trying the example and starting over, the chart follows the plan aga
 
 test "making the blanket longer doesn't change the rows that she has worked" {
   tab = open_small_chart()
-  brush_second_row(tab, 11, "Sage")
+  brush(tab, row: 2, stitch: 11, color: "Sage")
   worked = picture(tab, "#chart")
   change_length(tab, 101)
   expect tab.has_text(css("#other-plan"), "will start where you did")
@@ -145,7 +145,9 @@ test "a count above the blanket's length is refused with a message that names th
 // She has worked row 1 evenly, from cell 13 of the first yarn, and is back on Plan.
 fn open_begun() -> BrowserTab {
   tab = open_tab("/")
-  brush_first_row(tab, [(2, "Berry"), (3, "Blush")])
+  tab.click("Check my tension")
+  brush_by_mouse(tab, row: 1, stitch: 2, color: "Berry")
+  brush_by_mouse(tab, row: 1, stitch: 3, color: "Blush")
   expect text_of(tab, "#drift") == "No drift so far."
   tab.click("Plan")
   tab
@@ -181,7 +183,9 @@ test "lengthening the split color that she began in doesn't move her start" {
   paint(tab, [29, 30], "Cream")
   enter(tab, "rows long", 58)
   expect text_of(tab, "#start").starts_with("Start row 1 at cell 29, with 7 stitches of Cream")
-  brush_first_row(tab, [(7, "Cream"), (8, "Blush")])
+  tab.click("Check my tension")
+  brush_by_mouse(tab, row: 1, stitch: 7, color: "Cream")
+  brush_by_mouse(tab, row: 1, stitch: 8, color: "Blush")
   for target in ["Plan", "Lengthen Cream at cell 1"] { tab.click(target) }
   expect_even_from(tab, "cell 31, with 7 stitches of Cream left before Blush")
 }
@@ -220,7 +224,9 @@ test "typing the 8 that's already in “Rows finished” begins the work" {
   finish_rows(tab, 8)
   change_length(tab, 101)
   expect text_of(tab, "#other-plan").starts_with("The plan has changed since you began.")
-  brush_first_row(tab, [(1, "Berry"), (2, "Berry"), (3, "Blush")])
+  brush_by_mouse(tab, row: 1, stitch: 1, color: "Berry")
+  brush_by_mouse(tab, row: 1, stitch: 2, color: "Berry")
+  brush_by_mouse(tab, row: 1, stitch: 3, color: "Blush")
   expect text_of(tab, "#drift") == "No drift so far."
 }
 
@@ -305,9 +311,9 @@ test "a stroke that takes the focus from “Rows finished” is one step" {
   tab = open_unbegun(20)
   has_typed = each(true, false)
   if has_typed { tab.type("Rows finished", "8") } else { tab.focus("Rows finished") }
-  tab.point_at(css("#chart"), 3.5, 2.5)
+  point_at_stitch(tab, row: 7, stitch: 11)
   tab.pointer_down()
-  tab.point_at(css("#chart"), 7.5, 2.5)
+  point_at_stitch(tab, row: 7, stitch: 7)
   tab.pointer_up()
   tab.click("Undo")
   expect tab.is_visible("Show me an example") and is_following(tab) != has_typed
