@@ -1,7 +1,10 @@
 import json
-import test_tabs { css, open_tab }
-import ./helpers { enter, enter_text, join_places, measure, open_measured, open_with, open_work, project_text, text_of }
-import ./rules/fold { Fold }
+import test_tabs { BrowserTab, css, open_tab }
+import ./helpers {
+  enter, enter_text, join_places, measure, open_measured, open_with, open_work, project_text,
+  text_of,
+}
+import ./rules/fold { Fold, RowCount }
 import ./rules/plan { Plan }
 import ./rules/samples { Sample }
 import ./rules/work { Work }
@@ -56,12 +59,16 @@ test "the smallest project shows in every stage" {
   expect text_of(tab, "#drift") == "No drift so far."
 }
 
-test "the largest project can be painted and brushed" {
-  set_time_limit(120s)
+fn open_largest(rows_done: RowCount) -> BrowserTab {
   yarn = Yarn { cells: List.filled_by(96, cell => Shade(cell / 4 % 7)) }
   fold = Fold { width: 200, turn: 4, rows: 240 }
   plan = Plan { ..Sample.sherbet.plan(), yarn, fold, start: :at(0) }
-  tab = open_work(Work { ..Work.fresh(plan), rows_done: 239 })
+  open_work(Work { ..Work.fresh(plan), rows_done })
+}
+
+test "the largest project can be painted and brushed" {
+  set_time_limit(120s)
+  tab = open_largest(rows_done: 239)
   tab.click("Cell 1, Lemon")
   tab.click("Undo")
   tab.click("Check my tension")
@@ -76,10 +83,7 @@ test "the largest project can be painted and brushed" {
 
 test "the largest project's skeins are counted in every stage" {
   set_time_limit(120s)
-  yarn = Yarn { cells: List.filled_by(96, cell => Shade(cell / 4 % 7)) }
-  fold = Fold { width: 200, turn: 4, rows: 240 }
-  plan = Plan { ..Sample.sherbet.plan(), yarn, fold, start: :at(0) }
-  tab = open_work(Work { ..Work.fresh(plan), rows_done: 240 })
+  tab = open_largest(rows_done: 240)
 
   // A skein is good for 501 cells, and reaches the change at 500. There are 48,960 in all.
   measure(tab, 600, 104)
@@ -99,10 +103,7 @@ test "the largest project's skeins are counted in every stage" {
 
 test "the largest project's longest foundation is counted in every stage" {
   set_time_limit(120s)
-  yarn = Yarn { cells: List.filled_by(96, cell => Shade(cell / 4 % 7)) }
-  fold = Fold { width: 200, turn: 4, rows: 240 }
-  plan = Plan { ..Sample.sherbet.plan(), yarn, fold, start: :at(0) }
-  tab = open_work(Work { ..Work.fresh(plan), rows_done: 240 })
+  tab = open_largest(rows_done: 240)
 
   // The foundation uses 1,924 cells, which makes 50,884 in all. Each skein reaches 516 of them.
   measure(tab, 600, 107)

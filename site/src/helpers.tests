@@ -6,6 +6,9 @@ import ./rules/plan { Plan }
 import ./rules/project { Project }
 import ./rules/work { Work }
 
+// What an earlier version saved: a repeat of 33, with 40 rows finished and three marks.
+pub const earlier_project: Str = embed "earlier_project.json"
+
 // Only a tab that has the page open can reach :unsent.
 pub fn open_with(saved: Str) -> BrowserTab {
   tab = open_tab("/")

@@ -1,11 +1,8 @@
 import json
 import test_tabs { BrowserTab, TabStorageArea, css, open_blank_tab, open_tab }
-import ./helpers { finish_rows, open_with, pick, project_text, saved_in, text_of }
+import ./helpers { earlier_project, finish_rows, open_with, pick, project_text, saved_in, text_of }
 
 with test_tabs
-
-// What an earlier version saved: a repeat of 33, with 40 rows finished and three marks.
-const earlier_project: Str = embed "earlier_project.json"
 
 // A save from January 2027 that uses every field. The plan, the work and the entry in "Yarns" each
 // have their own numbers.

@@ -1,9 +1,10 @@
 import test_tabs { BrowserTab, css, open_tab }
-import ../helpers { crochet, enter, measure, open_chained, open_example, open_with, pick, picture, rose_garden, rose_garden_chain, saved_in, starting_at, text_of }
+import ../helpers {
+  crochet, earlier_project, enter, measure, open_chained, open_example, open_with, pick, picture,
+  rose_garden, rose_garden_chain, saved_in, starting_at, text_of,
+}
 
 with test_tabs
-
-const earlier_project: Str = embed "../earlier_project.json"
 
 test "the start that's given is the one that's drawn and marked" {
   tab = open_tab("/")
@@ -152,12 +153,13 @@ test "the number of chains and the measures don't take each other from the work"
   expect saved_in(tab).work?.plan.measures.chains_a_repeat == 75
 }
 
-test "after starting over, work that only lacked the number of chains follows the plan again" {
+test "after starting over, work that has taken the number of chains follows the plan again" {
   tab = open_example()
   if each(true, false) { measure(tab) }
   enter(tab, "Stitches in the repeat", 33)
   enter(tab, "One repeat makes", 75)
   enter(tab, "Stitches in the repeat", 30)
+  expect saved_in(tab).work?.plan.measures.chains_a_repeat == 75
   for target in ["Check my tension", "Start over"] { tab.click(target) }
   expect saved_in(tab).work is none
 }

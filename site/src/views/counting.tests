@@ -1,10 +1,11 @@
 import test_tabs { BrowserTab, css, open_tab }
-import ../helpers { enter, enter_text, join_places, measure, open_example, open_measured, open_with, pick, rose_garden_joins, saved_in, text_of }
+import ../helpers {
+  earlier_project, enter, enter_text, join_places, measure, open_example, open_measured, open_with,
+  pick, rose_garden_joins, saved_in, text_of,
+}
 import ../rules/measures { Measures }
 
 with test_tabs
-
-const earlier_project: Str = embed "../earlier_project.json"
 
 fn typed(tab: BrowserTab) -> List<Text> {
   [tab.value("One repeat measures"), tab.value("A skein holds")]
@@ -92,11 +93,12 @@ test "measures alone don't change the plan, and the work keeps its own" {
   expect tab.is_visible(css("#other-plan"))
 }
 
-test "after starting over, work that only lacked the measures follows the plan again" {
+test "after starting over, work that has taken the measures follows the plan again" {
   tab = open_example()
   enter(tab, "Stitches in the repeat", 33)
   measure(tab)
   enter(tab, "Stitches in the repeat", 30)
+  expect on_the_hook(tab) == Measures { repeat_inches: 108, skein_yards: 236 }
   tab.click("Check my tension")
   expect not tab.is_visible(css("#other-plan"))
   tab.click("Start over")
