@@ -186,7 +186,9 @@ pub fn brush(tab: BrowserTab, row: Int, stitch: Int, color: Str) {
 fn move_cursor(tab: BrowserTab, place: F64, axis: Str, size: Str, keys: (Str, Str)) {
   away = (place - numbers_in(tab, "#cursor", axis)[0]) / numbers_in(tab, "#cursor", size)[0]
   presses = away.floor().to_int() else panic("the cursor has a size")
-  for _ in 0..presses.abs() { tab.press(if presses < 0 { keys.0 } else { keys.1 }) }
+  for _ in 0..presses.abs() {
+    tab.press(if presses < 0 { keys.0 } else { keys.1 })
+  }
 }
 
 // Paints cells of the repeat, which count from 1.

@@ -1,5 +1,8 @@
 import test_tabs { BrowserTab, css, open_tab }
-import ../helpers { brush, change_length, crochet, enter, finish_rows, open_small_chart, open_work, picture, rose_garden, starting_at, text_of }
+import ../helpers {
+  brush, change_length, crochet, enter, finish_rows, open_small_chart, open_work, picture,
+  rose_garden, starting_at, text_of,
+}
 import ../rules/fold { Fold }
 import ../rules/helpers as letters { yarn_of }
 import ../rules/plan { Plan }

@@ -1,5 +1,8 @@
 import test_tabs { css, open_tab }
-import ../helpers { crochet, enter, join_places, open_chained, open_measured, picture, rose_garden, rose_garden_chain, rose_garden_joins, starting_at, text_of }
+import ../helpers {
+  crochet, enter, join_places, open_chained, open_measured, picture, rose_garden, rose_garden_chain,
+  rose_garden_joins, starting_at, text_of,
+}
 
 with test_tabs
 

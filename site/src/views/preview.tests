@@ -1,5 +1,7 @@
 import test_tabs { BrowserTab, css, open_tab }
-import ../helpers { crochet, enter, measure, open_measured, open_work, picture, rose_garden, starting_at, text_of }
+import ../helpers {
+  crochet, enter, measure, open_measured, open_work, picture, rose_garden, starting_at, text_of,
+}
 import ../rules/helpers as letters { yarn_of }
 import ../rules/plan { Plan }
 import ../rules/samples { Sample }

@@ -1,7 +1,10 @@
 import json
 import random
 import test_tabs { BrowserTab, css, open_tab }
-import ../helpers { change_length, enter, enter_text, finish_rows, join_places, measure, open_example, open_measured, open_with, pick, project_text, rose_garden_joins, saved_in, text_of }
+import ../helpers {
+  change_length, enter, enter_text, finish_rows, join_places, measure, open_example, open_measured,
+  open_with, pick, project_text, rose_garden_joins, saved_in, text_of,
+}
 import ../rules/fold { Fold }
 import ../rules/measures { Measures }
 import ../rules/painting { resized }

@@ -1,6 +1,9 @@
 import json
 import test_tabs { BrowserTab, css, open_tab }
-import ../helpers { brush, brush_by_mouse, change_length, crochet, enter, finish_rows, open_small_chart, open_with, paint, pick, picture, point_at_stitch, project_text, rose_garden, saved_in, starting_at, text_of }
+import ../helpers {
+  brush, brush_by_mouse, change_length, crochet, enter, finish_rows, open_small_chart, open_with,
+  paint, pick, picture, point_at_stitch, project_text, rose_garden, saved_in, starting_at, text_of,
+}
 import ../rules/fold { Fold }
 import ../rules/plan { Plan }
 import ../rules/project as project_rules { Project }
